@@ -1,0 +1,32 @@
+// The JSON routes.
+import json { Json }
+import server/http { Created, Reply, Request, Response }
+import server/rules
+import server/verbs { Verbs }
+import ./access { Flyer }
+import ./card { Card }
+import ./rocket { Name, Rocket }
+import ./state { database }
+
+pub fn add_routes(edit router: http.Router<()>) { router.write("POST /api/cards", enter) }
+
+data CardReply is Json { id: Text, number: Int, entered_at: Moment, flyer: Text, rocket: Rocket }
+
+fn CardReply.new(id: Str, card: Card) -> CardReply {
+  CardReply {
+    id,
+    number: card.number,
+    entered_at: card.entered_at,
+    flyer: card.flyer,
+    rocket: card.rocket,
+  }
+}
+
+data NewCard is Json { flyer: Name, rocket: Rocket }
+
+fn enter(_: Flyer, request: Request, new: NewCard) -> Response {
+  database.write(request, rules.no_caller(), (state, tx) => {
+    (id, card) = state.enter(edit tx, new.flyer, new.rocket)
+    Created(CardReply(id, card)).respond()
+  })
+}

@@ -1,0 +1,43 @@
+// These tests run the real server on a simulated network, disk and clock.
+import server/scenarios { Reply, anonymous, kill, start }
+import ./samples { entry, safe_rocket }
+
+with scenarios
+
+fn with_server(scene: fn()) { scenarios.run(main, scene) }
+
+fn enter(body: Str) -> Reply { anonymous().post("/api/cards", body) }
+
+test "cards are numbered in order, across a crash" {
+  with_server(() => {
+    expect enter(entry("Ann", safe_rocket())).int_at("number") == 1
+    kill()
+    start([])
+    expect enter(entry("Bo", safe_rocket())).int_at("number") == 2
+  })
+}
+
+test "a design that makes no sense is refused, and nothing is saved" {
+  with_server(() => {
+    good = entry("Ann", safe_rocket())
+    for (right, wrong, field) in [
+      (`"Ann"`, `" "`, "flyer"),
+      (`"Ann"`, `"A\nnn"`, "flyer"),
+      (`"impulse_mns":5000`, `"impulse_mns":0`, "rocket.stages[0].motors[0].impulse_mns"),
+      (`"impulse_mns":5000`, `"impulse_mns":83886080000`, "rocket.stages"),
+      (`"burn_ms":800`, `"burn_ms":0`, "rocket.stages[0].motors[0].burn_ms"),
+      (`,"ejection":{"delay_ms":5000}`, "", "rocket.stages[1].motors[0].ejection"),
+      (`"timer_ms":2000`, `"timer_ms":-1`, "rocket.stages[1].ignition.timer_ms"),
+      (`"ignition":{"timer_ms":2000},`, "", "rocket.stages"),
+      (`"launch_pad"`, `"ejection_charge"`, "rocket.stages"),
+    ] {
+      refusal = enter(good.replace(right, wrong))
+      expect refusal.status() == 400 and refusal.text_at("field") == field
+    }
+
+    expect enter(`{"flyer":"Ann","rocket":{"name":"Empty","stages":[]}}`).status() == 400
+    expect enter(`{"flyer":"Ann","rocket":{"name":"Glider","stages":[{"motors":[]}]}}`).status()
+      == 400
+    expect enter(good).int_at("number") == 1
+  })
+}
