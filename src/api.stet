@@ -5,12 +5,21 @@ import server/rules
 import server/verbs { Verbs }
 import ./access { Flyer }
 import ./card { Card }
+import ./impulse_class { class_of }
 import ./rocket { Name, Rocket }
 import ./state { database }
 
 pub fn add_routes(edit router: http.Router<()>) { router.write("POST /api/cards", enter) }
 
-data CardReply is Json { id: Text, number: Int, entered_at: Moment, flyer: Text, rocket: Rocket }
+data CardReply is Json {
+  id: Text,
+  number: Int,
+  entered_at: Moment,
+  flyer: Text,
+  rocket: Rocket,
+  total_impulse_mns: Int,
+  class: Text,
+}
 
 fn CardReply.new(id: Str, card: Card) -> CardReply {
   CardReply {
@@ -19,6 +28,8 @@ fn CardReply.new(id: Str, card: Card) -> CardReply {
     entered_at: card.entered_at,
     flyer: card.flyer,
     rocket: card.rocket,
+    total_impulse_mns: card.rocket.total_impulse(),
+    class: "{class_of(card.rocket)}",
   }
 }
 

@@ -41,3 +41,10 @@ test "a design that makes no sense is refused, and nothing is saved" {
     expect enter(good).int_at("number") == 1
   })
 }
+
+test "a card gives the rocket's total impulse and class" {
+  with_server(() => {
+    card = enter(entry("Ann", safe_rocket()))
+    expect card.int_at("total_impulse_mns") == 15_000 and card.text_at("class") == "D"
+  })
+}

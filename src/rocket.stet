@@ -53,11 +53,13 @@ pub type Stages = List<Stage>
   where 1 <= it.size <= max_stages, "must have 1 to 10 stages",
     every index in 0..it.size { (it[index].ignition is :launch_pad) == (index == 0) },
     "the launch pad must light the first stage, and each upper stage needs another ignition",
-    total_impulse(it) <= max_impulse_mns, "must not have more impulse than class Z"
+    sum_impulse(it) <= max_impulse_mns, "must not have more impulse than class Z"
 
 pub data Rocket { name: Name, stages: Stages }
 pub Rocket is Json
 
-pub fn total_impulse(stages: [Stage]) -> Int {
+pub fn Rocket.total_impulse(self) -> Int { sum_impulse(@stages) }
+
+fn sum_impulse(stages: [Stage]) -> Int {
   stages.sum(stage => stage.motors.sum(motor => motor.impulse_mns))
 }

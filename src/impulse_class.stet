@@ -1,0 +1,35 @@
+// The letter for a total impulse.
+import ./rocket { Rocket, max_impulse_mns }
+
+pub type Letter = u8 where 'A' <= it <= 'Z'
+pub type Total = Int where 0 <= it <= max_impulse_mns
+
+// The largest sum that takes this letter.
+spec fn limit_of(letter: Int) -> Int {
+  if letter <= 'A' { 2_500 } else { 2 * limit_of(letter - 1) }
+}
+
+fn letter_for(total_mns: Total) -> Letter {
+  claim total_mns <= limit_of(result)
+  claim result == 'A' or total_mns > limit_of(result - 1)
+
+  var letter: Letter = 'A', limit = 2_500
+  while total_mns > limit {
+    invariant limit == limit_of(letter)
+    invariant letter == 'A' or total_mns > limit_of(letter - 1)
+
+    letter += 1
+    limit *= 2
+  }
+
+  letter
+}
+
+pub fn class_of(rocket: Rocket) -> Char {
+  spec sum = rocket.stages.sum(stage => stage.motors.sum(motor => motor.impulse_mns))
+  claim result is 'A'..='Z'
+  claim sum <= limit_of(Int(result))
+  claim result == 'A' or sum > limit_of(Int(result) - 1)
+
+  Char(letter_for(rocket.total_impulse()))
+}
