@@ -8,6 +8,7 @@ import ./card { Card }
 import ./impulse_class { class_of }
 import ./rocket { Name, Rocket }
 import ./state { database }
+import ./wording
 
 pub fn add_routes(edit router: http.Router<()>) { router.write("POST /api/cards", enter) }
 
@@ -19,6 +20,7 @@ data CardReply is Json {
   rocket: Rocket,
   total_impulse_mns: Int,
   class: Text,
+  reasons: List<Text>,
 }
 
 fn CardReply.new(id: Str, card: Card) -> CardReply {
@@ -30,6 +32,7 @@ fn CardReply.new(id: Str, card: Card) -> CardReply {
     rocket: card.rocket,
     total_impulse_mns: card.rocket.total_impulse(),
     class: "{class_of(card.rocket)}",
+    reasons: card.reasons().map(wording.reason),
   }
 }
 

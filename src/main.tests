@@ -1,6 +1,6 @@
 // These tests run the real server on a simulated network, disk and clock.
 import server/scenarios { Reply, anonymous, kill, start }
-import ./samples { entry, safe_rocket }
+import ./samples { entry, safe_rocket, unsafe_rocket }
 
 with scenarios
 
@@ -46,5 +46,13 @@ test "a card gives the rocket's total impulse and class" {
   with_server(() => {
     card = enter(entry("Ann", safe_rocket()))
     expect card.int_at("total_impulse_mns") == 15_000 and card.text_at("class") == "D"
+  })
+}
+
+test "a card lists the reasons that its rocket can't fly" {
+  with_server(() => {
+    expect enter(entry("Ann", safe_rocket())).json_at("reasons") == "[]"
+    expect enter(entry("Bo", unsafe_rocket())).json_at("reasons")
+      == `["Stage 2 ignites at 0.8 s, before stage 1 burns out at 1.9 s."]`
   })
 }

@@ -6,6 +6,10 @@ pub fn motor(burn_ms: BurnTime, delay_ms: Delay) -> Motor {
   Motor { impulse_mns: 5_000, burn_ms, ejection: :delay_ms(delay_ms) }
 }
 
+pub fn plugged(burn_ms: BurnTime) -> Motor {
+  Motor { impulse_mns: 5_000, burn_ms, ejection: :plugged }
+}
+
 // The booster's motors burn out at 0.8 s and 1.9 s, and each fires its charge at once.
 pub fn two_stage(ignition: Ignition) -> Rocket {
   Rocket {
@@ -18,6 +22,8 @@ pub fn two_stage(ignition: Ignition) -> Rocket {
 }
 
 pub fn safe_rocket() -> Rocket { two_stage(:timer_ms(2_000)) }
+
+pub fn unsafe_rocket() -> Rocket { two_stage(:ejection_charge) }
 
 // The body of a request for a new card.
 pub fn entry(flyer: Str, rocket: Rocket) -> Text {

@@ -1,0 +1,113 @@
+import ./rocket { Ignition }
+import ./samples { motor, plugged, two_stage }
+
+fn early(upper: Size, ignition_ms: Int, lower: Size, burnout_ms: Int) -> Reason {
+  :early(EarlyIgnition { upper, ignition_ms, lower, burnout_ms })
+}
+
+test "a stage may light at the cluster's last burnout, and not a millisecond sooner" {
+  expect reasons_not_to_fly(two_stage(:timer_ms(1_900)).stages) == []
+  expect reasons_not_to_fly(two_stage(:after_burnout_ms(0)).stages) == []
+  expect reasons_not_to_fly(two_stage(:timer_ms(1_899)).stages) == [early(1, 1_899, 0, 1_900)]
+}
+
+test "in a mixed cluster, the short motor's charge lights the next stage too soon" {
+  expect reasons_not_to_fly(two_stage(:ejection_charge).stages) == [early(1, 800, 0, 1_900)]
+}
+
+test "plugging the short motor leaves the long one to light the next stage" {
+  stages: Stages = [
+    Stage { motors: [plugged(800), motor(1_900, 0)] },
+    Stage { ignition: :ejection_charge, motors: [motor(1_600, 5_000)] },
+  ]
+
+  expect reasons_not_to_fly(stages) == []
+  expect burns(stages)[1] == Burn { ignition_ms: 1_900, burnout_ms: 3_500 }
+}
+
+test "plugged motors can't light a stage" {
+  stages: Stages = [
+    Stage { motors: [plugged(800)] },
+    Stage { ignition: :ejection_charge, motors: [motor(1_600, 5_000)] },
+  ]
+
+  expect reasons_not_to_fly(stages) == [:never_lit(1)]
+}
+
+test "a stage waits for every stage below it, and not just the next" {
+  stages: Stages = [
+    Stage { motors: [plugged(5_000)] },
+    Stage { ignition: :timer_ms(1_000), motors: [plugged(1_000)] },
+    Stage { ignition: :after_burnout_ms(500), motors: [plugged(1_000)] },
+  ]
+
+  expect reasons_not_to_fly(stages) == [early(1, 1_000, 0, 5_000), early(2, 2_500, 0, 5_000)]
+}
+
+// Flies the rocket a millisecond at a time. Returns the stages that lit while a motor below them
+// had yet to burn out, and whether every stage lit.
+fn fly(stages: [Stage]) -> (List<Int>, Bool) {
+  var lit_at = List<Int?>.filled(stages.size, none), too_soon = List<Int>()
+  lit_at[0] = 0
+  for now in 0..40 {
+    for upper in 1..stages.size {
+      below = stages[upper - 1].motors
+      is_lit_now = match (stages[upper].ignition, lit_at[upper - 1]) {
+        (:timer_ms(time), _) => now == time
+        (:after_burnout_ms(delay), some(at)) => below.all(m => at + m.burn_ms + delay <= now)
+        (:ejection_charge, some(at)) =>
+          below.any(m => m.ejection is :delay_ms(delay) and at + m.burn_ms + delay == now)
+        else => false
+      }
+
+      if is_lit_now and lit_at[upper] is none { lit_at[upper] = now }
+    }
+  }
+
+  for upper in 1..stages.size {
+    now = lit_at[upper] else return (too_soon, false)
+    for lower in 0..upper {
+      if lit_at[lower] is some(at) and stages[lower].motors.any(m => now < at + m.burn_ms) {
+        too_soon.push_unique(upper)
+      }
+    }
+  }
+
+  (too_soon, true)
+}
+
+// Small times make ties common.
+type Tick = Int where 0 <= it <= 3
+type SmallCluster = List<(Tick, Tick?)> where 1 <= it.size <= 3
+type Lighter = charge | timer | burnout
+type UpperStages = List<(Lighter, Tick, SmallCluster)> where it.size <= 3
+
+fn cluster(small: SmallCluster) -> Cluster {
+  small.map(((burn, delay)) => if delay is some(ms) {
+    motor(burn + 1, ms)
+  } else {
+    plugged(burn + 1)
+  })
+}
+
+test "the reasons agree with a simulated flight" (first: SmallCluster, upper_stages: UpperStages) {
+  var stages: List<Stage> = [Stage { motors: cluster(first) }]
+  for (lighter, time, motors) in upper_stages {
+    ignition: Ignition = match lighter {
+      :charge => :ejection_charge
+      :timer => :timer_ms(time * 3)
+      :burnout => :after_burnout_ms(time)
+    }
+
+    stages.push(Stage { ignition, motors: cluster(motors) })
+  }
+
+  reasons = reasons_not_to_fly(stages)
+  too_soon = reasons.filter_map(reason => if reason is :early(found) {
+    some(Int(found.upper))
+  } else {
+    none
+  })
+
+  expect (too_soon, not reasons.any(reason => reason is :never_lit(_))) == fly(stages)
+}

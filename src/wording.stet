@@ -1,0 +1,19 @@
+// The words that people read. Here stages and motors are counted from 1.
+import ./staging { Reason }
+
+pub type Seconds = Decimal(3)
+
+// As in "1.9 s". It's exact, so two times that differ never look the same.
+pub fn seconds(ms: Int) -> Text { "{Seconds.units(ms).text().without_trailing_zeros()} s" }
+
+pub fn reason(why: Reason) -> Text {
+  match why {
+    :early(early) => "Stage {early.upper + 1} ignites at {seconds(early.ignition_ms)}, "
+      + "before stage {early.lower + 1} burns out at {seconds(early.burnout_ms)}."
+    :never_lit(stage) => "Stage {stage + 1} never ignites: it needs an ejection charge, "
+      + "and every motor in stage {stage} is plugged."
+  }
+}
+
+expect [seconds(0), seconds(1_899), seconds(10_000)] == ["0 s", "1.899 s", "10 s"]
+expect reason(:never_lit(1)).starts_with("Stage 2 never ignites")
