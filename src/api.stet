@@ -8,6 +8,7 @@ import ./card { Card }
 import ./impulse_class { class_of }
 import ./rocket { Name, Rocket }
 import ./state { database }
+import ./timeline
 import ./wording
 
 pub fn add_routes(edit router: http.Router<()>) { router.write("POST /api/cards", enter) }
@@ -21,7 +22,10 @@ data CardReply is Json {
   total_impulse_mns: Int,
   class: Text,
   reasons: List<Text>,
+  timeline: List<EventReply>,
 }
+
+data EventReply { at_ms: Int, event: Text }
 
 fn CardReply.new(id: Str, card: Card) -> CardReply {
   CardReply {
@@ -33,6 +37,8 @@ fn CardReply.new(id: Str, card: Card) -> CardReply {
     total_impulse_mns: card.rocket.total_impulse(),
     class: "{class_of(card.rocket)}",
     reasons: card.reasons().map(wording.reason),
+    timeline: timeline.events(card.rocket.stages)
+      .map(event => EventReply { at_ms: event.at_ms, event: wording.event(event) }),
   }
 }
 

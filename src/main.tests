@@ -56,3 +56,11 @@ test "a card lists the reasons that its rocket can't fly" {
       == `["Stage 2 ignites at 0.8 s, before stage 1 burns out at 1.9 s."]`
   })
 }
+
+test "a card has the flight's timeline" {
+  with_server(() => {
+    card = enter(entry("Ann", safe_rocket()))
+    expect card.int_at("timeline.size") == 9
+    expect card.json_at("timeline.6") == `{"at_ms":2000,"event":"Stage 2 ignites"}`
+  })
+}

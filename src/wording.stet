@@ -1,5 +1,6 @@
 // The words that people read. Here stages and motors are counted from 1.
 import ./staging { Reason }
+import ./timeline { Event }
 
 pub type Seconds = Decimal(3)
 
@@ -12,6 +13,16 @@ pub fn reason(why: Reason) -> Text {
       + "before stage {early.lower + 1} burns out at {seconds(early.burnout_ms)}."
     :never_lit(stage) => "Stage {stage + 1} never ignites: it needs an ejection charge, "
       + "and every motor in stage {stage} is plugged."
+  }
+}
+
+pub fn event(what: Event) -> Text {
+  stage = "Stage {what.stage + 1}"
+  match what.happening {
+    :ignition => "{stage} ignites"
+    :motor_burnout(motor) => "{stage}, motor {motor + 1} burns out"
+    :burnout => "{stage} burns out"
+    :ejection(motor) => "{stage}, motor {motor + 1} fires its ejection charge"
   }
 }
 
