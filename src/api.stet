@@ -1,6 +1,7 @@
 // The JSON routes.
+import error
 import json { Json }
-import server/http { Created, Reply, Request, Response }
+import server/http { Anyone, Created, Reply, Request, Response }
 import server/rules
 import server/verbs { Verbs }
 import ./access { Flyer }
@@ -11,7 +12,10 @@ import ./state { database }
 import ./timeline
 import ./wording
 
-pub fn add_routes(edit router: http.Router<()>) { router.write("POST /api/cards", enter) }
+pub fn add_routes(edit router: http.Router<()>) {
+  router.write("POST /api/cards", enter)
+  router.read("GET /api/cards/:id", show)
+}
 
 data CardReply is Json {
   id: Text,
@@ -49,4 +53,8 @@ fn enter(_: Flyer, request: Request, new: NewCard) -> Response {
     (id, card) = state.enter(edit tx, new.flyer, new.rocket)
     Created(CardReply(id, card)).respond()
   })
+}
+
+fn show(_: Anyone, id: Str) -> CardReply {
+  CardReply(id, error.found(database.state().cards.get(id)))
 }

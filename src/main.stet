@@ -4,15 +4,19 @@
 import cores
 import settings
 import system
+import zone
 import server/auth
 import server/config
 import server/http
 import server/saved_state
 import ./api
+import ./card_page
+import ./layout
 import ./state { database }
 
 fn add_routes(edit router: http.Router<()>) {
   api.add_routes(edit router)
+  card_page.add_routes(edit router)
   router.health("/healthz", () => true)
 }
 
@@ -20,20 +24,21 @@ fn main() {
   system.private_file_modes()
   host = settings.host("HOST") else "127.0.0.1"
   port = settings.port("PORT") else 8080
+  club_zone = zone.local(system.time_zone())
 
   // The largest rocket fits, with a long name on each motor.
   http_config = http.Config { max_body: 512 << 10 }
 
   // Check the settings first, since opening the data may upgrade it, and that can't be undone.
   http_config.validate(host)
-  with saved_state.Store = database.open() {
+  with saved_state.Store = database.open(), settings.Given = settings.give(club_zone) {
     cores.each(config.core_count(port), _ => {
       http.serve(
         host,
         port,
         http_config,
         auth.no_sign_in,
-        http.coded_errors,
+        layout.errors,
         add_routes,
         store: database.upkeep(),
       )

@@ -1,12 +1,17 @@
 // These tests run the real server on a simulated network, disk and clock.
 import server/scenarios { Reply, anonymous, kill, start }
+import ./rocket { Rocket }
 import ./samples { entry, safe_rocket, unsafe_rocket }
 
 with scenarios
 
-fn with_server(scene: fn()) { scenarios.run(main, scene) }
+// A scene starts on 2027-03-01 at 09:00 UTC, which is 02:00 for this club.
+fn with_server(scene: fn()) { scenarios.run(main, settings: ["TZ=MST7"], scene) }
 
 fn enter(body: Str) -> Reply { anonymous().post("/api/cards", body) }
+
+// Returns the new card's id.
+fn new_card(flyer: Str, rocket: Rocket) -> Text { enter(entry(flyer, rocket)).text_at("id") }
 
 test "cards are numbered in order, across a crash" {
   with_server(() => {
@@ -62,5 +67,33 @@ test "a card has the flight's timeline" {
     card = enter(entry("Ann", safe_rocket()))
     expect card.int_at("timeline.size") == 9
     expect card.json_at("timeline.6") == `{"at_ms":2000,"event":"Stage 2 ignites"}`
+  })
+}
+
+test "the printed card shows the class, the motors, the timeline and the reasons" {
+  with_server(() => {
+    card = anonymous().get("/cards/{new_card("<b>Ann</b>", unsafe_rocket())}")
+    for text in [
+      "Class <b>D</b> 15,000 mNs",
+      "Entered 2027-03-01 02:00 MST",
+      "<li>Stage 2 ignites at 0.8 s, before stage 1 burns out at 1.9 s.</li>",
+      "Stage 2, lit by an ejection charge from the stage below",
+      "1.9 s</td><td>Stage 1 burns out",
+      "&lt;b&gt;Ann&lt;/b&gt;",
+    ] {
+      expect card.body.contains(text)
+    }
+
+    safe = anonymous().get("/cards/{new_card("Bo", safe_rocket())}")
+    expect safe.contains("found no reason not to fly") and not safe.contains("can't fly")
+  })
+}
+
+test "a card is found only by its id" {
+  with_server(() => {
+    expect anonymous().get("/api/cards/{new_card("Ann", safe_rocket())}").text_at("flyer") == "Ann"
+    expect anonymous().get("/api/cards/1").text_at("error") == "not_found"
+    missing = anonymous().get("/cards/1")
+    expect missing.status() == 404 and missing.header("content-type").starts_with("text/html")
   })
 }

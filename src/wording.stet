@@ -1,4 +1,5 @@
 // The words that people read. Here stages and motors are counted from 1.
+import ./rocket { Ignition }
 import ./staging { Reason }
 import ./timeline { Event }
 
@@ -6,6 +7,16 @@ pub type Seconds = Decimal(3)
 
 // As in "1.9 s". It's exact, so two times that differ never look the same.
 pub fn seconds(ms: Int) -> Text { "{Seconds.units(ms).text().without_trailing_zeros()} s" }
+
+// This follows the word "lit".
+pub fn ignition(how: Ignition) -> Text {
+  match how {
+    :launch_pad => "on the launch pad"
+    :ejection_charge => "by an ejection charge from the stage below"
+    :timer_ms(ms) => "by a timer, {seconds(ms)} after liftoff"
+    :after_burnout_ms(ms) => "{seconds(ms)} after the stage below burns out"
+  }
+}
 
 pub fn reason(why: Reason) -> Text {
   match why {

@@ -1,0 +1,79 @@
+// The printable flight card.
+import error
+import markup
+import server/http { Anyone, Response }
+import server/verbs { Verbs }
+import ./card { Card }
+import ./club_time { club_zone }
+import ./impulse_class { class_of }
+import ./layout
+import ./rocket { Stage, Stages }
+import ./state { database }
+import ./timeline
+import ./wording { seconds }
+
+pub fn add_routes(edit router: http.Router<()>) { router.read("GET /cards/:id", show) }
+
+fn show(_: Anyone, id: Str) -> Response {
+  card = error.found(database.state().cards.get(id))
+  stages = card.rocket.stages
+  var stage_tables = List<Html>()
+  for index, stage in stages { stage_tables.push(stage_table(index, stage)) }
+
+  layout.respond(
+    200,
+    "Flight card {card.number}: {card.rocket.name}",
+    """
+      <p class="class">Class <b>{class_of(card.rocket)}</b> {card.rocket.total_impulse().with_commas()} mNs</p>
+      <h1>Flight card {card.number}: {card.rocket.name}</h1>
+      <p>Flyer: <b>{card.flyer}</b><br>Entered {club_time.shown(club_zone(), card.entered_at)}</p>
+      {reasons(card)}
+      {stage_tables}
+      {timeline_table(stages)}
+      """,
+  )
+}
+
+fn reasons(card: Card) -> Html {
+  items: List<Html> = card.reasons().map<Html>(reason => "<li>{wording.reason(reason)}</li>")
+  if items.is_empty() {
+    return "<p>The staging check found no reason not to fly.</p>"
+  }
+
+  "<div class='box bad'><b>This rocket can't fly.</b><ul>{items}</ul></div>"
+}
+
+fn stage_table(index: Size, stage: Stage) -> Html {
+  var rows = List<Html>()
+  for at, motor in stage.motors {
+    delay = if motor.ejection is :delay_ms(ms) { seconds(ms) } else { "plugged" }
+    rows.push("""
+      <tr><td>{at + 1}</td><td>{motor.name else ""}</td>
+      <td class="number">{motor.impulse_mns.with_commas()} mNs</td>
+      <td class="number">{seconds(motor.burn_ms)}</td><td class="number">{delay}</td></tr>
+      """)
+  }
+
+  """
+    <h2>Stage {index + 1}, lit {wording.ignition(stage.ignition)}</h2>
+    <table>
+    <thead><tr><th>Motor</th><th>Name</th><th class="number">Impulse</th>
+    <th class="number">Burn time</th><th class="number">Ejection delay</th></tr></thead>
+    {rows}
+    </table>
+    """
+}
+
+fn timeline_table(stages: Stages) -> Html {
+  rows = timeline.events(stages).map<Html>(event => {
+    weight = if event.happening is :ignition | :burnout { "major" } else { "minor" }
+    """
+      <tr class="{weight}"><td class="number">{seconds(event.at_ms)}</td><td>{wording.event(event)}</td></tr>
+      """
+  })
+
+  """
+    <h2>Timeline</h2>
+    <table><thead><tr><th class="number time">From liftoff</th><th>Event</th></tr></thead>{rows}</table>
+    """
+}
