@@ -7,3 +7,6 @@ pub type NewCards {}
 pub NewCards is http.Limit { rate = rate.Rate { name: "new_cards", n: 600, per: 1h } }
 
 pub type Flyer = http.Anyone<NewCards>
+
+pub const officer_role = 1
+pub type Officer = http.Staff<Text>

@@ -12,7 +12,7 @@ import ./state { database }
 import ./timeline
 import ./wording
 
-pub fn add_routes(edit router: http.Router<()>) {
+pub fn add_routes(edit router: http.Router<Text>) {
   router.write("POST /api/cards", enter)
   router.read("GET /api/cards/:id", show)
 }

@@ -12,7 +12,7 @@ import ./state { database }
 import ./timeline
 import ./wording { seconds }
 
-pub fn add_routes(edit router: http.Router<()>) { router.read("GET /cards/:id", show) }
+pub fn add_routes(edit router: http.Router<Text>) { router.read("GET /cards/:id", show) }
 
 fn show(_: Anyone, id: Str) -> Response {
   card = error.found(database.state().cards.get(id))

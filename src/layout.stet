@@ -19,9 +19,30 @@ pub fn respond(status: u16, title: Str, body: Html) -> Response {
     """)
 }
 
+pub fn login_page(status: u16, problem: Str = "") -> Response {
+  respond(
+    status,
+    "Officer's login",
+    """
+      <h1>Officer's login</h1>
+      <p class="bad">{problem}</p>
+      <form method="post" action="/login">
+      <p><label>Name <input name="name" autocomplete="username" required></label></p>
+      <p><label>Password <input name="password" type="password" autocomplete="current-password" required></label></p>
+      <p><button>Log in</button></p>
+      </form>
+      """,
+  )
+}
+
 // A failure is JSON for a program, and a page for a person.
 pub fn errors(request: Request, failure: error.Error) -> Response {
   if request.path.starts_with("/api/") { return http.coded_errors(request, failure) }
+  if failure.server_kind() is :bad_password {
+    return login_page(401, "The name or the password is wrong.")
+  }
+
+  if failure.status == 401 { return login_page(401) }
   respond(
     failure.status,
     "Sorry",

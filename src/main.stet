@@ -5,18 +5,23 @@ import cores
 import settings
 import system
 import zone
-import server/auth
 import server/config
 import server/http
+import server/members
 import server/saved_state
+import ./access
 import ./api
 import ./card_page
+import ./desk
 import ./layout
+import ./officer
 import ./state { database }
 
-fn add_routes(edit router: http.Router<()>) {
+fn add_routes(edit router: http.Router<Text>) {
   api.add_routes(edit router)
   card_page.add_routes(edit router)
+  desk.add_routes(edit router)
+  officer.add_routes(edit router)
   router.health("/healthz", () => true)
 }
 
@@ -24,20 +29,24 @@ fn main() {
   system.private_file_modes()
   host = settings.host("HOST") else "127.0.0.1"
   port = settings.port("PORT") else 8080
+  officer_name = Env.get("OFFICER_NAME") else fail settings.invalid("OFFICER_NAME", "is required")
   club_zone = zone.local(system.time_zone())
 
   // The largest rocket fits, with a long name on each motor.
-  http_config = http.Config { max_body: 512 << 10 }
+  http_config = http.Config { max_body: 512 << 10, staff_role: access.officer_role }
+  member_options = members.Options { token_transport: :cookie, lifetime: 24h }
 
   // Check the settings first, since opening the data may upgrade it, and that can't be undone.
   http_config.validate(host)
-  with saved_state.Store = database.open(), settings.Given = settings.give(club_zone) {
+  with saved_state.Store = database.open(saved_state.Options { members: member_options }),
+      settings.Given = settings.give(club_zone) {
+    officer.appoint(officer_name)
     cores.each(config.core_count(port), _ => {
       http.serve(
         host,
         port,
         http_config,
-        auth.no_sign_in,
+        officer.sign_in,
         layout.errors,
         add_routes,
         store: database.upkeep(),

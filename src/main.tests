@@ -1,12 +1,24 @@
 // These tests run the real server on a simulated network, disk and clock.
-import server/scenarios { Reply, anonymous, kill, start }
+import server/scenarios { Reply, TestClient, anonymous, as_user, kill, start }
 import ./rocket { Rocket }
 import ./samples { entry, safe_rocket, unsafe_rocket }
 
 with scenarios
 
 // A scene starts on 2027-03-01 at 09:00 UTC, which is 02:00 for this club.
-fn with_server(scene: fn()) { scenarios.run(main, settings: ["TZ=MST7"], scene) }
+fn with_server(scene: fn()) {
+  scenarios.run(
+    main,
+    settings: ["TZ=MST7", "OFFICER_NAME=rita", "OFFICER_PASSWORD=rita password"],
+    scene,
+  )
+}
+
+fn log_in(name: Str) -> Reply {
+  anonymous().post("/login", "name={name}&password={name}+password", :form)
+}
+
+fn rita() -> TestClient { as_user("rita").with_login(log_in("rita")) }
 
 fn enter(body: Str) -> Reply { anonymous().post("/api/cards", body) }
 
@@ -95,5 +107,46 @@ test "a card is found only by its id" {
     expect anonymous().get("/api/cards/1").text_at("error") == "not_found"
     missing = anonymous().get("/cards/1")
     expect missing.status() == 404 and missing.header("content-type").starts_with("text/html")
+  })
+}
+
+test "only the officer sees the desk, between logging in and out" {
+  with_server(() => {
+    id = new_card("Ann", unsafe_rocket())
+    var browser = anonymous().with_cookies()
+    stranger = browser.get("/desk")
+    expect stranger.status() == 401 and stranger.contains(`action="/login"`)
+    expect browser.post("/login", "name=rita&password=a+wrong+guess").contains("password is wrong")
+
+    desk = browser.post("/login", "name=rita&password=rita+password")
+    expect desk.contains("/cards/{id}") and desk.contains("can't fly")
+    _ = browser.post("/logout", "")
+    expect browser.get("/desk").status() == 401
+  })
+}
+
+test "naming a new officer shuts out the last one, until they're named again" {
+  with_server(() => {
+    earlier = rita()
+    kill()
+    start(["OFFICER_NAME=sam", "OFFICER_PASSWORD=sam password"])
+    expect earlier.get("/desk").status() == 401
+    expect log_in("rita").status() == 403 and log_in("sam").status() == 303
+
+    kill()
+    start(["OFFICER_NAME=rita"])
+    expect log_in("rita").status() == 303 and log_in("sam").status() == 403
+  })
+}
+
+test "the desk lists every waiting card, 50 to a page" {
+  with_server(() => {
+    ids = List.filled_by(51, _ => new_card("Ann", safe_rocket()))
+    officer = rita()
+    first = officer.get("/desk").body
+    expect ids.filter(id => first.contains("/cards/{id}")) == ids[..50]
+    cursor = (first.cut_text("/desk?from=").1 else "").cut('\'').0
+    second = officer.get("/desk?from={cursor}").body
+    expect ids.filter(id => second.contains("/cards/{id}")) == ids[50..]
   })
 }

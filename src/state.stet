@@ -17,7 +17,14 @@ pub fn State.enter(edit self, edit tx: Tx, flyer: Name, rocket: Rocket) -> (Text
   (id, card)
 }
 
+// One page of the officer's queue, with each card's id. Ids sort in the order that they were made.
+pub fn State.waiting_cards(self, cursor: Str) -> store.Page<(Text, Card)> {
+  @cards.all().page<(Text, Card)>(cursor, 50, (id, card) => (id, card))
+}
+
 pub State is saved_state.Stored {
+  keeps_members = true
+
   fn rules(before: State, after: State, edit tx: Tx) {
     State { cards } = after  // A new table won't compile until it's listed here.
 

@@ -14,6 +14,7 @@
   .box { clear: both; border: 2px solid; margin: 0.75rem 0; padding: 0.5rem 0.75rem; }
   .box ul { margin: 0.25rem 0; }
   .bad { color: #a01010; }
+  input, select, button { font: inherit; padding: 0.3rem; }
   @media print {
     body { font-size: 11pt; max-width: none; padding: 0; }
   }

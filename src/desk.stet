@@ -1,0 +1,54 @@
+// The officer's page, with the cards that are waiting for a decision.
+import markup
+import server/http { Request, Response }
+import server/verbs { Verbs }
+import ./access { Officer }
+import ./card { Card }
+import ./impulse_class { class_of }
+import ./layout
+import ./state { database }
+
+pub fn add_routes(edit router: http.Router<Text>) { router.read("GET /desk", show) }
+
+data Cursor is http.Query { from: Text = "" }
+
+fn show(_: Officer, request: Request, cursor: Cursor) -> Response {
+  waiting = database.read(request, state => state.waiting_cards(cursor.from))
+  rows = waiting.items.map(((id, card)) => row(id, card))
+  queue: Html = if rows.is_empty() {
+    "<p>No cards are waiting.</p>"
+  } else {
+    """
+      <table>
+      <thead><tr><th>Card</th><th>Flyer</th><th>Rocket</th><th>Class</th><th>Check</th></tr></thead>
+      {rows}
+      </table>
+      """
+  }
+
+  more: Html = if waiting.next is some(next) {
+    "<p><a href='/desk?from={next}'>More cards</a></p>"
+  } else {
+    ""
+  }
+
+  layout.respond(
+    200,
+    "Officer's desk",
+    """
+      <h1>Officer's desk</h1>
+      <h2>Waiting, oldest first</h2>
+      {queue}
+      {more}
+      <form method="post" action="/logout"><p><button>Log out</button></p></form>
+      """,
+  )
+}
+
+fn row(id: Str, card: Card) -> Html {
+  verdict: Html = if card.reasons().is_empty() { "passed" } else { "<b class='bad'>can't fly</b>" }
+  """
+    <tr><td><a href="/cards/{id}">Card {card.number}</a></td><td>{card.flyer}</td>
+    <td>{card.rocket.name}</td><td>{class_of(card.rocket)}</td><td>{verdict}</td></tr>
+    """
+}
