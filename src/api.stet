@@ -4,8 +4,8 @@ import json { Json }
 import server/http { Anyone, Created, Reply, Request, Response }
 import server/rules
 import server/verbs { Verbs }
-import ./access { Flyer }
-import ./card { Card }
+import ./access { Flyer, Officer }
+import ./card { Card, Note }
 import ./impulse_class { class_of }
 import ./rocket { Name, Rocket }
 import ./state { database }
@@ -15,6 +15,8 @@ import ./wording
 pub fn add_routes(edit router: http.Router<Text>) {
   router.write("POST /api/cards", enter)
   router.read("GET /api/cards/:id", show)
+  router.write("POST /api/cards/:id/approve", approve)
+  router.write("POST /api/cards/:id/turn-away", turn_away)
 }
 
 data CardReply is Json {
@@ -27,6 +29,10 @@ data CardReply is Json {
   class: Text,
   reasons: List<Text>,
   timeline: List<EventReply>,
+  status: Text,
+  officer: Text?,
+  decided_at: Moment?,
+  note: Text?,
 }
 
 data EventReply { at_ms: Int, event: Text }
@@ -43,6 +49,10 @@ fn CardReply.new(id: Str, card: Card) -> CardReply {
     reasons: card.reasons().map(wording.reason),
     timeline: timeline.events(card.rocket.stages)
       .map(event => EventReply { at_ms: event.at_ms, event: wording.event(event) }),
+    status: card.status().name,
+    officer: card.decision?.officer,
+    decided_at: card.decision?.at,
+    note: card.note(),
   }
 }
 
@@ -57,4 +67,20 @@ fn enter(_: Flyer, request: Request, new: NewCard) -> Response {
 
 fn show(_: Anyone, id: Str) -> CardReply {
   CardReply(id, error.found(database.state().cards.get(id)))
+}
+
+fn approve(officer: Officer, request: Request, id: Str) -> Response {
+  database.write(
+    request,
+    officer,
+    (state, tx) => http.json_of(200, CardReply(id, state.decide(tx, id, :approved))),
+  )
+}
+
+data TurnAway is Json { note: Note? = none }
+
+fn turn_away(officer: Officer, request: Request, id: Str, given: TurnAway) -> Response {
+  database.write(request, officer, (state, tx) => {
+    http.json_of(200, CardReply(id, state.decide(tx, id, :turned_away(given.note))))
+  })
 }

@@ -1,8 +1,72 @@
-// A flight card: one flyer's request to fly one rocket.
-import ./rocket { Name, Rocket }
+// A flight card: one flyer's request to fly one rocket, and the officer's answer.
+import server/store
+import ./rocket { Name, Rocket, is_line }
 import ./staging { Reason }
 
+pub type Note = Text where is_line(it, 500), "must be one line of 1 to 500 characters"
+
+// A note counts as a reason not to fly, so only a card that's turned away can have one.
+pub type Verdict = approved | turned_away(Note?)
+
+pub data Decision { verdict: Verdict, officer: Text, at: Moment }
+
 // `number` is for people to call out. The id in a card's address is its key in the store.
-pub data Card { number: Int, entered_at: Moment, flyer: Name, rocket: Rocket }
+pub type Card {
+  pub readonly number: Int,
+  pub readonly entered_at: Moment,
+  pub readonly flyer: Name,
+  pub readonly rocket: Rocket,
+  pub readonly decision: Decision? = none,
+}
+  // A card is never marked approved while it lists a reason not to fly. Saved cards are tested
+  // against this as they're read, so a new kind of reason must not apply to earlier approvals.
+  claim if @decision?.verdict is some(:approved) {
+    staging.reasons_not_to_fly(@rocket.stages).is_empty()
+  }
+
+pub Card is store.Row
+
+pub fn Card.new(number: Int, entered_at: Moment, flyer: Name, rocket: Rocket) -> Card {
+  Card { number, entered_at, flyer, rocket }
+}
 
 pub fn Card.reasons(self) -> List<Reason> { staging.reasons_not_to_fly(@rocket.stages) }
+
+// Whether the two differ in nothing but their decisions.
+pub fn Card.has_same_entry(self, other: Card) -> Bool {
+  Card { number, entered_at, flyer, rocket, decision: _ } = other
+  @number == number and @entered_at == entered_at and @flyer == flyer and @rocket == rocket
+}
+
+pub table Status | label: Str {
+  waiting        | "waiting"
+  approved       | "approved"
+  turned_away    | "turned away"
+}
+
+pub fn Card.status(self) -> Status {
+  claim if result is :approved { @reasons().is_empty() and @note() is none }
+
+  match @decision?.verdict {
+    none => :waiting
+    some(:approved) => :approved
+    some(:turned_away(_)) => :turned_away
+  }
+}
+
+pub fn Card.note(self) -> Note? {
+  if @decision?.verdict is some(:turned_away(note)) { note } else { none }
+}
+
+pub type DecisionError = already_decided | cannot_fly
+
+pub fn Card.decide(edit self, decision: Decision) {
+  claim fails
+    == (old @decision is not none
+      or (decision.verdict is :approved and not (old self).reasons().is_empty()))
+  claim if fails { self == old self } else { self == Card { ..old self, decision: some(decision) } }
+
+  if @decision is not none { fail DecisionError.already_decided }
+  if decision.verdict is :approved and not @reasons().is_empty() { fail DecisionError.cannot_fly }
+  @decision = decision
+}

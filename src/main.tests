@@ -1,4 +1,5 @@
 // These tests run the real server on a simulated network, disk and clock.
+import tasks
 import server/scenarios { Reply, TestClient, anonymous, as_user, kill, start }
 import ./rocket { Rocket }
 import ./samples { entry, safe_rocket, unsafe_rocket }
@@ -148,5 +149,45 @@ test "the desk lists every waiting card, 50 to a page" {
     cursor = (first.cut_text("/desk?from=").1 else "").cut('\'').0
     second = officer.get("/desk?from={cursor}").body
     expect ids.filter(id => second.contains("/cards/{id}")) == ids[50..]
+  })
+}
+
+fn status_of(id: Str) -> Text { anonymous().get("/api/cards/{id}").text_at("status") }
+
+test "the officer approves a sound card, and can only turn an unsound one away" {
+  with_server(() => {
+    (sound, unsound, officer) =
+      (new_card("Ann", safe_rocket()), new_card("Bo", unsafe_rocket()), rita())
+    expect officer.post("/api/cards/{sound}/approve", "").text_at("officer") == "rita"
+    expect officer.post("/api/cards/{sound}/turn-away", `{}`).text_at("error") == "already_decided"
+    expect officer.post("/api/cards/{unsound}/approve", "").text_at("error") == "cannot_fly"
+    expect status_of(sound) == "approved" and status_of(unsound) == "waiting"
+
+    expect officer.post("/api/cards/{unsound}/turn-away", `{"note":"Plug it."}`).text_at("note")
+      == "Plug it."
+    expect status_of(unsound) == "turned_away"
+    expect officer.get("/desk").contains("No cards are waiting")
+    expect officer.post("/api/cards/nothing/approve", "").status() == 404
+  })
+}
+
+test "a flyer can't decide a card" {
+  with_server(() => {
+    id = new_card("Ann", safe_rocket())
+    expect anonymous().post("/api/cards/{id}/approve", "").status() == 401
+    expect anonymous().post("/api/cards/{id}/turn-away", `{}`).status() == 401
+    expect status_of(id) == "waiting"
+  })
+}
+
+test "when an approval races with a refusal, the one that was acknowledged stands" {
+  with_server(() => {
+    (id, officer) = (new_card("Ann", safe_rocket()), rita())
+    actions = ["approve", "turn-away"]
+    codes = simulate(
+      only: [],
+      () => tasks.map_index(2, i => officer.post("/api/cards/{id}/{actions[i]}", `{}`).status()),
+    )
+    expect codes == if status_of(id) == "approved" { [200, 409] } else { [409, 200] }
   })
 }

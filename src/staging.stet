@@ -56,6 +56,8 @@ pub fn burns(stages: Stages) -> List<Burn> {
 pub fn reasons_not_to_fly(stages: Stages) -> List<Reason> {
   // A rocket is cleared just when every stage lights, and none does while a motor below it burns.
   claim result.is_empty() == is_safe(stages, burns(stages))
+  claim never panics
+  claim terminates
 
   lit = burns(stages)
   var reasons = List<Reason>(), lower: Size = 0

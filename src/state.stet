@@ -1,25 +1,52 @@
 // The stored data, and the rules that every change to it has to pass.
+import error
 import server/saved_state { Tx }
 import server/store
-import ./card { Card }
+import ./access { officer_role }
+import ./card { Card, Decision, Verdict }
 import ./rocket { Name, Rocket }
 
-pub type State { pub cards: store.Table<Text, Card> = store.Table() }
+pub type State { pub cards: store.Table<Text, Card, store.InMemory, CardIndexes> = store.Table() }
 pub State is store.Tables
 
 pub const database = saved_state.Database<State>.new()
 
+// `waiting` has the undecided cards, by number.
+pub data CardIndexes { waiting: store.Index<Int> }
+
+CardIndexes is store.Indexes<Text, Card> {
+  fn add_keys(edit self, _id: Text, card: Card) {
+    if card.decision is none { @waiting.add(card.number) }
+  }
+}
+
 // Returns the new card and its id. No card is ever removed, so counting them gives a fresh number.
 pub fn State.enter(edit self, edit tx: Tx, flyer: Name, rocket: Rocket) -> (Text, Card) {
   id = tx.new_id()
-  card = Card { number: @cards.size() + 1, entered_at: tx.now, flyer, rocket }
+  card = Card(@cards.size() + 1, tx.now, flyer, rocket)
   @cards.insert(id, card)
   (id, card)
 }
 
-// One page of the officer's queue, with each card's id. Ids sort in the order that they were made.
+// Returns the card as it now is.
+pub fn State.decide(edit self, tx: Tx, id: Str, verdict: Verdict) -> Card {
+  officer = tx.members.get(tx.user_id) else fail error.forbidden()
+  var card = error.found(@cards.get(id))
+  card.decide(Decision { verdict, officer: officer.name, at: tx.now }) catch e {
+    fail match e {
+      :already_decided =>
+        error.conflict("This card has already been decided.", code: "already_decided")
+      :cannot_fly => error.conflict("This card lists a reason not to fly.", code: "cannot_fly")
+    }
+  }
+
+  @cards.put(id, card)
+  card
+}
+
+// One page of the officer's queue, oldest first, with each card's id.
 pub fn State.waiting_cards(self, cursor: Str) -> store.Page<(Text, Card)> {
-  @cards.all().page<(Text, Card)>(cursor, 50, (id, card) => (id, card))
+  @cards.all_by(it => it.waiting).page<(Text, Card)>(cursor, 50, (id, card) => (id, card))
 }
 
 pub State is saved_state.Stored {
@@ -28,9 +55,18 @@ pub State is saved_state.Stored {
   fn rules(before: State, after: State, edit tx: Tx) {
     State { cards } = after  // A new table won't compile until it's listed here.
 
-    tx.guard_rule(
-      "a card is never changed or removed",
-      cards.all_old_rows(before.cards, _ => false),
-    )
+    only_decided = cards.all_changes(before.cards, (_, old_card, new_card) => {
+      was = old_card else return true
+      now = new_card else return false
+      was.decision is none and now.has_same_entry(was)
+    })
+
+    tx.guard_rule("a card is never removed, and changes only by being decided once", only_decided)
+
+    by_officer = cards.all_changes(before.cards, (_, _, new_card) => {
+      new_card?.decision is none or tx.role >= officer_role
+    })
+
+    tx.guard_rule("only the officer decides a card", by_officer)
   }
 }
