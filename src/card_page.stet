@@ -1,9 +1,10 @@
-// The printable flight card.
+// The printable flight card, on which the officer also decides it.
 import error
 import markup
-import server/http { Anyone, Response }
+import server/http { IfSignedIn, Request, Response }
 import server/verbs { Verbs }
-import ./card { Card }
+import ./access { Officer, officer_role }
+import ./card { Card, Note, Verdict }
 import ./club_time { club_zone }
 import ./impulse_class { class_of }
 import ./layout
@@ -12,10 +13,16 @@ import ./state { database }
 import ./timeline
 import ./wording { seconds }
 
-pub fn add_routes(edit router: http.Router<Text>) { router.read("GET /cards/:id", show) }
+pub fn add_routes(edit router: http.Router<Text>) {
+  router.read("GET /cards/:id", show)
+  router.write("POST /cards/:id/approve", approve)
+  router.write("POST /cards/:id/turn-away", turn_away)
+}
 
-fn show(_: Anyone, id: Str) -> Response {
+fn show(visitor: IfSignedIn<Text>, id: Str) -> Response {
   card = error.found(database.state().cards.get(id))
+  is_officer = visitor.caller is some(caller) and caller.role >= officer_role
+  controls: Html = if is_officer and card.decision is none { decision_forms(id, card) } else { "" }
   stages = card.rocket.stages
   var stage_tables = List<Html>()
   for index, stage in stages { stage_tables.push(stage_table(index, stage)) }
@@ -27,11 +34,53 @@ fn show(_: Anyone, id: Str) -> Response {
       <p class="class">Class <b>{class_of(card.rocket)}</b> {card.rocket.total_impulse().with_commas()} mNs</p>
       <h1>Flight card {card.number}: {card.rocket.name}</h1>
       <p>Flyer: <b>{card.flyer}</b><br>Entered {club_time.shown(club_zone(), card.entered_at)}</p>
+      {standing(card)}
       {reasons(card)}
+      {controls}
       {stage_tables}
       {timeline_table(stages)}
       """,
   )
+}
+
+fn approve(officer: Officer, request: Request, id: Str) -> Response {
+  decide(officer, request, id, :approved)
+}
+
+data TurnAway is http.Form { note: Note? }
+
+fn turn_away(officer: Officer, request: Request, id: Str, form: TurnAway) -> Response {
+  decide(officer, request, id, :turned_away(form.note))
+}
+
+fn decide(officer: Officer, request: Request, id: Str, verdict: Verdict) -> Response {
+  database.write(request, officer, (state, tx) => {
+    _ = state.decide(tx, id, verdict)
+    http.redirect("/cards/{id}")
+  })
+}
+
+fn standing(card: Card) -> Html {
+  decision = card.decision
+    else return "<p class='box status'><b>Waiting</b> for the range safety officer.</p>"
+  status = card.status()
+  """
+    <p class="box status {status.name}"><b>{status.label}</b> by {decision.officer},
+    {club_time.shown(club_zone(), decision.at)}. {card.note() else ""}</p>
+    """
+}
+
+fn decision_forms(id: Str, card: Card) -> Html {
+  """
+    <div class="box screen-only">
+    <form method="post" action="/cards/{id}/approve">
+    <p><button disabled={not card.reasons().is_empty()}>Approve</button></p>
+    </form>
+    <form method="post" action="/cards/{id}/turn-away">
+    <p><label>Note <input name="note" maxlength="500"></label> <button>Turn away</button></p>
+    </form>
+    </div>
+    """
 }
 
 fn reasons(card: Card) -> Html {

@@ -191,3 +191,27 @@ test "when an approval races with a refusal, the one that was acknowledged stand
     expect codes == if status_of(id) == "approved" { [200, 409] } else { [409, 200] }
   })
 }
+
+test "the officer decides on the card's page, which then shows the decision" {
+  with_server(() => {
+    (sound, unsound) = (new_card("Ann", safe_rocket()), new_card("Bo", unsafe_rocket()))
+    var browser = anonymous().with_cookies()
+    expect not browser.get("/cards/{sound}").contains("<form")
+    expect browser.post("/cards/{sound}/approve", "").status() == 401
+    expect browser.post("/cards/{sound}/turn-away", "note=").status() == 401
+
+    _ = browser.post("/login", "name=rita&password=rita+password")
+    _ = browser.post_cross_site("/cards/{sound}/approve", "")
+    expect status_of(sound) == "waiting"
+    undecided = browser.get("/cards/{sound}")
+    expect undecided.contains(">Approve</button>") and not undecided.contains("disabled")
+    approved = browser.post("/cards/{sound}/approve", "")
+    expect approved.contains("<b>approved</b> by rita") and not approved.contains("<form")
+
+    expect browser.get("/cards/{unsound}").body.contains("<button disabled")
+    expect browser.post("/cards/{unsound}/approve", "").contains("lists a reason not to fly")
+    refused = browser.post("/cards/{unsound}/turn-away", "note=Plug+the+short+motor.")
+    expect refused.contains("<b>turned away</b> by rita")
+      and refused.contains("Plug the short motor.")
+  })
+}

@@ -13,9 +13,12 @@
   .class b { display: block; font-size: 3rem; line-height: 1; }
   .box { clear: both; border: 2px solid; margin: 0.75rem 0; padding: 0.5rem 0.75rem; }
   .box ul { margin: 0.25rem 0; }
-  .bad { color: #a01010; }
+  .status b { font-size: 1.3rem; text-transform: uppercase; }
+  .approved { color: #0b6020; }
+  .bad, .turned_away { color: #a01010; }
   input, select, button { font: inherit; padding: 0.3rem; }
   @media print {
     body { font-size: 11pt; max-width: none; padding: 0; }
+    .screen-only { display: none; }
   }
 </style>
