@@ -4,6 +4,7 @@ import server/http { Request, Response }
 import server/verbs { Verbs }
 import ./access { Officer }
 import ./card { Card }
+import ./club_time
 import ./impulse_class { class_of }
 import ./layout
 import ./state { database }
@@ -32,6 +33,7 @@ fn show(_: Officer, request: Request, cursor: Cursor) -> Response {
     ""
   }
 
+  today = club_time.today(club_time.club_zone()).text()
   layout.respond(
     200,
     "Officer's desk",
@@ -40,6 +42,10 @@ fn show(_: Officer, request: Request, cursor: Cursor) -> Response {
       <h2>Waiting, oldest first</h2>
       {queue}
       {more}
+      <h2>Launch log</h2>
+      <form action="/log.csv">
+      <label>Day <input type="date" name="date" value="{today}"></label> <button>Download</button>
+      </form>
       <form method="post" action="/logout"><p><button>Log out</button></p></form>
       """,
   )

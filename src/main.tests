@@ -1,6 +1,7 @@
 // These tests run the real server on a simulated network, disk and clock.
+import csv
 import tasks
-import server/scenarios { Reply, TestClient, anonymous, as_user, kill, start }
+import server/scenarios { Reply, TestClient, anonymous, as_user, kill, move_clock, start }
 import ./rocket { Rocket }
 import ./samples { entry, safe_rocket, unsafe_rocket }
 
@@ -213,5 +214,52 @@ test "the officer decides on the card's page, which then shows the decision" {
     refused = browser.post("/cards/{unsound}/turn-away", "note=Plug+the+short+motor.")
     expect refused.contains("<b>turned away</b> by rita")
       and refused.contains("Plug the short motor.")
+  })
+}
+
+data LogRow { card: Int, flyer: Text, decision: Text }
+LogRow is csv.Csv
+
+fn log_rows(officer: TestClient, query: Str = "") -> List<LogRow> {
+  csv.decode<LogRow>(officer.get("/log.csv{query}").body, ',')
+}
+
+test "the log has the decided cards, in the order that they were decided" {
+  with_server(() => {
+    (ann, bo) = (new_card("Ann", safe_rocket()), new_card("=1+1", unsafe_rocket()))
+    _ = new_card("Cy", safe_rocket())
+    officer = rita()
+    _ = officer.post("/api/cards/{bo}/turn-away", `{"note":"Plug it, then \"ask\"."}`)
+    move_clock(1m)
+    _ = officer.post("/api/cards/{ann}/approve", "")
+
+    log = officer.get("/log.csv")
+    expect log.header("content-disposition").contains("launch-log-2027-03-01.csv")
+    expect csv.rows(log.body, ',').map(row => row.join("|")) == [
+      "card|decided_at|flyer|rocket|stages|motors|total_impulse_mns|class|decision|officer|reasons|note",
+      "2|2027-03-01 02:00 MST|'=1+1|Comanche|2|3|15000|D|turned away|rita|"
+        + `Stage 2 ignites at 0.8 s, before stage 1 burns out at 1.9 s.|Plug it, then "ask".`,
+      "1|2027-03-01 02:01 MST|Ann|Comanche|2|3|15000|D|approved|rita||",
+    ]
+
+    expect anonymous().get("/log.csv").status() == 401
+  })
+}
+
+test "a day's log ends at the club's midnight" {
+  with_server(() => {
+    (ann, bo) = (new_card("Ann", safe_rocket()), new_card("Bo", safe_rocket()))
+    move_clock(21h + 58m)
+    _ = rita().post("/api/cards/{ann}/approve", "")
+    expect log_rows(rita()).map(row => row.flyer) == ["Ann"]  // It's already March 2 in UTC.
+    move_clock(2m)
+    officer = rita()
+    _ = officer.post("/api/cards/{bo}/approve", "")
+
+    expect log_rows(officer).map(row => row.flyer) == ["Bo"]
+    expect log_rows(officer, "?date=2027-03-01").map(row => row.flyer) == ["Ann"]
+    expect log_rows(officer, "?date=0000-01-01") == []
+    expect officer.get("/log.csv?date=2027-02-30").status() == 400
+    expect officer.get("/log.csv?date=9999-12-31").status() == 400
   })
 }

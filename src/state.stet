@@ -11,12 +11,15 @@ pub State is store.Tables
 
 pub const database = saved_state.Database<State>.new()
 
-// `waiting` has the undecided cards, by number.
-pub data CardIndexes { waiting: store.Index<Int> }
+// Each card is in one of these: by its number until it's decided, and then by when that was.
+pub data CardIndexes { waiting: store.Index<Int>, decided: store.Index<Moment> }
 
 CardIndexes is store.Indexes<Text, Card> {
   fn add_keys(edit self, _id: Text, card: Card) {
-    if card.decision is none { @waiting.add(card.number) }
+    match card.decision {
+      none => @waiting.add(card.number)
+      some(decision) => @decided.add(decision.at)
+    }
   }
 }
 
@@ -47,6 +50,11 @@ pub fn State.decide(edit self, tx: Tx, id: Str, verdict: Verdict) -> Card {
 // One page of the officer's queue, oldest first, with each card's id.
 pub fn State.waiting_cards(self, cursor: Str) -> store.Page<(Text, Card)> {
   @cards.all_by(it => it.waiting).page<(Text, Card)>(cursor, 50, (id, card) => (id, card))
+}
+
+// In the order that they were decided. `end` isn't included.
+pub fn State.decided_between(self, start: Moment, end: Moment) -> List<Card> {
+  @cards.all_by(it => it.decided).from(start).before(end).values()
 }
 
 pub State is saved_state.Stored {

@@ -33,3 +33,11 @@ test "only the officer decides a card" {
   expect not is_allowed(0, waiting(safe_rocket()), decided(:approved))
   expect not is_allowed(0, none, decided(:approved))
 }
+
+test "a decision at the stroke of midnight is in just the day that begins then" {
+  var state = State {}
+  state.cards.put("id", decided(:approved))
+  midnight = Moment.epoch()
+  expect state.decided_between(midnight - 24h, midnight).size == 0
+  expect state.decided_between(midnight, midnight + 24h).size == 1
+}

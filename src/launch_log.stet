@@ -1,0 +1,66 @@
+// The day's launch log, as a spreadsheet for the club's records.
+import csv
+import error
+import time { Date }
+import zone { Zone }
+import server/http { Request, Response }
+import server/sheets
+import server/verbs { Verbs }
+import ./access { Officer }
+import ./card { Card }
+import ./club_time { club_zone }
+import ./impulse_class { class_of }
+import ./state { database }
+import ./wording
+
+pub fn add_routes(edit router: http.Router<Text>) { router.read("GET /log.csv", download) }
+
+table Column        | format: csv.ColumnFormat {
+  card              | :general
+  decided_at        | :general
+  flyer             | :words
+  rocket            | :words
+  stages            | :general
+  motors            | :general
+  total_impulse_mns | :general
+  class             | :general
+  decision          | :general
+  officer           | :words
+  reasons           | :words
+  note              | :words
+}
+
+data Wanted is http.Query { date: Date? }
+
+fn download(_: Officer, request: Request, wanted: Wanted) -> Response {
+  club = club_zone()
+  day = wanted.date else club_time.today(club)
+  next_day = error.check_field("date", day.plus_days(1), "is too far in the future")
+  database.read(request, state => {
+    var sheet = csv.Writer.for_people(',', Column.all.map(column => column.format))
+    sheet.write_row(Column.all.map<Text>(column => column.name))
+    for card in state.decided_between(club.start_of_day(day), club.start_of_day(next_day)) {
+      sheet.write_row(Column.all.map(column => cell(column, card, club)))
+    }
+
+    sheets.download("launch-log-{day}.csv", sheet)
+  })
+}
+
+fn cell(column: Column, card: Card, club: Zone) -> Text {
+  decision = card.decision else panic("the log has only decided cards")
+  match column {
+    :card => "{card.number}"
+    :decided_at => club_time.shown(club, decision.at)
+    :flyer => card.flyer
+    :rocket => card.rocket.name
+    :stages => "{card.rocket.stages.size}"
+    :motors => "{card.rocket.stages.sum(stage => stage.motors.size)}"
+    :total_impulse_mns => "{card.rocket.total_impulse()}"
+    :class => "{class_of(card.rocket)}"
+    :decision => card.status().label
+    :officer => decision.officer
+    :reasons => card.reasons().map(wording.reason).join(" ")
+    :note => card.note() else ""
+  }
+}
