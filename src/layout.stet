@@ -14,7 +14,7 @@ pub fn respond(status: u16, title: Str, body: Html) -> Response {
     <meta name="viewport" content="width=device-width, initial-scale=1">
     <title>{title}</title>
     {style}
-    <nav class="screen-only"><a href="/desk">Officer's desk</a></nav>
+    <nav class="screen-only"><a href="/">New flight card</a> | <a href="/desk">Officer's desk</a></nav>
     <main>{body}</main>
     </html>
     """)

@@ -13,6 +13,7 @@ import ./access
 import ./api
 import ./card_page
 import ./desk
+import ./entry_form
 import ./launch_log
 import ./layout
 import ./officer
@@ -22,6 +23,7 @@ fn add_routes(edit router: http.Router<Text>) {
   api.add_routes(edit router)
   card_page.add_routes(edit router)
   desk.add_routes(edit router)
+  entry_form.add_routes(edit router)
   launch_log.add_routes(edit router)
   officer.add_routes(edit router)
   router.health("/healthz", () => true)

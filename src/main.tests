@@ -263,3 +263,39 @@ test "a day's log ends at the club's midnight" {
     expect officer.get("/log.csv?date=9999-12-31").status() == 400
   })
 }
+
+const typed_booster = "flyer=Ann&rocket=Comanche&stage=0&name=C6-0&impulse=8800&burn=1.9&delay=0"
+
+const typed_sustainer =
+  "lighter=ejection_charge&stage_delay=&stage=1&name=&impulse=1200&burn=1&delay=P"
+
+test "a flyer builds a rocket on the form, and lands on its card" {
+  with_server(() => {
+    var browser = anonymous().with_cookies()
+    expect browser.get("/").body.count(`name="impulse"`) == 1
+    taller = browser.post("/draft", typed_booster).body
+    expect taller.contains("Stage 2") and taller.contains(`value="C6-0"`)
+    wider = browser.post("/draft", "{typed_booster}&{typed_sustainer}&add_to_stage=0").body
+    expect wider.count(`name="stage" value="0"`) == 2 and wider.count(`name="stage" value="1"`) == 1
+    expect wider.contains("'ejection_charge' selected")
+
+    card = browser.post("/cards", "{typed_booster}&{typed_sustainer}")
+    expect card.contains("Flight card 1") and card.contains("Class <b>C</b> 10,000 mNs")
+    expect card.contains("1.9 s</td><td>Stage 2 ignites") and card.contains("plugged")
+  })
+}
+
+test "a mistake on the form keeps what was typed, and saves nothing" {
+  with_server(() => {
+    again = anonymous().post("/cards", typed_booster.replace("8800", "8.8"), :form)
+    expect again.status() == 400
+      and again.contains("Stage 1, motor 1")
+      and again.contains(`value="8.8"`)
+    for extra in ["stage=0", "burn=1", "lighter=timer", "stage=1&name=&impulse=&burn=&delay="] {
+      expect anonymous().post("/cards", "{typed_booster}&{extra}", :form).status() == 400
+    }
+
+    expect anonymous().post("/draft", "{typed_booster}&add_to_stage=1", :form).status() == 400
+    expect rita().get("/desk").contains("No cards are waiting")
+  })
+}

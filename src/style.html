@@ -17,6 +17,11 @@
   .approved { color: #0b6020; }
   .bad, .turned_away { color: #a01010; }
   input, select, button { font: inherit; padding: 0.3rem; }
+  fieldset { min-width: 0; margin: 0.75rem 0; }
+  fieldset th, fieldset td { padding: 0.2rem; }
+  td input, select { box-sizing: border-box; max-width: 100%; }
+  td input { width: 100%; }
+  .off-screen { position: absolute; left: -100rem; }
   @media print {
     body { font-size: 11pt; max-width: none; padding: 0; }
     .screen-only { display: none; }
