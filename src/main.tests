@@ -1,7 +1,12 @@
 // These tests run the real server on a simulated network, disk and clock.
 import csv
 import tasks
-import server/scenarios { Reply, TestClient, anonymous, as_user, kill, move_clock, start }
+import server/access_test { Customer }
+import server/fakes
+import server/request_search
+import server/scenarios {
+  Reply, TestClient, anonymous, as_user, kill, move_clock, power_loss, set_disk_fault, start,
+}
 import ./rocket { Rocket }
 import ./samples { entry, safe_rocket, unsafe_rocket }
 
@@ -298,4 +303,86 @@ test "a mistake on the form keeps what was typed, and saves nothing" {
     expect anonymous().post("/draft", "{typed_booster}&add_to_stage=1", :form).status() == 400
     expect rita().get("/desk").contains("No cards are waiting")
   })
+}
+
+test "flyers who enter cards at once each get their own, and one who hangs up gets none" {
+  with_server(() => {
+    replies = simulate(only: [], () => tasks.map_index(4, i => {
+      body = entry("Flyer {i}", if i == 1 { unsafe_rocket() } else { safe_rocket() })
+      head = "POST /api/cards HTTP/1.1\r\nhost: localhost\r\nconnection: close\r\n"
+        + "content-type: application/json\r\ncontent-length: {body.size}\r\n\r\n"
+      hangs_up = i == 3
+      sent = if hangs_up { body.first_bytes(40) } else { body }
+      fakes.send_request(8090, head + sent, half_close: hangs_up, read_delay_ms: 0).0
+    }))
+
+    for i, reply in replies[..3] {
+      expect reply.starts_with("HTTP/1.1 201") and reply.contains("Flyer {i}")
+      expect reply.contains(`"reasons":[]`) == (i != 1)
+    }
+
+    expect [1, 2, 3].all(
+      number => replies.count(reply => reply.contains("\"number\":{number},")) == 1
+    )
+    expect rita().get("/desk").body.count("/cards/") == 3
+  })
+}
+
+fn enter_with_key(i: Int) -> Reply {
+  anonymous()
+    .with_header("idempotency-key", "flyer-{i}")
+    .post("/api/cards", entry("Ann", safe_rocket()))
+}
+
+test "whatever fails, an acknowledged card is kept, and a retry doesn't enter it twice" {
+  with_server(() => {
+    for reply in simulate(() => tasks.map_index(2, i => enter_with_key(i))) {
+      if reply.end is :status(201) { expect status_of(reply.text_at("id")) == "waiting" }
+    }
+
+    expect tasks.map_index(2, i => enter_with_key(i).int_at("number")).sorted() == [1, 2]
+  })
+}
+
+test "whatever fails, an acknowledged decision is kept, and is in the log once" {
+  with_server(() => {
+    (id, officer) = (new_card("Ann", safe_rocket()), rita())
+    reply = simulate(() => officer.post("/api/cards/{id}/approve", ""))
+    is_approved = status_of(id) == "approved"
+    if reply.end is :status(200) { expect is_approved }
+
+    expect officer.post("/api/cards/{id}/approve", "").status()
+      == if is_approved { 409 } else { 200 }
+    power_loss()
+    start([])
+    expect log_rows(officer) == [LogRow { card: 1, flyer: "Ann", decision: "approved" }]
+  })
+}
+
+test "a full disk refuses a new card, and the old ones can still be printed" {
+  with_server(() => {
+    id = new_card("Ann", safe_rocket())
+    set_disk_fault(:full)
+    expect enter(entry("Bo", safe_rocket())).status() == 507
+    expect anonymous().get("/cards/{id}").status() == 200
+    set_disk_fault(:ok)
+    expect enter(entry("Bo", safe_rocket())).int_at("number") == 2
+  })
+}
+
+// Takes cards through each route, for the search below to start from.
+fn set_up_launch(name: Str) -> Customer {
+  officer = rita()
+  _ = officer.post("/api/cards/{new_card(name, safe_rocket())}/approve", "")
+  _ = officer.post("/api/cards/{new_card(name, unsafe_rocket())}/turn-away", `{"note":"No."}`)
+  _ = officer.post("/cards/{new_card(name, safe_rocket())}/approve", "", :form)
+  _ = officer.post("/cards/{new_card(name, unsafe_rocket())}/turn-away", "note=No.", :form)
+  _ = officer.post("/draft", "{typed_booster}&{typed_sustainer}", :form)
+  _ = officer.post("/cards", "{typed_booster}&{typed_sustainer}", :form)
+  Customer { people: [officer] }
+}
+
+// This sends thousands of generated requests, and fails on a broken rule, a panic or a 500.
+test "no sequence of requests breaks a rule" (seed: request_search.Seed) {
+  request_search.run(with_server, seed, set_up_launch)
 }
