@@ -1,0 +1,74 @@
+#!/bin/sh
+# Takes the largest rocket through every route of the built server, and across a kill.
+set -e
+export OFFICER_NAME=rita OFFICER_PASSWORD='a long password' TZ=UTC
+
+start() {
+  "$PROGRAM" >>server.log 2>&1 &
+  server=$!
+  curl -fs --retry 30 --retry-delay 1 --retry-connrefused "$URL/healthz" >/dev/null
+}
+
+trap 'code=$?; kill "$server" 2>/dev/null || true; [ $code = 0 ] || tail server.log' EXIT
+
+call() { route=$1; shift; curl -sS --fail-with-body -m 60 -b cookies -c cookies "$@" "$URL$route"; }
+
+# Fails unless the input has the text $1 just $2 times.
+has() {
+  found=$(grep -oF -- "$1" | wc -l)
+  [ "$found" -eq "$2" ] || { echo "expected '$1' $2 times, and found it $found times"; exit 1; }
+}
+
+# Prints $1 copies of $2, with $3 between them.
+repeat() { yes "$2" | head -n "$1" | tr '\n' ' ' | sed "s/ \$//; s/ /$3/g"; }
+
+# Ten stages of 100 motors, with the longest times and names, add up to the very end of class Z.
+name=$(repeat 24 '\ud83d\ude80' '')
+motor='{"name":"'$name'","impulse_mns":83886080,"burn_ms":3600000,"ejection":{"delay_ms":3600000}}'
+motors='"motors":['$(repeat 100 "$motor" ,)']'
+upper=$(repeat 9 '{"ignition":"ejection_charge",'"$motors"'}' ,)
+printf '%s' '{"flyer":"Ann","rocket":{"name":"Big","stages":[{'"$motors"'},'"$upper"']}}' >rocket.json
+
+name=$(repeat 24 %F0%9F%9A%80 '')
+{
+  printf 'flyer=Bo&rocket=Big'
+  for stage in 0 1 2 3 4 5 6 7 8 9; do
+    [ $stage = 0 ] || printf '&lighter=timer&stage_delay=3599.999'
+    repeat 100 "&stage=$stage&name=$name&impulse=83886080&burn=3600.000&delay=3600.000" ''
+  done
+} >rocket.form
+
+start
+first_day=$(date +%F)
+call /draft --data-binary @rocket.form | has 'name="impulse"' 1001
+call /cards -L --data-binary @rocket.form | has ', before stage ' 9
+call /login -d name=rita --data-urlencode "password=$OFFICER_PASSWORD"
+
+for _ in $(seq 50); do
+  call /api/cards --json @rocket.json >card.json
+  sed 's/^{"id":"\([0-9a-f]*\)".*/\1\n/' card.json >>ids
+done
+has '"class":"Z"' 1 <card.json
+
+# Cards this large end a page of the desk early, so follow its links.
+next=/desk
+while [ -n "$next" ]; do
+  call "$next" | tee -a desk.html >page.html
+  next=$(grep -o "/desk?from=[^']*" page.html || true)
+done
+has '/cards/' 51 <desk.html
+
+for id in $(cat ids); do call "/api/cards/$id/approve" -X POST | has '"status":"approved"' 1; done
+
+kill -9 "$server"
+wait "$server" 2>/dev/null || true
+start
+call "/api/cards/$id" | has '"at_ms"' 2020
+call "/cards/$id" | has 'burns out' 1010
+
+# The run may have crossed midnight.
+for day in $(printf '%s\n' "$first_day" "$(date +%F)" | uniq); do call "/log.csv?date=$day"; done >log.csv
+has approved 50 <log.csv
+
+kill "$server"
+wait "$server"
