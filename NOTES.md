@@ -12,3 +12,18 @@
 4. A card is never marked approved while it lists a reason not to fly.
 5. Only the officer decides a card, and neither the design nor the decision changes afterward.
 6. A card or a decision that was acknowledged is never lost, and each decision is in its day's log once.
+
+## Other rules
+- Any sum up to 2,500 mNs is class A. There's no 1/2A or 1/4A.
+- A stage may light at the very instant of the last burnout below it.
+- All of a stage's motors light together.
+- A stage that nothing lights is a reason not to fly. It and the stages above it are left off the timeline, and aren't checked further.
+- A rocket that can't fly still gets a card, which waits until the officer turns it away.
+- A design is refused, with no card, if its sum is past class Z, or it has over 10 stages, over 100 motors in a stage, or a time of over an hour.
+- Names are one line of up to 100 characters, or 24 for a motor. The officer's note may have 500.
+- Anyone who has a card's address can read it. The address can't be guessed, and only the officer can list cards.
+- Cards are numbered from 1, and the numbers carry on from one launch to the next. A card doesn't expire.
+- A card is in the log of the day that it was decided. A waiting card is in no log.
+- In the log, text that a spreadsheet would run or turn into a number has a ' before it.
+- One address may enter 600 cards an hour.
+- The officer's login lasts 24 hours.

@@ -1,3 +1,54 @@
 # Rocket cluster staging check
 
-An HTTP service for a hobby rocketry club's launch. It checks motor clusters and staging, and keeps the flight cards.
+An HTTP service for a hobby rocketry club's launch. A flyer enters a rocket's stages and motors, and gets a printable flight card with its class, a timeline of every ignition and burnout, and any reason that it can't fly. The range safety officer approves or turns away each card, and downloads the day's launch log as CSV.
+
+## Running it
+
+    stet build
+    OFFICER_NAME=rita OFFICER_PASSWORD='a long password' TZ=America/Denver tmp/main
+
+Flyers start at http://127.0.0.1:8080/, and need no account. The officer logs in at http://127.0.0.1:8080/desk.
+
+| Setting | Meaning |
+|-|-|
+| `OFFICER_NAME`, `OFFICER_PASSWORD` | The officer's login. The password is only read the first time that a name is used, so to replace the officer or a lost password, start with a new name. That shuts out the earlier one |
+| `TZ` | The club's time zone, which says when a day's log ends. The default is the machine's |
+| `DATA` | The folder for the data, by default `data` |
+| `HOST`, `PORT` | Where it listens, by default 127.0.0.1 and 8080 |
+| `STET_BEHIND_PROXY`, `HOSTS` | To serve other machines, put a TLS proxy in front, and set these to `https` and the site's name |
+
+## The JSON API
+
+    curl 127.0.0.1:8080/api/cards --json '{"flyer": "Ann", "rocket": {"name": "Comanche", "stages": [
+      {"motors": [{"name": "D12-0", "impulse_mns": 16800, "burn_ms": 1650, "ejection": {"delay_ms": 0}}]},
+      {"ignition": "ejection_charge",
+       "motors": [{"impulse_mns": 8800, "burn_ms": 1900, "ejection": {"delay_ms": 7000}}]}]}}'
+
+Put the reply's `id` in `$ID`. The printable card is at `/cards/$ID`.
+
+    curl 127.0.0.1:8080/api/cards/$ID
+    curl -c tmp/cookies 127.0.0.1:8080/login -d name=rita -d 'password=a long password'
+    curl -b tmp/cookies -X POST 127.0.0.1:8080/api/cards/$ID/approve
+    curl -b tmp/cookies 127.0.0.1:8080/log.csv
+
+- `POST /api/cards/$ID/turn-away` takes `{}` or `{"note": "A fin is loose."}`. A decision gets 409 with the error `cannot_fly` or `already_decided` if it isn't allowed.
+- `/log.csv?date=2027-03-01` is another day's log.
+- Stages go from the bottom up. A motor's `ejection` is `{"delay_ms": N}`, from its own burnout, or `"plugged"`.
+
+| An upper stage's `ignition` | It lights |
+|-|-|
+| `"ejection_charge"` | when the first charge in the stage below fires, and never if all of those motors are plugged |
+| `{"timer_ms": N}` | N ms after liftoff |
+| `{"after_burnout_ms": N}` | N ms after the stage below burns out |
+
+## What's proved, and what's tested
+
+Proved, for every rocket:
+- The class is the letter whose range holds the sum of all the motors' impulse, and a sum on a limit takes the lower letter.
+- Up to the first stage that nothing lights, each stage lights as the table above says, and burns out with its longest-burning motor.
+- The check finds no reason not to fly exactly when every stage lights, and none does before the burnout of any motor below it.
+- No card is approved while the check finds a reason. An undecided card with none can be approved, and any undecided card can be turned away.
+
+Checked at run time, on every change to the data: only the officer decides a card, a card is decided once, and it's never otherwise changed or removed.
+
+Only tested: which stages and times a reason names, the timeline's list of events, reading the form and the JSON, what the pages and the log show, logging in, and that acknowledged cards and decisions survive crashes, power cuts and a full disk.
