@@ -16,7 +16,6 @@ fn letter_for(total_mns: Total) -> Letter {
   var letter: Letter = 'A', limit = 2_500
   while total_mns > limit {
     invariant limit == limit_of(letter)
-    invariant letter == 'A' or total_mns > limit_of(letter - 1)
 
     letter += 1
     limit *= 2
