@@ -1,4 +1,9 @@
 // A flight card: one flyer's request to fly one rocket, and the officer's answer.
+
+// Only this module can make or change a Card, so this line has Card's `where` proved, and not just
+// guarded. A `claim` on the type would prove it too, but it blocks the proofs in `State.rules`.
+must only panic explicitly
+
 import server/store
 import ./rocket { Name, Rocket, is_line }
 import ./staging { Reason }
@@ -20,8 +25,8 @@ pub type Card {
 }
   // A card is never marked approved while it lists a reason not to fly. Saved cards are tested
   // against this as they're read, so a new kind of reason must not apply to earlier approvals.
-  claim if @decision?.verdict is some(:approved) {
-    staging.reasons_not_to_fly(@rocket.stages).is_empty()
+  where if decision?.verdict is some(:approved) {
+    staging.reasons_not_to_fly(rocket.stages).is_empty()
   }
 
 pub Card is store.Row

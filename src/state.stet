@@ -1,4 +1,4 @@
-// The stored data, and the rules that every change to it has to pass.
+// The stored data, and the rules that every change to it is proved to keep.
 import error
 import server/saved_state { Tx }
 import server/store
@@ -69,12 +69,15 @@ pub State is saved_state.Stored {
       was.decision is none and now.has_same_entry(was)
     })
 
-    tx.guard_rule("a card is never removed, and changes only by being decided once", only_decided)
+    kept_only_decided =
+      tx.keeps_rule("a card is never removed, and changes only by being decided once", only_decided)
+    proved require kept_only_decided
 
     by_officer = cards.all_changes(before.cards, (_, _, new_card) => {
       new_card?.decision is none or tx.role >= officer_role
     })
 
-    tx.guard_rule("only the officer decides a card", by_officer)
+    kept_by_officer = tx.keeps_rule("only the officer decides a card", by_officer)
+    proved require kept_by_officer
   }
 }
