@@ -39,6 +39,9 @@ pub fn Card.reasons(self) -> List<Reason> { staging.reasons_not_to_fly(@rocket.s
 
 // Whether the two differ in nothing but their decisions.
 pub fn Card.has_same_entry(self, other: Card) -> Bool {
+  // `State.rules` rests on this, and would still be proved if it let more through.
+  claim result == (Card { ..self, decision: none } == Card { ..other, decision: none })
+
   Card { number, entered_at, flyer, rocket, decision: _ } = other
   @number == number and @entered_at == entered_at and @flyer == flyer and @rocket == rocket
 }

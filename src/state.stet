@@ -79,5 +79,14 @@ pub State is saved_state.Stored {
 
     kept_by_officer = tx.keeps_rule("only the officer decides a card", by_officer)
     proved require kept_by_officer
+
+    // A decision that was dated earlier would change a log that may have been downloaded.
+    dated_now = cards.all_changes(before.cards, (_, _, new_card) => {
+      decision = new_card?.decision else return true
+      decision.at == tx.now
+    })
+
+    kept_dated_now = tx.keeps_rule("a decision is dated when it's made", dated_now)
+    proved require kept_dated_now
   }
 }
