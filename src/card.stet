@@ -54,6 +54,8 @@ pub table Status | label: Str {
 
 pub fn Card.status(self) -> Status {
   claim if result is :approved { @reasons().is_empty() and @note() is none }
+  claim (result is :waiting) == (@decision is none)
+  claim (result is :approved) == (@decision?.verdict is some(:approved))
 
   match @decision?.verdict {
     none => :waiting

@@ -5,6 +5,7 @@ import server/store
 import ./access { officer_role }
 import ./card { Card, Decision, Verdict }
 import ./rocket { Name, Rocket }
+import ./staging
 
 pub type State { pub cards: store.Table<Text, Card, store.InMemory, CardIndexes> = store.Table() }
 pub State is store.Tables
@@ -25,6 +26,10 @@ CardIndexes is store.Indexes<Text, Card> {
 
 // Returns the new card and its id. No card is ever removed, so counting them gives a fresh number.
 pub fn State.enter(edit self, edit tx: Tx, flyer: Name, rocket: Rocket) -> (Text, Card) {
+  // What's saved is what was entered, under an id that no other card has.
+  claim (old @cards).row(result.0) is none and @cards.row(result.0) == result.1
+  claim result.1.flyer == flyer and result.1.rocket == rocket and result.1.decision is none
+
   id = tx.new_id()
   card = Card(@cards.size() + 1, tx.now, flyer, rocket)
   @cards.insert(id, card)
@@ -33,6 +38,18 @@ pub fn State.enter(edit self, edit tx: Tx, flyer: Name, rocket: Rocket) -> (Text
 
 // Returns the card as it now is.
 pub fn State.decide(edit self, tx: Tx, id: Str, verdict: Verdict) -> Card {
+  // The rules would also hold if this refused everything, or saved another verdict.
+  claim succeeds
+    == (tx.members.get(tx.user_id) is not none
+      and (old @cards).row(id) is some(was)
+      and was.decision is none
+      and (verdict is :turned_away(_) or staging.reasons_not_to_fly(was.rocket.stages).is_empty()))
+  claim if succeeds {
+    @cards.row(id) == result and result.decision?.verdict == verdict
+  }
+
+  claim @cards.differs_only_at(old @cards, id)
+
   officer = tx.members.get(tx.user_id) else fail error.forbidden()
   var card = error.found(@cards.get(id))
   card.decide(Decision { verdict, officer: officer.name, at: tx.now }) catch e {
@@ -54,6 +71,15 @@ pub fn State.waiting_cards(self, cursor: Str) -> store.Page<(Text, Card)> {
 
 // In the order that they were decided. `end` isn't included.
 pub fn State.decided_between(self, start: Moment, end: Moment) -> List<Card> {
+  // No decision is left out. That none is extra, repeated or out of order is only tested.
+  claim every id: Text {
+    if @cards.row(id) is some(card)
+        and card.decision is some(decision)
+        and start <= decision.at < end {
+      result.has(card)
+    }
+  }
+
   @cards.all_by(it => it.decided).from(start).before(end).values()
 }
 

@@ -67,3 +67,37 @@ test "a decision at the stroke of midnight is in just the day that begins then" 
   expect state.decided_between(midnight - 24h, midnight).size == 0
   expect state.decided_between(midnight, midnight + 24h).size == 1
 }
+
+// These are a day's edges and its middle. With so few, decisions often tie.
+table Instant   | since_midnight: Duration {
+  just_before   | -1ms
+  midnight      | 0s
+  noon          | 12h
+  last_instant  | 24h - 1ms
+  next_midnight | 24h
+}
+
+type Fates = List<(Instant, Verdict)?> where it.size <= 12
+
+test "each card is in the queue, or once and in order in its day's log" (fates: Fates) {
+  midnight = Moment.epoch() + 48h
+  var state = State {}, queue = List<Int>(), decisions = List<(Moment, Int)>()
+  for index, fate in fates {
+    var card = Card(index + 1, Moment.epoch(), "Ann", safe_rocket())
+    if fate is some((instant, verdict)) {
+      card = with_decision(card, verdict, midnight + instant.since_midnight)
+      decisions.push((midnight + instant.since_midnight, card.number))
+    } else {
+      queue.push(card.number)
+    }
+
+    state.cards.put(card.number.zero_pad(2), card)
+  }
+
+  expect state.waiting_cards("").items.map(((_, card)) => card.number) == queue
+  for start in [midnight - 24h, midnight, midnight + 24h] {
+    that_day = decisions.filter(((at, _)) => start <= at < start + 24h).sorted()
+    expect state.decided_between(start, start + 24h).map(card => card.number)
+      == that_day.map(((_, number)) => number)
+  }
+}
