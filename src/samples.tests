@@ -25,6 +25,37 @@ pub fn safe_rocket() -> Rocket { two_stage(:timer_ms(2_000)) }
 
 pub fn unsafe_rocket() -> Rocket { two_stage(:ejection_charge) }
 
+// A sound rocket with each way to light a stage, and a cluster in an upper one. No two of its
+// numbers are alike, so one that's shown in another's place is noticed.
+pub fn four_stage() -> Rocket {
+  Rocket {
+    name: "Ladder",
+    stages: [
+      Stage {
+        motors: [
+          Motor { name: "E9-P", impulse_mns: 28_500, burn_ms: 3_100, ejection: :plugged },
+          Motor { name: "D12-3", impulse_mns: 16_800, burn_ms: 1_650, ejection: :delay_ms(3_000) },
+        ],
+      },
+      Stage {
+        ignition: :ejection_charge,
+        motors: [
+          Motor { name: "C6-5", impulse_mns: 8_800, burn_ms: 1_900, ejection: :delay_ms(5_000) },
+          Motor { impulse_mns: 4_300, burn_ms: 800, ejection: :plugged },
+        ],
+      },
+      Stage {
+        ignition: :after_burnout_ms(250),
+        motors: [Motor { impulse_mns: 2_400, burn_ms: 700, ejection: :delay_ms(2_000) }],
+      },
+      Stage {
+        ignition: :timer_ms(8_000),
+        motors: [Motor { impulse_mns: 1_200, burn_ms: 400, ejection: :plugged }],
+      },
+    ],
+  }
+}
+
 // The body of a request for a new card.
 pub fn entry(flyer: Str, rocket: Rocket) -> Text {
   json.object().put("flyer", flyer).put("rocket", rocket).finish()
