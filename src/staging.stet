@@ -35,6 +35,8 @@ fn burn_time(motors: Cluster) -> BurnTime {
 // Returns each stage's burn, up to the first stage that nothing lights.
 pub fn burns(stages: Stages) -> List<Burn> {
   claim is_flight_of(stages, result)
+  claim never panics
+  claim terminates
 
   var lit: List<Burn> = [Burn { ignition_ms: 0, burnout_ms: burn_time(stages[0].motors) }]
   for upper in 1..stages.size {
@@ -56,12 +58,22 @@ pub fn burns(stages: Stages) -> List<Burn> {
 pub fn reasons_not_to_fly(stages: Stages) -> List<Reason> {
   // A rocket is cleared just when every stage lights, and none does while a motor below it burns.
   claim result.is_empty() == is_safe(stages, burns(stages))
+
+  // Each reason is true, down to the stages and times that it names, and each fault has a reason.
+  claim every reason in result { is_true_of(reason, stages, burns(stages)) }
+  claim covers_faults(result, stages, burns(stages))
   claim never panics
   claim terminates
 
   lit = burns(stages)
   var reasons = List<Reason>(), lower: Size = 0
   for upper in 1..lit.size {
+    invariant lower < upper and every i in 0..upper { lit[i].burnout_ms <= lit[lower].burnout_ms }
+    invariant every reason in reasons { is_true_of(reason, stages, lit) }
+    invariant every done in 0..upper {
+      if is_early(lit, done) { blames(reasons, done) }
+    }
+
     (ignition_ms, burnout_ms) = (lit[upper].ignition_ms, lit[lower].burnout_ms)
     if ignition_ms < burnout_ms {
       reasons.push(:early(EarlyIgnition { upper, ignition_ms, lower, burnout_ms }))
@@ -125,4 +137,29 @@ spec fn is_safe(stages: [Stage], lit: [Burn]) -> Bool {
       }
     }
   }
+}
+
+spec fn is_true_of(reason: Reason, stages: [Stage], lit: [Burn]) -> Bool {
+  match reason {
+    :never_lit(stage) => stage == lit.size and stage < stages.size
+    :early(early) => early.lower < early.upper < lit.size
+      and early.ignition_ms == lit[early.upper].ignition_ms
+      and early.burnout_ms == lit[early.lower].burnout_ms
+      and early.ignition_ms < early.burnout_ms
+      and every below in lit[..early.upper] { below.burnout_ms <= early.burnout_ms }
+  }
+}
+
+spec fn is_early(lit: [Burn], upper: Int) -> Bool {
+  0 <= upper < lit.size and any lower in 0..upper { lit[upper].ignition_ms < lit[lower].burnout_ms }
+}
+
+spec fn blames(reasons: [Reason], upper: Int) -> Bool {
+  any reason in reasons { reason is :early(early) and early.upper == upper }
+}
+
+spec fn covers_faults(reasons: [Reason], stages: [Stage], lit: [Burn]) -> Bool {
+  (every upper in 0..lit.size {
+    if is_early(lit, upper) { blames(reasons, upper) }
+  }) and (lit.size == stages.size or any reason in reasons { reason is :never_lit(_) })
 }
