@@ -1,5 +1,6 @@
 // These tests run the real server on a simulated network, disk and clock.
 import csv
+import json
 import tasks
 import server/access_test { Customer }
 import server/fakes
@@ -7,8 +8,9 @@ import server/request_search
 import server/scenarios {
   Reply, TestClient, anonymous, as_user, kill, move_clock, power_loss, set_disk_fault, start,
 }
+import ./pages { lines_of }
 import ./rocket { Rocket }
-import ./samples { entry, safe_rocket, unsafe_rocket }
+import ./samples { entry, faulty_rocket, four_stage, safe_rocket, unsafe_rocket }
 
 with scenarios
 
@@ -105,6 +107,103 @@ test "the printed card shows the class, the motors, the timeline and the reasons
 
     safe = anonymous().get("/cards/{new_card("Bo", safe_rocket())}")
     expect safe.contains("found no reason not to fly") and not safe.contains("can't fly")
+  })
+}
+
+const motor_columns = "Motor|Name|Impulse|Burn time|Ejection delay"
+
+test "every line of a printed card is right, with each number under its own heading" {
+  with_server(() => {
+    id = new_card("Ann", four_stage())
+    move_clock(5m)
+    _ = rita().post("/api/cards/{id}/approve", "")
+    expect lines_of(anonymous().get("/cards/{id}").body) == [
+      "Class F 62,000 mNs",
+      "Flight card 1: Ladder",
+      "Flyer: Ann",
+      "Entered 2027-03-01 02:00 MST",
+      "approved by rita, 2027-03-01 02:05 MST.",
+      "The staging check found no reason not to fly.",
+      "Stage 1, lit on the launch pad",
+      motor_columns,
+      "1|E9-P|28,500 mNs|3.1 s|plugged",
+      "2|D12-3|16,800 mNs|1.65 s|3 s",
+      "Stage 2, lit by an ejection charge from the stage below",
+      motor_columns,
+      "1|C6-5|8,800 mNs|1.9 s|5 s",
+      "2||4,300 mNs|0.8 s|plugged",
+      "Stage 3, lit 0.25 s after the stage below burns out",
+      motor_columns,
+      "1||2,400 mNs|0.7 s|2 s",
+      "Stage 4, lit by a timer, 8 s after liftoff",
+      motor_columns,
+      "1||1,200 mNs|0.4 s|plugged",
+      "Timeline",
+      "From liftoff|Event",
+      "0 s|Stage 1 ignites",
+      "1.65 s|Stage 1, motor 2 burns out",
+      "3.1 s|Stage 1, motor 1 burns out",
+      "3.1 s|Stage 1 burns out",
+      "4.65 s|Stage 1, motor 2 fires its ejection charge",
+      "4.65 s|Stage 2 ignites",
+      "5.45 s|Stage 2, motor 2 burns out",
+      "6.55 s|Stage 2, motor 1 burns out",
+      "6.55 s|Stage 2 burns out",
+      "6.8 s|Stage 3 ignites",
+      "7.5 s|Stage 3 burns out",
+      "8 s|Stage 4 ignites",
+      "8.4 s|Stage 4 burns out",
+      "9.5 s|Stage 3, motor 1 fires its ejection charge",
+      "11.55 s|Stage 2, motor 1 fires its ejection charge",
+    ]
+  })
+}
+
+test "the page, the JSON and the log each give all of a rocket's reasons" {
+  with_server(() => {
+    reasons: List<Text> = [
+      "Stage 2 ignites at 1 s, before stage 1 burns out at 5 s.",
+      "Stage 3 ignites at 2.7 s, before stage 1 burns out at 5 s.",
+      "Stage 4 never ignites: it needs an ejection charge, and every motor in stage 3 is plugged.",
+    ]
+
+    (id, officer) = (new_card("Ann", faulty_rocket()), rita())
+    expect lines_of(anonymous().get("/cards/{id}").body)[4..10]
+      == ["Waiting for the range safety officer.", "This rocket can't fly."]
+        + reasons
+        + ["Stage 1, lit on the launch pad"]
+    expect officer.post("/api/cards/{id}/turn-away", `{}`).json_at("reasons")
+      == json.encode(reasons)
+    expect csv.rows(officer.get("/log.csv").body, ',')[1].has(reasons.join(" "))
+  })
+}
+
+test "a card's JSON has the design as it was entered, and who decided it when" {
+  with_server(() => {
+    id = new_card("Ann", four_stage())
+    move_clock(5m)
+    _ = rita().post("/api/cards/{id}/approve", "")
+    card = anonymous().get("/api/cards/{id}")
+    expect json.decode<Rocket>(card.json_at("rocket")) == four_stage()
+    expect card.text_at("id") == id and card.text_at("officer") == "rita"
+    expect card.text_at("entered_at").starts_with("2027-03-01T09:00:")
+    expect card.text_at("decided_at").starts_with("2027-03-01T09:05:")
+  })
+}
+
+test "the desk says which of the waiting rockets can't fly" {
+  with_server(() => {
+    _ = new_card("Ann", four_stage())
+    _ = new_card("Bo", unsafe_rocket())
+    _ = new_card("Cy", safe_rocket())
+    _ = new_card("Di", faulty_rocket())
+    expect lines_of(rita().get("/desk").body).filter(line => line.has('|')) == [
+      "Card|Flyer|Rocket|Class|Check",
+      "Card 1|Ann|Ladder|F|passed",
+      "Card 2|Bo|Comanche|D|can't fly",
+      "Card 3|Cy|Comanche|D|passed",
+      "Card 4|Di|Hasty|D|can't fly",
+    ]
   })
 }
 

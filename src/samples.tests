@@ -56,6 +56,19 @@ pub fn four_stage() -> Rocket {
   }
 }
 
+// Its second and third stages light while the first still burns, and its fourth never lights.
+pub fn faulty_rocket() -> Rocket {
+  Rocket {
+    name: "Hasty",
+    stages: [
+      Stage { motors: [plugged(5_000)] },
+      Stage { ignition: :timer_ms(1_000), motors: [plugged(1_200)] },
+      Stage { ignition: :after_burnout_ms(500), motors: [plugged(900)] },
+      Stage { ignition: :ejection_charge, motors: [plugged(700)] },
+    ],
+  }
+}
+
 // The body of a request for a new card.
 pub fn entry(flyer: Str, rocket: Rocket) -> Text {
   json.object().put("flyer", flyer).put("rocket", rocket).finish()
