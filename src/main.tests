@@ -8,6 +8,7 @@ import server/request_search
 import server/scenarios {
   Reply, TestClient, anonymous, as_user, kill, move_clock, power_loss, set_disk_fault, start,
 }
+import server/two_worlds
 import ./pages { lines_of }
 import ./rocket { Rocket }
 import ./samples { entry, faulty_rocket, four_stage, safe_rocket, unsafe_rocket }
@@ -404,12 +405,16 @@ test "a mistake on the form keeps what was typed, and saves nothing" {
   })
 }
 
+fn post_head(path: Str, body: Str, cookie: Str = "") -> Text {
+  "POST {path} HTTP/1.1\r\nhost: localhost\r\nconnection: close\r\ncookie: {cookie}\r\n"
+    + "content-type: application/json\r\ncontent-length: {body.size}\r\n\r\n"
+}
+
 test "flyers who enter cards at once each get their own, and one who hangs up gets none" {
   with_server(() => {
     replies = simulate(only: [], () => tasks.map_index(4, i => {
       body = entry("Flyer {i}", if i == 1 { unsafe_rocket() } else { safe_rocket() })
-      head = "POST /api/cards HTTP/1.1\r\nhost: localhost\r\nconnection: close\r\n"
-        + "content-type: application/json\r\ncontent-length: {body.size}\r\n\r\n"
+      head = post_head("/api/cards", body)
       hangs_up = i == 3
       sent = if hangs_up { body.first_bytes(40) } else { body }
       fakes.send_request(8090, head + sent, half_close: hangs_up, read_delay_ms: 0).0
@@ -424,6 +429,79 @@ test "flyers who enter cards at once each get their own, and one who hangs up ge
       number => replies.count(reply => reply.contains("\"number\":{number},")) == 1
     )
     expect rita().get("/desk").body.count("/cards/") == 3
+  })
+}
+
+// `two_worlds` gives outsiders each id that a test client has seen, and a card's id is all that it
+// takes to read it. It doesn't see this request or its reply, whose body this returns.
+fn post_unseen(path: Str, body: Str, cookie: Str = "") -> Text {
+  request = post_head(path, body, cookie) + body
+  (reply, _) = fakes.send_request(8090, request, half_close: false, read_delay_ms: 0)
+  expect reply.starts_with("HTTP/1.1 20")
+  reply.cut_text("\r\n\r\n").1 else ""
+}
+
+// Bo does learn that there was a card before his, since his is number 2.
+test "nothing that Bo is sent depends on what's on another's card, or on its decision" {
+  two_worlds.run(with_server, worlds => {
+    (login, bo) = (log_in("rita"), anonymous())
+    _ = worlds.secretly_either(
+      owner: as_user("rita").with_login(login),
+      outsiders: [bo],
+      () => {
+        id = json.parse(post_unseen("/api/cards", entry("Ann", four_stage()))).at("id").text()
+        _ = post_unseen("/api/cards/{id}/approve", "", login.header("set-cookie").cut(';').0)
+        bo.get("/")
+      },
+      () => {
+        _ = post_unseen("/api/cards", entry("Bo", unsafe_rocket()))
+        bo.get("/")
+      },
+    )
+
+    own = bo.post("/api/cards", entry("Bo", safe_rocket())).text_at("id")
+    _ = bo.post("/cards", typed_booster, :form)
+    worlds.also_get(["/cards/{own}", "/api/cards/{own}"])
+  })
+}
+
+test "a card's address isn't in another card, and a near guess at it finds nothing" {
+  with_server(() => {
+    (ann, bo) = (new_card("Ann", safe_rocket()), new_card("Bo", safe_rocket()))
+    route = each("/cards", "/api/cards")
+    own = anonymous().get("{route}/{bo}")
+    expect own.contains("Bo") and not own.contains(ann[14..])
+
+    nothing = anonymous().get("{route}/nothing")
+    for guess in [
+      "1",
+      ann[..14],
+      ann[..31],
+      ann[14..],
+      ann[..14] + bo[14..],
+      bo[..14] + ann[14..],
+    ] {
+      reply = anonymous().get("{route}/{guess}")
+      expect reply.status() == 404 and reply.body == nothing.body
+    }
+  })
+}
+
+// An id's first 14 digits say when it was made. A counter or a clock in the rest would leave some
+// of its digits the same from one card to the next.
+test "the last 18 digits of an address all vary" {
+  with_server(() => {
+    ids = List.filled_by(20, _ => new_card("Ann", safe_rocket()))
+    for digit in 14..32 { expect Set.of(ids.map(id => id[digit])).size >= 4 }
+  })
+}
+
+test "using another flyer's idempotency key doesn't show their card" {
+  with_server(() => {
+    flyer = anonymous().with_header("idempotency-key", "1")
+    ann = flyer.post("/api/cards", entry("Ann", safe_rocket())).text_at("id")
+    reply = flyer.post("/api/cards", entry("Bo", safe_rocket()))
+    expect reply.status() == 409 and not reply.contains(ann) and not reply.contains("Ann")
   })
 }
 

@@ -30,6 +30,9 @@ pub fn State.enter(edit self, edit tx: Tx, flyer: Name, rocket: Rocket) -> (Text
   claim (old @cards).row(result.0) is none and @cards.row(result.0) == result.1
   claim result.1.flyer == flyer and result.1.rocket == rocket and result.1.decision is none
 
+  // The id is the card's only protection, so it comes from the store and not from a counter.
+  claim last Tx.new_id returned made and made == result.0
+
   id = tx.new_id()
   card = Card(@cards.size() + 1, tx.now, flyer, rocket)
   @cards.insert(id, card)
