@@ -8,7 +8,7 @@ import ./access { Flyer, Officer }
 import ./card { Card, Note }
 import ./impulse_class { class_of }
 import ./rocket { Name, Rocket }
-import ./state { database }
+import ./state { State, database }
 import ./timeline
 import ./wording
 
@@ -65,8 +65,11 @@ fn enter(_: Flyer, request: Request, new: NewCard) -> Response {
   })
 }
 
-fn show(_: Anyone, id: Str) -> CardReply {
-  CardReply(id, error.found(database.state().cards.get(id)))
+fn show(_: Anyone, id: Str) -> Response { card_reply(database.state(), id) }
+
+// privacy.stet's proof covers this and not `show`, so put any new logic here.
+pub fn card_reply(state: State, id: Str) -> Response {
+  http.json_of(200, CardReply(id, error.found(state.cards.get(id))))
 }
 
 fn approve(officer: Officer, request: Request, id: Str) -> Response {

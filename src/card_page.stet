@@ -1,6 +1,7 @@
 // The printable flight card, on which the officer also decides it.
 import error
 import markup
+import zone { Zone }
 import server/http { IfSignedIn, Request, Response }
 import server/verbs { Verbs }
 import ./access { Officer, officer_role }
@@ -9,7 +10,7 @@ import ./club_time { club_zone }
 import ./impulse_class { class_of }
 import ./layout
 import ./rocket { Stage, Stages }
-import ./state { database }
+import ./state { State, database }
 import ./timeline
 import ./wording { seconds }
 
@@ -20,8 +21,16 @@ pub fn add_routes(edit router: http.Router<Text>) {
 }
 
 fn show(visitor: IfSignedIn<Text>, id: Str) -> Response {
-  card = error.found(database.state().cards.get(id))
   is_officer = visitor.caller is some(caller) and caller.role >= officer_role
+  card_reply(database.state(), id, is_officer, club_zone())
+}
+
+// privacy.stet's proof covers this and not `show`, so put any new logic here.
+pub fn card_reply(state: State, id: Str, is_officer: Bool, club: Zone) -> Response {
+  page(id, error.found(state.cards.get(id)), is_officer, club)
+}
+
+fn page(id: Str, card: Card, is_officer: Bool, club: Zone) -> Response {
   controls: Html = if is_officer and card.decision is none { decision_forms(id, card) } else { "" }
   stages = card.rocket.stages
   var stage_tables = List<Html>()
@@ -33,8 +42,8 @@ fn show(visitor: IfSignedIn<Text>, id: Str) -> Response {
     """
       <p class="class">Class <b>{class_of(card.rocket)}</b> {card.rocket.total_impulse().with_commas()} mNs</p>
       <h1>Flight card {card.number}: {card.rocket.name}</h1>
-      <p>Flyer: <b>{card.flyer}</b><br>Entered {club_time.shown(club_zone(), card.entered_at)}</p>
-      {standing(card)}
+      <p>Flyer: <b>{card.flyer}</b><br>Entered {club_time.shown(club, card.entered_at)}</p>
+      {standing(card, club)}
       {reasons(card)}
       {controls}
       {stage_tables}
@@ -60,13 +69,13 @@ fn decide(officer: Officer, request: Request, id: Str, verdict: Verdict) -> Resp
   })
 }
 
-fn standing(card: Card) -> Html {
+fn standing(card: Card, club: Zone) -> Html {
   decision = card.decision
     else return "<p class='box status'><b>Waiting</b> for the range safety officer.</p>"
   status = card.status()
   """
     <p class="box status {status.name}"><b>{status.label}</b> by {decision.officer},
-    {club_time.shown(club_zone(), decision.at)}. {card.note() else ""}</p>
+    {club_time.shown(club, decision.at)}. {card.note() else ""}</p>
     """
 }
 

@@ -17,6 +17,7 @@ import ./entry_form
 import ./launch_log
 import ./layout
 import ./officer
+import ./privacy
 import ./state { database }
 
 fn add_routes(edit router: http.Router<Text>) {
