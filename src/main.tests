@@ -6,7 +6,8 @@ import server/access_test { Customer }
 import server/fakes
 import server/request_search
 import server/scenarios {
-  Reply, TestClient, anonymous, as_user, kill, move_clock, power_loss, set_disk_fault, start,
+  Reply, TestClient, anonymous, as_user, kill, move_clock, power_loss, served_routes,
+  set_disk_fault, start, wait,
 }
 import server/two_worlds
 import ./pages { lines_of }
@@ -232,6 +233,56 @@ test "only the officer sees the desk, between logging in and out" {
   })
 }
 
+test "a login ends after 24 hours, however much it's used, and a restart doesn't renew it" {
+  with_server(() => {
+    (id, officer) = (new_card("Ann", safe_rocket()), rita())
+    move_clock(12h)
+    expect officer.get("/desk").status() == 200
+    kill()
+    start([])
+    move_clock(11h + 59m)
+    expect officer.get("/desk").status() == 200
+
+    move_clock(1m)
+    expect officer.get("/desk").status() == 401 and officer.get("/log.csv").status() == 401
+    expect officer.post("/api/cards/{id}/approve", "").status() == 401
+    expect not officer.get("/cards/{id}").contains("<form")
+    expect rita().post("/api/cards/{id}/approve", "").status() == 200
+  })
+}
+
+test "a login that isn't used still lasts the day" {
+  with_server(() => {
+    officer = rita()
+    move_clock(23h + 59m)
+    expect officer.get("/desk").status() == 200
+  })
+}
+
+// A new route that anyone may call has to be added here, and to privacy.stet if it reads cards.
+test "every route needs a login, but for these" {
+  with_server(() => {
+    id = new_card("Ann", safe_rocket())
+    var open = List<Text>()
+    for (method, pattern) in served_routes() {
+      reply = anonymous().call(method, pattern.replace(":id", id), "")
+      if reply.status() != 401 { open.push("{method} {pattern}") }
+    }
+
+    expect open.sorted() == [
+      "GET /",
+      "GET /api/cards/:id",
+      "GET /cards/:id",
+      "GET /healthz",
+      "GET /login",
+      "POST /api/cards",
+      "POST /cards",
+      "POST /draft",
+      "POST /login",
+    ]
+  })
+}
+
 test "naming a new officer shuts out the last one, until they're named again" {
   with_server(() => {
     earlier = rita()
@@ -402,6 +453,35 @@ test "a mistake on the form keeps what was typed, and saves nothing" {
 
     expect anonymous().post("/draft", "{typed_booster}&add_to_stage=1", :form).status() == 400
     expect rita().get("/desk").contains("No cards are waiting")
+  })
+}
+
+fn from_address(address: Str) -> TestClient { anonymous().with_header("x-forwarded-for", address) }
+
+test "one address may enter 600 cards in any hour, by the form and the JSON together" {
+  set_time_limit(120s)
+  with_server(() => {
+    kill()
+    start(["STET_BEHIND_PROXY=http", "HOSTS=127.0.0.1"])
+    (field, body) = (from_address("203.0.113.1"), entry("Ann", safe_rocket()))
+    id = field.post("/api/cards", body).text_at("id")
+    wait(30m)
+    for _ in 1..300 { expect field.post("/api/cards", body).status() == 201 }
+    for _ in 0..300 {
+      expect field.post("/cards", typed_booster, :form).status() == 303
+    }
+
+    expect field.post("/api/cards", body).status() == 429
+    expect field.post("/cards", typed_booster, :form).status() == 429
+    expect field.get("/cards/{id}").status() == 200
+    expect from_address("203.0.113.2").post("/api/cards", body).int_at("number") == 601
+
+    // Only the first card is then an hour old.
+    wait(29m)
+    expect field.post("/api/cards", body).status() == 429
+    wait(1m)
+    expect field.post("/api/cards", body).int_at("number") == 602
+    expect field.post("/api/cards", body).status() == 429
   })
 }
 
