@@ -420,6 +420,18 @@ test "a day's log ends at the club's midnight" {
   })
 }
 
+test "when the clocks go forward, a decision is still in just one day's log" {
+  with_server(() => {
+    kill()
+    start(["TZ=MST7MDT,M3.2.0,M11.1.0"])
+    move_clock(13 * 24h + 21h + 30m)  // March 14 had 23 hours, and ended half an hour ago.
+    officer = rita()
+    _ = officer.post("/api/cards/{new_card("Ann", safe_rocket())}/approve", "")
+    expect log_rows(officer, "?date=2027-03-14") == []
+    expect log_rows(officer, "?date=2027-03-15").map(row => row.flyer) == ["Ann"]
+  })
+}
+
 const typed_booster = "flyer=Ann&rocket=Comanche&stage=0&name=C6-0&impulse=8800&burn=1.9&delay=0"
 
 const typed_sustainer =
@@ -624,6 +636,79 @@ test "a full disk refuses a new card, and the old ones can still be printed" {
     expect anonymous().get("/cards/{id}").status() == 200
     set_disk_fault(:ok)
     expect enter(entry("Bo", safe_rocket())).int_at("number") == 2
+  })
+}
+
+type Pick = Int where 0 <= it <= 2
+data Attempt { card: Pick, approves: Bool, is_officer: Bool, is_on_page: Bool }
+type Action = enter(is_sound: Bool) | decide(Attempt) | next_day | power_cut
+type Actions = List<Action> where it.size <= 12
+
+data ModelCard { id: Text, is_sound: Bool, status: Text = "waiting" }
+
+fn Attempt.send(self, officer: TestClient, id: Str) -> Int {
+  client = if @is_officer { officer } else { anonymous() }
+  path = "/cards/{id}/{if @approves { "approve" } else { "turn-away" }}"
+  reply = if @is_on_page { client.post(path, "", :form) } else { client.post("/api{path}", `{}`) }
+  reply.status()
+}
+
+fn Attempt.expected_status(self, card: ModelCard) -> Int {
+  if not @is_officer { return 401 }
+  if card.status != "waiting" or (@approves and not card.is_sound) { return 409 }
+  if @is_on_page { 303 } else { 200 }
+}
+
+fn model_card(is_sound: Bool) -> ModelCard {
+  ModelCard {
+    id: new_card("Ann", if is_sound { safe_rocket() } else { unsafe_rocket() }),
+    is_sound,
+  }
+}
+
+test "the cards, the desk and each day's log agree with a plain list" (actions: Actions) {
+  set_time_limit(120s)
+  with_server(() => {
+    var cards: List<ModelCard> = [model_card(true), model_card(false)]
+    var logs: List<List<LogRow>> = [[]], officer = rita()
+    for action in actions {
+      match action {
+        :enter(is_sound) => cards.push(model_card(is_sound))
+        :decide(attempt) => {
+          at = max(cards.size - 1 - attempt.card, 0)
+          edit card = cards[at]
+          status = attempt.send(officer, card.id)
+          expect status == attempt.expected_status(card)
+          if status < 400 {
+            card.status = if attempt.approves { "approved" } else { "turned away" }
+            logs[logs.size - 1].push(LogRow { card: at + 1, flyer: "Ann", decision: card.status })
+            move_clock(1s)
+          }
+        }
+        :next_day => {
+          move_clock(24h)
+          logs.push([])
+          officer = rita()
+        }
+        :power_cut => {
+          power_loss()
+          start([])
+        }
+      }
+
+      desk = officer.get("/desk")
+      for card in cards {
+        expect status_of(card.id) == card.status.replace(" ", "_")
+        expect lines_of(anonymous().get("/cards/{card.id}").body)[4]
+          .lower_ascii()
+          .starts_with(card.status)
+        expect desk.contains(card.id) == (card.status == "waiting")
+      }
+
+      for day, rows in logs {
+        expect log_rows(officer, "?date=2027-03-{(day + 1).zero_pad(2)}") == rows
+      }
+    }
   })
 }
 
