@@ -44,6 +44,7 @@ test "a time is never rounded or guessed" {
 
 test "a mistake says where it is" {
   expect mistake(draft => draft.flyer = "").starts_with("Give your name")
+  expect mistake(draft => draft.rocket = " ").starts_with("Give the rocket's name")
   expect mistake(draft => draft.stages = []).contains("at least one motor")
   expect mistake(draft => draft.stages[0].rows[2].impulse = "8.8")
     .starts_with("Stage 1, motor 3: give its impulse")

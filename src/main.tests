@@ -10,7 +10,7 @@ import server/scenarios {
   set_disk_fault, start, wait,
 }
 import server/two_worlds
-import ./pages { lines_of }
+import ./pages { form_body, lines_of }
 import ./rocket { Rocket }
 import ./samples { entry, faulty_rocket, four_stage, safe_rocket, unsafe_rocket }
 
@@ -450,6 +450,34 @@ test "a flyer builds a rocket on the form, and lands on its card" {
     card = browser.post("/cards", "{typed_booster}&{typed_sustainer}")
     expect card.contains("Flight card 1") and card.contains("Class <b>C</b> 10,000 mNs")
     expect card.contains("1.9 s</td><td>Stage 2 ignites") and card.contains("plugged")
+  })
+}
+
+const typed_four_stage: List<Text> = [
+  "flyer=Ann&rocket=Ladder",
+  "stage=0&name=E9-P&impulse=28500&burn=3.1&delay=P",
+  "stage=0&name=D12-3&impulse=16800&burn=1.65&delay=3",
+  "lighter=ejection_charge&stage_delay=",
+  "stage=1&name=C6-5&impulse=8800&burn=1.9&delay=5",
+  "stage=1&name=&impulse=4300&burn=0.8&delay=P",
+  "lighter=after_burnout&stage_delay=0.25",
+  "stage=2&name=&impulse=2400&burn=0.7&delay=2",
+  "lighter=timer&stage_delay=8",
+  "stage=3&name=&impulse=1200&burn=0.4&delay=P",
+]
+
+test "what's typed stays under its own heading on the form, and is the rocket that's checked" {
+  with_server(() => {
+    typed = typed_four_stage.join("&")
+    form = anonymous().post("/draft", "{typed}&add_to_stage=3", :form).body
+    expect form_body(form) == "{typed}&stage=3&name=&impulse=&burn=&delay="
+    expect lines_of(form)
+      .has("Motor|Name (optional)|Impulse (mNs)|Burn time (s)|Ejection delay (s)")
+
+    address = anonymous().post("/cards", form_body(form), :form).header("location")
+    card = anonymous().get("/api{address}")
+    expect card.text_at("flyer") == "Ann"
+    expect json.decode<Rocket>(card.json_at("rocket")) == four_stage()
   })
 }
 

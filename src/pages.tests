@@ -23,5 +23,24 @@ fn tidy(line: Str) -> Text {
   line.trim_prefix("|").split('|').map(cell => cell.words().list().join(" ")).join("|")
 }
 
+// Returns the body that a browser would post from the page's inputs and menus, in their order.
+pub fn form_body(html: Str) -> Text {
+  var fields = List<Text>(), menu = ""
+  for part in html.split('<') {
+    tag = part.cut('>').0.replace("'", "\"")
+    value = attribute(tag, "value").percent_encode()
+    match tag.cut(' ').0 {
+      "input" => fields.push("{attribute(tag, "name")}={value}")
+      "select" => menu = attribute(tag, "name")
+      "option" if tag.contains(" selected") => fields.push("{menu}={value}")
+      else => {}
+    }
+  }
+
+  fields.join("&")
+}
+
+fn attribute(tag: Str, name: Str) -> Text { (tag.cut_text(" {name}=\"").1 else "").cut('"').0 }
+
 expect lines_of("<nav>Menu</nav><main><h1>A <b>b</b></h1><tr><td>1</td>\n<td></td><td>2</td></tr>")
   == ["A b", "1||2"]
