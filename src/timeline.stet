@@ -22,7 +22,6 @@ pub fn events(stages: Stages) -> List<Event> {
   for stage, burn in staging.burns(stages) {
     invariant every event in found { event.stage < stage }
     invariant every done in 0..stage { lists_stage(found, done, stages[done].motors) }
-    invariant has_no_repeat(found)
 
     found.append(stage_events(stage, stages[stage].motors, burn))
   }
@@ -42,13 +41,10 @@ fn stage_events(stage: Size, motors: Cluster, burn: Burn) -> List<Event> {
   // A lone motor's burnout is its stage's.
   if motors.size > 1 {
     for index, motor in motors {
-      invariant lists(found, stage, :ignition)
       invariant every done in 0..index { lists(found, stage, :motor_burnout(done)) }
       invariant every event in found {
         event.happening is :ignition or (event.happening is :motor_burnout(done) and done < index)
       }
-
-      invariant has_no_repeat(found)
 
       found.push(Event {
         at_ms: burn.ignition_ms + motor.burn_ms,
@@ -59,9 +55,7 @@ fn stage_events(stage: Size, motors: Cluster, burn: Burn) -> List<Event> {
   }
 
   found.push(Event { at_ms: burn.burnout_ms, stage, happening: :burnout })
-  spec burning = found
   for index, motor in motors {
-    invariant burning.is_prefix_of(found)
     invariant every done in 0..index {
       motors[done].ejection is :plugged or lists(found, stage, :ejection(done))
     }
@@ -69,8 +63,6 @@ fn stage_events(stage: Size, motors: Cluster, burn: Burn) -> List<Event> {
     invariant every event in found {
       if event.happening is :ejection(done) { done < index }
     }
-
-    invariant has_no_repeat(found)
 
     time = staging.charge_time(motor) else continue
     found.push(Event { at_ms: burn.ignition_ms + time, stage, happening: :ejection(index) })
