@@ -22,8 +22,10 @@
 - A design is refused, with no card, if its sum is past class Z, or it has over 10 stages, over 100 motors in a stage, or a time of over an hour.
 - Names are one line of up to 100 characters, or 24 for a motor. The officer's note may have 500.
 - Anyone who has a card's address can read it. The address can't be guessed, and only the officer can list cards.
+- A card tells its reader nothing of any other, except that its number shows how many came before it.
+- For a day, sending the very same entry again with the same `idempotency-key`, from the same network address, gets the first card and not a new one. Flyers on one field may share an address, so keys should be random.
 - Cards are numbered from 1, and the numbers carry on from one launch to the next. A card doesn't expire.
 - A card is in the log of the day that it was decided. A waiting card is in no log.
 - In the log, text that a spreadsheet would run or turn into a number has a ' before it.
-- One address may enter 600 cards an hour.
-- The officer's login lasts 24 hours.
+- One network address may enter 600 cards in any hour, by the form and the JSON together. A restart clears that count.
+- The officer's login lasts 24 hours, however much or little it's used.

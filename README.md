@@ -47,8 +47,20 @@ Proved, for every rocket:
 - The class is the letter whose range holds the sum of all the motors' impulse, and a sum on a limit takes the lower letter.
 - Up to the first stage that nothing lights, each stage lights as the table above says, and burns out with its longest-burning motor.
 - The check finds no reason not to fly exactly when every stage lights, and none does before the burnout of any motor below it.
-- No card is approved while the check finds a reason. An undecided card with none can be approved, and any undecided card can be turned away.
+- Each reason has the right stages and times. There's one for the first stage that nothing lights, and for each stage below that which lights too soon.
+- For the stages that light, the timeline has every ignition, burnout and ejection charge once, at its true time from liftoff, in order of time, and has nothing else. A lone motor's burnout may be given as just its stage's.
 
-Checked at run time, on every change to the data: only the officer decides a card, a card is decided once, and it's never otherwise changed or removed.
+Those proofs are about values, and not the words that show them. Reading the form and the JSON, the wording, and what goes where on the pages, in the JSON and in the log are only tested. So is the order of events at one instant.
 
-Only tested: which stages and times a reason names, the timeline's list of events, reading the form and the JSON, what the pages and the log show, logging in, and that acknowledged cards and decisions survive crashes, power cuts and a full disk.
+Proved, for every change to the data, including any route that's added later:
+- No card is approved while the check finds a reason.
+- A card is never removed. It changes only by being decided once, and the decision is dated when it's made.
+- Only a caller with the officer's role decides a card. Who has that role, and logging in, are only tested.
+
+These are also checked at run time. They take the store library's word for how it keeps rows, as do these proofs about single functions, whose routes are only tested:
+- Entering a card saves the flyer and the rocket that were given, under a new id that the store makes. That ids look random is only tested.
+- An undecided card with no reason can be approved, any undecided card can be turned away, and that verdict is what's saved.
+- Looking up the decisions between two times misses none. That a log has each just once, in order, with none from another day, and ends at the club's midnight, is only tested.
+- Adding, changing or removing one card makes no difference to the page, the JSON or the refusal at any other address. This says nothing of timing, and a card's number does show how many came before it. That no other route gives a flyer anything from another's card is only tested.
+
+Also only tested: that acknowledged cards and decisions survive crashes, power cuts and a full disk, the cards' numbers, the desk's queue, which routes need a login, the limit of 600 cards an hour, and the end of a login after 24 hours.
