@@ -11,8 +11,8 @@ import server/scenarios {
 }
 import server/two_worlds
 import ./pages { form_body, lines_of }
-import ./rocket { Rocket }
-import ./samples { entry, faulty_rocket, four_stage, safe_rocket, unsafe_rocket }
+import ./rocket { Rocket, Stage, Stages }
+import ./samples { entry, faulty_rocket, four_stage, plugged, safe_rocket, unsafe_rocket }
 
 with scenarios
 
@@ -90,6 +90,33 @@ test "a card has the flight's timeline" {
     card = enter(entry("Ann", safe_rocket()))
     expect card.int_at("timeline.size") == 9
     expect card.json_at("timeline.6") == `{"at_ms":2000,"event":"Stage 2 ignites"}`
+  })
+}
+
+test "a timer still lights its stage when the stage below never lights" {
+  with_server(() => {
+    stages: Stages = [
+      Stage { motors: [plugged(2_000)] },
+      Stage { ignition: :ejection_charge, motors: [plugged(1_000)] },
+      Stage { ignition: :timer_ms(500), motors: [plugged(1_200)] },
+    ]
+
+    lines =
+      lines_of(anonymous().get("/cards/{new_card("Ann", Rocket { name: "Gap", stages })}").body)
+    expect lines[5..9] == [
+      "This rocket can't fly.",
+      "Stage 2 never ignites: it needs an ejection charge, and every motor in stage 1 is plugged.",
+      "Stage 3 ignites at 0.5 s, before stage 1 burns out at 2 s.",
+      "Stage 1, lit on the launch pad",
+    ]
+
+    expect lines.last_items(5) == [
+      "From liftoff|Event",
+      "0 s|Stage 1 ignites",
+      "0.5 s|Stage 3 ignites",
+      "1.7 s|Stage 3 burns out",
+      "2 s|Stage 1 burns out",
+    ]
   })
 }
 
