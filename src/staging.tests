@@ -1,5 +1,6 @@
 import ./rocket { Ignition }
 import ./samples { motor, plugged, two_stage }
+import ./timeline
 
 fn early(upper: Size, ignition_ms: Int, lower: Size, burnout_ms: Int) -> Reason {
   :early(EarlyIgnition { upper, ignition_ms, lower, burnout_ms })
@@ -44,10 +45,9 @@ test "a stage waits for every stage below it, and not just the next" {
   expect reasons_not_to_fly(stages) == [early(1, 1_000, 0, 5_000), early(2, 2_500, 0, 5_000)]
 }
 
-// Flies the rocket a millisecond at a time. Returns the stages that lit while a motor below them
-// had yet to burn out, and whether every stage lit.
-fn fly(stages: [Stage]) -> (List<Int>, Bool) {
-  var lit_at = List<Int?>.filled(stages.size, none), too_soon = List<Int>()
+// Flies the rocket a millisecond at a time. Returns when each stage lit, if it did.
+fn fly(stages: [Stage]) -> List<Int?> {
+  var lit_at = List<Int?>.filled(stages.size, none)
   lit_at[0] = 0
   for now in 0..40 {
     for upper in 1..stages.size {
@@ -64,16 +64,19 @@ fn fly(stages: [Stage]) -> (List<Int>, Bool) {
     }
   }
 
-  for upper in 1..stages.size {
-    now = lit_at[upper] else return (too_soon, false)
-    for lower in 0..upper {
-      if lit_at[lower] is some(at) and stages[lower].motors.any(m => now < at + m.burn_ms) {
-        too_soon.push_unique(upper)
-      }
+  lit_at
+}
+
+// Whether the stage lit while a motor below it had yet to burn out.
+fn lit_too_soon(stages: [Stage], lit_at: [Int?], upper: Int) -> Bool {
+  now = lit_at[upper] else return false
+  for lower in 0..upper {
+    if lit_at[lower] is some(at) and stages[lower].motors.any(m => now < at + m.burn_ms) {
+      return true
     }
   }
 
-  (too_soon, true)
+  false
 }
 
 // Small times make ties common.
@@ -90,7 +93,10 @@ fn cluster(small: SmallCluster) -> Cluster {
   })
 }
 
-test "the reasons agree with a simulated flight" (first: SmallCluster, upper_stages: UpperStages) {
+test "the timeline and the reasons match a simulated flight" (
+  first: SmallCluster,
+  upper_stages: UpperStages,
+) {
   var stages: List<Stage> = [Stage { motors: cluster(first) }]
   for (lighter, time, motors) in upper_stages {
     ignition: Ignition = match lighter {
@@ -102,12 +108,18 @@ test "the reasons agree with a simulated flight" (first: SmallCluster, upper_sta
     stages.push(Stage { ignition, motors: cluster(motors) })
   }
 
-  reasons = reasons_not_to_fly(stages)
-  too_soon = reasons.filter_map(reason => if reason is :early(found) {
-    some(Int(found.upper))
-  } else {
-    none
-  })
+  (lit_at, reasons, events) = (fly(stages), reasons_not_to_fly(stages), timeline.events(stages))
+  for stage, time in lit_at {
+    ignition = events.first_where(event => event.stage == stage and event.happening is :ignition)
+    expect ignition?.at_ms == time
+    expect reasons.count(reason => reason is :early(found) and found.upper == stage)
+      == if lit_too_soon(stages, lit_at, stage) { 1 } else { 0 }
 
-  expect (too_soon, not reasons.any(reason => reason is :never_lit(_))) == fly(stages)
+    // If the stage below lit and this one didn't, the fault is this one's own.
+    if time is none and lit_at[stage - 1] is not none {
+      expect reasons.count(reason => reason == :never_lit(stage)) == 1
+    }
+
+    if time is not none { expect not reasons.has(:never_lit(stage)) }
+  }
 }

@@ -18,6 +18,13 @@ pub fn events(stages: Stages) -> List<Event> {
   claim has_no_repeat(result)
   claim every i in 1..result.size { result[i - 1].at_ms <= result[i].at_ms }
 
+  // A timer runs whatever happens below it. This doesn't rest on `staging.burns`.
+  claim every index, stage in stages {
+    if stage.ignition is :timer_ms(time) {
+      result.has(Event { at_ms: time, stage: index, happening: :ignition })
+    }
+  }
+
   var found = List<Event>()
   for stage, burn in staging.burns(stages) {
     invariant every event in found { event.stage < stage }
