@@ -17,7 +17,7 @@
 - Any sum up to 2,500 mNs is class A. There's no 1/2A or 1/4A.
 - A stage may light at the very instant of the last burnout below it.
 - All of a stage's motors light together.
-- A stage that nothing lights is a reason not to fly. It and the stages above it are left off the timeline, and aren't checked further.
+- A stage that nothing lights is a reason not to fly. It's left off the timeline, and so is a stage that waits on its burnout or its charge. A timer still lights a stage above it.
 - A rocket that can't fly still gets a card, which waits until the officer turns it away.
 - A design is refused, with no card, if its sum is past class Z, or it has over 10 stages, over 100 motors in a stage, or a time of over an hour.
 - Names are one line of up to 100 characters, or 24 for a motor. The officer's note may have 500.

@@ -38,16 +38,16 @@ Put the reply's `id` in `$ID`. The printable card is at `/cards/$ID`.
 | An upper stage's `ignition` | It lights |
 |-|-|
 | `"ejection_charge"` | when the first charge in the stage below fires, and never if all of those motors are plugged |
-| `{"timer_ms": N}` | N ms after liftoff |
+| `{"timer_ms": N}` | N ms after liftoff, even if the stage below never lights |
 | `{"after_burnout_ms": N}` | N ms after the stage below burns out |
 
 ## What's proved, and what's tested
 
 Proved, for every rocket:
 - The class is the letter whose range holds the sum of all the motors' impulse, and a sum on a limit takes the lower letter.
-- Up to the first stage that nothing lights, each stage lights as the table above says, and burns out with its longest-burning motor.
+- Each stage lights as the table above says, and burns out with its longest-burning motor.
 - The check finds no reason not to fly exactly when every stage lights, and none does before the burnout of any motor below it.
-- Each reason has the right stages and times. None is missing for the first stage that nothing lights, or for an early stage below it.
+- Each reason has the right stages and times. There's one for every stage that lights early, and for every stage that needs a charge from plugged motors.
 - For the stages that light, the timeline has every ignition, burnout and ejection charge once, at its true time from liftoff, in order of time, and has nothing else. A lone motor's burnout may be given as just its stage's.
 
 Those proofs are about values, and not the words that show them. Reading the form and the JSON, the wording, and what goes where on the pages, in the JSON and in the log are only tested. So is the order of events at one instant.

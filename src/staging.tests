@@ -35,6 +35,18 @@ test "plugged motors can't light a stage" {
   expect reasons_not_to_fly(stages) == [:never_lit(1)]
 }
 
+test "each stage that lacks a charge is named, but not one that only waits on an unlit stage" {
+  stages: Stages = [
+    Stage { motors: [plugged(800)] },
+    Stage { ignition: :ejection_charge, motors: [motor(800, 0)] },
+    Stage { ignition: :ejection_charge, motors: [plugged(800)] },
+    Stage { ignition: :after_burnout_ms(0), motors: [plugged(800)] },
+    Stage { ignition: :ejection_charge, motors: [plugged(800)] },
+  ]
+
+  expect reasons_not_to_fly(stages) == [:never_lit(1), :never_lit(4)]
+}
+
 test "a stage waits for every stage below it, and not just the next" {
   stages: Stages = [
     Stage { motors: [plugged(5_000)] },

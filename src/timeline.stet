@@ -9,12 +9,17 @@ pub data Event { at_ms: Int, stage: Size, happening: Happening }
 
 pub fn events(stages: Stages) -> List<Event> {
   // Each event happens when it's said to, none is left out or repeated, and they're in order.
-  spec lit = staging.burns(stages)
+  spec flight = staging.burns(stages)
   claim every event in result {
-    event.stage < lit.size and happens_in(event, stages[event.stage].motors, lit[event.stage])
+    event.stage < stages.size
+      and flight[event.stage] is some(burn)
+      and happens_in(event, stages[event.stage].motors, burn)
   }
 
-  claim every stage in 0..lit.size { lists_stage(result, stage, stages[stage].motors) }
+  claim every stage in 0..stages.size {
+    flight[stage] is none or lists_stage(result, stage, stages[stage].motors)
+  }
+
   claim has_no_repeat(result)
   claim every i in 1..result.size { result[i - 1].at_ms <= result[i].at_ms }
 
@@ -28,9 +33,11 @@ pub fn events(stages: Stages) -> List<Event> {
   var found = List<Event>()
   for stage, burn in staging.burns(stages) {
     invariant every event in found { event.stage < stage }
-    invariant every done in 0..stage { lists_stage(found, done, stages[done].motors) }
+    invariant every done in 0..stage {
+      flight[done] is none or lists_stage(found, done, stages[done].motors)
+    }
 
-    found.append(stage_events(stage, stages[stage].motors, burn))
+    found.append(stage_events(stage, stages[stage].motors, burn else continue))
   }
 
   // The sort is stable, so at one instant a burnout or a charge comes before what it lights.
