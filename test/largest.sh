@@ -9,6 +9,12 @@ start() {
   curl -fs --retry 30 --retry-delay 1 --retry-connrefused "$URL/healthz" >/dev/null
 }
 
+restart() {
+  kill -9 "$server"
+  wait "$server" 2>/dev/null || true
+  start
+}
+
 trap 'code=$?; kill "$server" 2>/dev/null || true; [ $code = 0 ] || tail server.log' EXIT
 
 call() { route=$1; shift; curl -sS --fail-with-body -m 60 -b cookies -c cookies "$@" "$URL$route"; }
@@ -60,15 +66,22 @@ has '/cards/' 51 <desk.html
 
 for id in $(cat ids); do call "/api/cards/$id/approve" -X POST | has '"status":"approved"' 1; done
 
-kill -9 "$server"
-wait "$server" 2>/dev/null || true
-start
+restart
 call "/api/cards/$id" | has '"at_ms"' 2020
 call "/cards/$id" | has 'burns out' 1010
+
+# Together these cards are larger than one request's memory. A restart clears the hourly limit.
+at_once='--parallel --parallel-immediate --parallel-max 8 --no-progress-meter'
+for _ in 1 2 3; do
+  call '/cards?n=[1-600]' $at_once --data-binary @rocket.form -w 'url=%{redirect_url}/turn-away\n' >urls
+  curl -sS --fail --fail-early $at_once -m 60 -b cookies -d note= --config urls
+  restart
+done
 
 # The run may have crossed midnight.
 for day in $(printf '%s\n' "$first_day" "$(date +%F)" | uniq); do call "/log.csv?date=$day"; done >log.csv
 has approved 50 <log.csv
+has 'turned away' 1800 <log.csv
 
 kill "$server"
 wait "$server"
