@@ -10,7 +10,7 @@ import ./access { Officer }
 import ./card { Card }
 import ./club_time { club_zone }
 import ./impulse_class { class_of }
-import ./state { database }
+import ./state { State, database }
 import ./wording
 
 pub fn add_routes(edit router: http.Router<Text>) { router.read("GET /log.csv", download) }
@@ -36,15 +36,21 @@ fn download(_: Officer, request: Request, wanted: Wanted) -> Response {
   club = club_zone()
   day = wanted.date else club_time.today(club)
   next_day = error.check_field("date", day.plus_days(1), "is too far in the future")
-  database.read(request, state => {
-    var sheet = csv.Writer.for_people(',', Column.all.map(column => column.format))
-    sheet.write_row(Column.all.map<Text>(column => column.name))
-    for card in state.decided_between(club.start_of_day(day), club.start_of_day(next_day)) {
-      sheet.write_row(Column.all.map(column => cell(column, card, club)))
-    }
+  (start, end) = (club.start_of_day(day), club.start_of_day(next_day))
+  database.read(
+    request,
+    state => sheets.download("launch-log-{day}.csv", sheet_of(state, start, end, club)),
+  )
+}
 
-    sheets.download("launch-log-{day}.csv", sheet)
-  })
+fn sheet_of(state: State, start: Moment, end: Moment, club: Zone) -> csv.Writer {
+  var sheet = csv.Writer.for_people(',', Column.all.map(column => column.format))
+  sheet.write_row(Column.all.map<Text>(column => column.name))
+  for card in state.decided_between(start, end) {
+    sheet.write_row(Column.all.map(column => cell(column, card, club)))
+  }
+
+  sheet
 }
 
 fn cell(column: Column, card: Card, club: Zone) -> Text {

@@ -69,6 +69,18 @@ pub fn faulty_rocket() -> Rocket {
   }
 }
 
+// A sound rocket of this size, with the longest name on each motor.
+pub fn sized_rocket(height: Size, width: Size) -> Rocket {
+  motors = List.filled(width, Motor { ..plugged(800), name: "🚀".repeat(24) })
+  Rocket {
+    name: "Big",
+    stages: List.filled_by(height, index => Stage {
+      ignition: if index == 0 { :launch_pad } else { :after_burnout_ms(0) },
+      motors,
+    }),
+  }
+}
+
 // The body of a request for a new card.
 pub fn entry(flyer: Str, rocket: Rocket) -> Text {
   json.object().put("flyer", flyer).put("rocket", rocket).finish()

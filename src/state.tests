@@ -1,7 +1,7 @@
 // These tests break each rule in `State.rules` on purpose. The routes never do, so nothing else
 // would notice if a rule were weakened.
 import ./card { Note }
-import ./samples { safe_rocket, two_stage, unsafe_rocket }
+import ./samples { safe_rocket, sized_rocket, two_stage, unsafe_rocket }
 
 fn waiting(rocket: Rocket) -> Card { Card(1, Moment.epoch(), "Ann", rocket) }
 
@@ -100,4 +100,11 @@ test "each card is in the queue, or once and in order in its day's log" (fates: 
     expect state.decided_between(start, start + 24h).map(card => card.number)
       == that_day.map(((_, number)) => number)
   }
+}
+
+test "a page of the queue has 50 cards, whatever the size of their rockets" {
+  var state = State {}
+  card = waiting(sized_rocket(each(1, 10), each(1, 10, 100)))
+  for index in 0..51 { state.cards.put("{index}", card) }
+  expect state.waiting_cards("").items.size == 50
 }
