@@ -60,7 +60,7 @@ Proved, for every change to the data, including any route that's added later:
 These are also checked at run time. They take the store library's word for how it keeps rows, as do these proofs about single functions, whose routes are only tested:
 - Entering a card saves the flyer and the rocket that were given, under a new id that the store makes. That ids look random is only tested.
 - An undecided card with no reason can be approved, any undecided card can be turned away, and that verdict is what's saved.
-- Looking up the decisions between two times misses none. That a log has each just once, in order, with none from another day, and ends at the club's midnight, is only tested.
+- Looking up the decisions between two times finds all of them and no others, in order of time. That a log has each just once, and ends at the club's midnight, is only tested.
 - Adding, changing or removing one card makes no difference to the page, the JSON or the refusal at any other address. This says nothing of timing, and a card's number does show how many came before it. That no other route gives a flyer anything from another's card is only tested.
 
 Also only tested: that acknowledged cards and decisions survive crashes, power cuts and a full disk, the cards' numbers, the desk's queue, which routes need a login, the limit of 600 cards an hour, and the end of a login after 24 hours.

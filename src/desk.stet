@@ -14,8 +14,11 @@ pub fn add_routes(edit router: http.Router<Text>) { router.read("GET /desk", sho
 data Cursor is http.Query { from: Text = "" }
 
 fn show(_: Officer, request: Request, cursor: Cursor) -> Response {
-  waiting = database.read(request, state => state.waiting_cards(cursor.from))
-  rows = waiting.items.map(((id, card)) => row(id, card))
+  (rows, next_cursor) = database.read(request, state => {
+    waiting = state.waiting_ids(cursor.from)
+    (waiting.items.map(id => row(id, state.listed_card(id))), waiting.next)
+  })
+
   queue: Html = if rows.is_empty() {
     "<p>No cards are waiting.</p>"
   } else {
@@ -27,7 +30,7 @@ fn show(_: Officer, request: Request, cursor: Cursor) -> Response {
       """
   }
 
-  more: Html = if waiting.next is some(next) {
+  more: Html = if next_cursor is some(next) {
     "<p><a href='/desk?from={next}'>More cards</a></p>"
   } else {
     ""

@@ -46,7 +46,8 @@ fn download(_: Officer, request: Request, wanted: Wanted) -> Response {
 fn sheet_of(state: State, start: Moment, end: Moment, club: Zone) -> csv.Writer {
   var sheet = csv.Writer.for_people(',', Column.all.map(column => column.format))
   sheet.write_row(Column.all.map<Text>(column => column.name))
-  for card in state.decided_between(start, end) {
+  for id in state.ids_decided_between(start, end) {
+    card = state.listed_card(id)
     sheet.write_row(Column.all.map(column => cell(column, card, club)))
   }
 

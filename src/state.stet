@@ -67,24 +67,39 @@ pub fn State.decide(edit self, tx: Tx, id: Str, verdict: Verdict) -> Card {
   card
 }
 
-// One page of the officer's queue, oldest first, with each card's id.
-pub fn State.waiting_cards(self, cursor: Str) -> store.Page<(Text, Card)> {
-  @cards.all_by(it => it.waiting).page<(Text, Card)>(cursor, 50, (id, card) => (id, card))
+// The two lists below hold ids, since a card may be 200 KB. Fetch their cards one at a time.
+pub fn State.listed_card(self, id: Str) -> Card {
+  @cards.get(id) else panic("the id came from one of this state's lists")
 }
 
-// In the order that they were decided. `end` isn't included.
-pub fn State.decided_between(self, start: Moment, end: Moment) -> List<Card> {
-  // No decision is left out. That none is extra, repeated or out of order is only tested.
+// One page of the officer's queue, oldest first.
+pub fn State.waiting_ids(self, cursor: Str) -> store.Page<Text> {
+  @cards.all_by(it => it.waiting).page<Text>(cursor, 50, (id, _) => id)
+}
+
+// `end` isn't included.
+pub fn State.ids_decided_between(self, start: Moment, end: Moment) -> List<Text> {
+  // It has just the cards that were decided then, in that order. That none is repeated is only
+  // tested.
   claim every id: Text {
     if @cards.row(id) is some(card)
         and card.decision is some(decision)
         and start <= decision.at < end {
-      result.has(card)
+      result.has(id)
     }
   }
 
-  @cards.all_by(it => it.decided).from(start).before(end).values()
+  claim every id in result { @decided_at(id) is some(at) and start <= at < end }
+  claim every i in 1..result.size {
+    if @decided_at(result[i - 1]) is some(earlier) and @decided_at(result[i]) is some(later) {
+      earlier <= later
+    }
+  }
+
+  @cards.all_by(it => it.decided).from(start).before(end).keys()
 }
+
+spec fn State.decided_at(self, id: Text) -> Moment? { @cards.row(id)?.decision?.at }
 
 pub State is saved_state.Stored {
   keeps_members = true

@@ -64,8 +64,8 @@ test "a decision at the stroke of midnight is in just the day that begins then" 
   var state = State {}
   state.cards.put("id", decided(:approved))
   midnight = Moment.epoch()
-  expect state.decided_between(midnight - 24h, midnight).size == 0
-  expect state.decided_between(midnight, midnight + 24h).size == 1
+  expect state.ids_decided_between(midnight - 24h, midnight).size == 0
+  expect state.ids_decided_between(midnight, midnight + 24h).size == 1
 }
 
 // These are a day's edges and its middle. With so few, decisions often tie.
@@ -94,10 +94,10 @@ test "each card is in the queue, or once and in order in its day's log" (fates: 
     state.cards.put(card.number.zero_pad(2), card)
   }
 
-  expect state.waiting_cards("").items.map(((_, card)) => card.number) == queue
+  expect state.waiting_ids("").items.map(id => state.listed_card(id).number) == queue
   for start in [midnight - 24h, midnight, midnight + 24h] {
     that_day = decisions.filter(((at, _)) => start <= at < start + 24h).sorted()
-    expect state.decided_between(start, start + 24h).map(card => card.number)
+    expect state.ids_decided_between(start, start + 24h).map(id => state.listed_card(id).number)
       == that_day.map(((_, number)) => number)
   }
 }
@@ -106,5 +106,5 @@ test "a page of the queue has 50 cards, whatever the size of their rockets" {
   var state = State {}
   card = waiting(sized_rocket(each(1, 10), each(1, 10, 100)))
   for index in 0..51 { state.cards.put("{index}", card) }
-  expect state.waiting_cards("").items.size == 50
+  expect state.waiting_ids("").items.size == 50
 }

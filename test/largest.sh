@@ -56,7 +56,7 @@ for _ in $(seq 50); do
 done
 has '"class":"Z"' 1 <card.json
 
-# Cards this large end a page of the desk early, so follow its links.
+# The desk has 50 cards to a page, so follow its links.
 next=/desk
 while [ -n "$next" ]; do
   call "$next" | tee -a desk.html >page.html
