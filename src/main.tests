@@ -400,6 +400,25 @@ test "the officer decides on the card's page, which then shows the decision" {
   })
 }
 
+test "a note that's only spaces is no note, and spaces around one are dropped" {
+  with_server(() => {
+    (id, officer) = (new_card("Ann", safe_rocket()), rita())
+    (space, note) = (each(" ", "\t", "\u{a0}", "\u{3000} "), each("", "A fin is loose."))
+    typed = (space + note + space).percent_encode()
+    expect officer.post("/cards/{id}/turn-away", "note={typed}", :form).status() == 303
+    expect csv.rows(officer.get("/log.csv").body, ',')[1].last() == note
+  })
+}
+
+test "a note that's too long is refused, and the card still waits" {
+  with_server(() => {
+    id = new_card("Ann", safe_rocket())
+    refusal = rita().post("/cards/{id}/turn-away", "note={"x".repeat(501)}", :form)
+    expect refusal.status() == 400 and refusal.contains("500 characters")
+    expect status_of(id) == "waiting"
+  })
+}
+
 data LogRow { card: Int, flyer: Text, decision: Text }
 LogRow is csv.Csv
 
