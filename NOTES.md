@@ -20,7 +20,7 @@
 - A stage that nothing lights is a reason not to fly. It's left off the timeline, and so is a stage that waits on its burnout or its charge. A timer still lights a stage above it.
 - A rocket that can't fly still gets a card, which waits until the officer turns it away.
 - A design is refused, with no card, if its sum is past class Z, or it has over 10 stages, over 100 motors in a stage, or a time of over an hour.
-- Names are one line of up to 100 characters, or 24 for a motor. The officer's note may have 500.
+- Names are one line of up to 100 characters, or 24 for a motor. The officer's note may have 500. The forms drop spaces around these, so a note that's only spaces is no note.
 - Anyone who has a card's address can read it. The address can't be guessed, and only the officer can list cards.
 - A card tells its reader nothing of any other, except that its number shows how many came before it.
 - For a day, sending the very same entry again with the same `idempotency-key`, from the same network address, gets the first card and not a new one. Flyers on one field may share an address, so keys should be random.

@@ -1,6 +1,7 @@
 // The printable flight card, on which the officer also decides it.
 import error
 import markup
+import unicode
 import zone { Zone }
 import server/http { IfSignedIn, Request, Response }
 import server/verbs { Verbs }
@@ -56,10 +57,17 @@ fn approve(officer: Officer, request: Request, id: Str) -> Response {
   decide(officer, request, id, :approved)
 }
 
-data TurnAway is http.Form { note: Note? }
+data TurnAway is http.Form { note: Text = "" }
 
 fn turn_away(officer: Officer, request: Request, id: Str, form: TurnAway) -> Response {
-  decide(officer, request, id, :turned_away(form.note))
+  typed = unicode.trim(form.note)
+  note: Note? = if typed.is_empty() {
+    none
+  } else {
+    error.check_field("note", Note.of(typed), "must be one line of up to 500 characters")
+  }
+
+  decide(officer, request, id, :turned_away(note))
 }
 
 fn decide(officer: Officer, request: Request, id: Str, verdict: Verdict) -> Response {
