@@ -558,7 +558,10 @@ test "one address may enter 600 cards in any hour, by the form and the JSON toge
     }
 
     expect field.post("/api/cards", body).status() == 429
-    expect field.post("/cards", typed_booster, :form).status() == 429
+    refusal = field.post("/cards", typed_booster, :form)
+    expect refusal.status() == 429
+    expect lines_of(refusal.body)[1]
+      == "There have been too many tries from your network. Wait a while, and try again."
     expect field.get("/cards/{id}").status() == 200
     expect from_address("203.0.113.2").post("/api/cards", body).int_at("number") == 601
 
