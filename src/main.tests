@@ -574,6 +574,34 @@ test "one address may enter 600 cards in any hour, by the form and the JSON toge
   })
 }
 
+test "each refusal that a person can meet is explained in words" {
+  set_time_limit(120s)
+  with_server(() => {
+    (flyer, officer, id) = (anonymous(), rita(), new_card("Ann", unsafe_rocket()))
+    var refusals: List<Reply> = [
+      flyer.get("/cards/nothing"),
+      flyer.get("/draft"),
+      flyer.post("/draft", "flyer={"x".repeat(600_000)}", :form),
+      officer.get("/log.csv?date=today"),
+      officer.post("/cards/{id}/approve", "", :form),
+    ]
+
+    set_disk_fault(:full)
+    refusals.push(flyer.post("/cards", typed_booster, :form))
+    set_disk_fault(:ok)
+
+    // A form that's sent back for a mistake counts toward the hourly limit too.
+    for _ in 0..600 { _ = flyer.post("/cards", "flyer=&rocket=", :form) }
+    refusals.push(flyer.post("/cards", typed_booster, :form))
+
+    expect refusals.map(reply => reply.status()) == [404, 405, 413, 400, 409, 507, 429]
+    for reply in refusals {
+      message = lines_of(reply.body)[1]
+      expect message.has(' ') and not message.has('_')
+    }
+  })
+}
+
 fn post_head(path: Str, body: Str, cookie: Str = "") -> Text {
   "POST {path} HTTP/1.1\r\nhost: localhost\r\nconnection: close\r\ncookie: {cookie}\r\n"
     + "content-type: application/json\r\ncontent-length: {body.size}\r\n\r\n"
