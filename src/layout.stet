@@ -44,9 +44,13 @@ pub fn errors(request: Request, failure: error.Error) -> Response {
   }
 
   if failure.status == 401 { return login_page(401) }
-  respond(
-    failure.status,
-    "Sorry",
-    "<h1>Sorry, that didn't work</h1><p>{failure.public_message()}</p>",
-  )
+
+  // The library's message for a rate limit is only its code.
+  message: Text = if failure.status == 429 {
+    "There have been too many tries from your network. Wait a while, and try again."
+  } else {
+    failure.public_message()
+  }
+
+  respond(failure.status, "Sorry", "<h1>Sorry, that didn't work</h1><p>{message}</p>")
 }
