@@ -4,6 +4,11 @@
 - **Should an ejection charge that fires under thrust ground a rocket?** In a mixed cluster, one motor's charge can fire while another still burns. The spec gives no such rule, so it's a reason not to fly only if that charge lights the next stage. Every charge is on the timeline, for the officer to judge.
 - **Does the club's waiver limit the class?** The spec gives no limit, so no class is a reason not to fly.
 - **May the officer take a decision back?** The spec doesn't say. A decision is final, so that a log that was downloaded stays true, and the flyer enters a new card to try again.
+- **Should a stage that lights very late ground a rocket?** The spec only forbids lighting early. So a timer of an hour passes, and so does one that runs out after the stage below has fired its ejection charge.
+- **Should a card last only for its launch day?** The spec doesn't say. An approved card stays approved, with its date. A waiting card is in no log, and stays at the top of the desk at the next launch, until it's decided.
+- **Should sending the form twice make one card?** A double click can make two, and each can be approved and logged. They're kept apart because a flyer may fly the same rocket twice.
+- **Can everyone who reaches the server be trusted?** Flyers have no accounts. One of them can use up a shared address's 600 tries, and shut out the others for up to an hour. Cards are kept in memory and never removed, and 600 of the largest take over 100 MB. A code for the day's launch would keep strangers out.
+- **Should a new `OFFICER_PASSWORD` replace a name's old one?** It doesn't, and there's no warning. So when an earlier officer is named again, their old password works again.
 
 ## Rules that must always hold
 1. My rocket's class comes from the sum of all its motors. A ends at 2,500 mNs, each later letter doubles the limit, and a sum exactly on a limit takes the lower letter.
@@ -21,11 +26,12 @@
 - A rocket that can't fly still gets a card, which waits until the officer turns it away.
 - A design is refused, with no card, if its sum is past class Z, or it has over 10 stages, over 100 motors in a stage, or a time of over an hour.
 - Names are one line of up to 100 characters, or 24 for a motor. The officer's note may have 500. The forms drop spaces around these, so a note that's only spaces is no note.
+- A name or a note is refused if it has a tab or another control character in it, or an invisible mark that changes the direction of text, as pasted text may.
 - Anyone who has a card's address can read it. The address can't be guessed, and only the officer can list cards.
 - A card tells its reader nothing of any other, except that its number shows how many came before it.
 - For a day, sending the very same entry again with the same `idempotency-key`, from the same network address, gets the first card and not a new one. Flyers on one field may share an address, so keys should be random.
 - Cards are numbered from 1, and the numbers carry on from one launch to the next. A card doesn't expire.
 - A card is in the log of the day that it was decided. A waiting card is in no log.
 - In the log, text that a spreadsheet would run or turn into a number has a ' before it.
-- One network address may enter 600 cards in any hour, by the form and the JSON together. A restart clears that count.
+- One network address may try to enter 600 cards in any hour, by the form and the JSON together. A try that's refused for a mistake counts too. A restart clears that count.
 - The officer's login lasts 24 hours, however much or little it's used.
