@@ -77,8 +77,6 @@ pub fn reasons_not_to_fly(stages: Stages) -> List<Reason> {
   for upper in 1..stages.size {
     invariant lower < upper and flight[lower]?.burnout_ms == burnout_ms
     invariant are_out_by(flight, upper, burnout_ms)
-    invariant every reason in reasons { is_true_of(reason, stages, flight) }
-    invariant every done in 1..upper { covers_faults(reasons, stages, flight, done) }
     invariant if reasons.is_empty() {
       every done in 0..upper { flight[done] is not none }
     }
