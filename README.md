@@ -63,4 +63,4 @@ These are also checked at run time. They take the store library's word for how i
 - Looking up the decisions between two times finds all of them and no others, in order of time. That a log has each just once, and ends at the club's midnight, is only tested.
 - Adding, changing or removing one card makes no difference to the page, the JSON or the refusal at any other address. This says nothing of timing, and a card's number does show how many came before it. That no other route gives a flyer anything from another's card is only tested.
 
-Also only tested: that acknowledged cards and decisions survive crashes, power cuts and a full disk, the cards' numbers, the desk's queue, which routes need a login, the limit of 600 cards an hour, and the end of a login after 24 hours.
+Also only tested: that acknowledged cards and decisions survive crashes, power cuts and a full disk, the cards' numbers, the officer's name on a decision, the desk's queue, which routes need a login, the limit of 600 tries an hour, and the end of a login after 24 hours.
