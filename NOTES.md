@@ -8,7 +8,7 @@
 - **Should a card last only for its launch day?** The spec doesn't say. An approved card stays approved, with its date. A waiting card is in no log, and stays at the top of the desk at the next launch, until it's decided.
 - **Should sending the form twice make one card?** A double click can make two, and each can be approved and logged. They're kept apart because a flyer may fly the same rocket twice.
 - **Can everyone who reaches the server be trusted?** Flyers have no accounts. One of them can use up a shared address's 600 tries, and shut out the others for up to an hour. Cards are kept in memory and never removed, and 600 of the largest take over 100 MB. A code for the day's launch would keep strangers out.
-- **Should a new `OFFICER_PASSWORD` replace a name's old one?** It doesn't, and there's no warning. So when an earlier officer is named again, their old password works again.
+- **Should a new `OFFICER_PASSWORD` replace a name's old one?** It doesn't. So when an earlier officer is named again, their old password works again, though the log warns that "no working admin" has that name.
 
 ## Rules that must always hold
 1. My rocket's class comes from the sum of all its motors. A ends at 2,500 mNs, each later letter doubles the limit, and a sum exactly on a limit takes the lower letter.
