@@ -6,7 +6,7 @@ import server/access_test { Customer }
 import server/fakes
 import server/request_search
 import server/scenarios {
-  Reply, TestClient, anonymous, as_user, kill, move_clock, power_loss, served_routes,
+  Reply, TestClient, anonymous, as_user, checkpoint, kill, move_clock, power_loss, served_routes,
   set_disk_fault, start, wait,
 }
 import server/two_worlds
@@ -25,9 +25,11 @@ fn with_server(scene: fn()) {
   )
 }
 
-fn log_in(name: Str) -> Reply {
-  anonymous().post("/login", "name={name}&password={name}+password", :form)
+fn log_in_with(name: Str, password: Str) -> Reply {
+  anonymous().post("/login", "name={name}&password={password.percent_encode()}", :form)
 }
+
+fn log_in(name: Str) -> Reply { log_in_with(name, "{name} password") }
 
 fn rita() -> TestClient { as_user("rita").with_login(log_in("rita")) }
 
@@ -321,6 +323,41 @@ test "naming a new officer shuts out the last one, until they're named again" {
     kill()
     start(["OFFICER_NAME=rita"])
     expect log_in("rita").status() == 303 and log_in("sam").status() == 403
+  })
+}
+
+// Restarts the server with these settings, and returns whether it came up.
+fn starts_as(name: Str, password: Str) -> Bool {
+  kill()
+  since = checkpoint()
+  start(["OFFICER_NAME={name}", "OFFICER_PASSWORD={password}"])
+  if since.exit_codes().is_empty() { return true }
+  expect since.exit_codes() == [2] and since.was_logged("error: OFFICER_PASSWORD")
+  false
+}
+
+test "the password that's given at the start becomes the officer's only one" {
+  scenarios.run(main, settings: ["OFFICER_NAME=rita", "OFFICER_PASSWORD=first password"], () => {
+    first = as_user("rita").with_login(log_in_with("rita", "first password"))
+    id = new_card("Ann", safe_rocket())
+    expect first.post("/api/cards/{id}/approve", "").status() == 200
+    expect starts_as("rita", "first password") and first.get("/desk").status() == 200
+
+    expect starts_as("rita", "second password") and first.get("/desk").status() == 401
+    expect log_in_with("rita", "first password").status() == 401
+    expect log_in_with("rita", "second password").status() == 303
+
+    expect starts_as("sam", "sam's password") and starts_as("rita", "third password")
+    third = as_user("rita").with_login(log_in_with("rita", "third password"))
+    expect log_in_with("rita", "first password").status() == 401
+    expect log_in_with("rita", "second password").status() == 401
+    expect log_in_with("sam", "sam's password").status() == 403
+    card = anonymous().get("/api/cards/{id}")
+    expect card.text_at("status") == "approved" and card.text_at("officer") == "rita"
+
+    expect not starts_as("sam", "abc")
+    expect starts_as("rita", "") and third.get("/desk").status() == 200
+    expect log_in_with("rita", "third password").status() == 303
   })
 }
 
