@@ -361,6 +361,59 @@ test "the password that's given at the start becomes the officer's only one" {
   })
 }
 
+// Names that differ only in case are one officer's.
+table Named | typed: Str {
+  rita      | "rita"
+  rita_caps | "RITA"
+  sam       | "sam"
+}
+
+table Offered | typed: Str        | is_weak: Bool {
+  first       | "first password"  | false
+  second      | "second password" | false
+  empty       | ""                | false
+  short       | "abc"             | true
+  common      | "iloveyou"        | true
+  spaces      | "          "      | true
+  two_lines   | "long\npassword"  | true
+}
+
+type Starts = List<(Named, Offered)> where it.size <= 6
+
+test "after any starts, only the last officer gets in, by their last password" (starts: Starts) {
+  set_time_limit(120s)
+  with_server(() => {
+    var officer: Text = "rita", passwords = Map<Text, Text>()
+    var live: List<TestClient> = [rita()], ended = List<TestClient>()
+    passwords["rita"] = "rita password"
+    for (named, offered) in starts {
+      name = named.typed.lower_ascii()
+      is_accepted = not offered.is_weak and (offered is not :empty or passwords.has(name))
+      expect starts_as(named.typed, offered.typed) == is_accepted
+      if is_accepted {
+        is_new_password = offered is not :empty and passwords.get(name) != offered.typed
+        if is_new_password { passwords[name] = offered.typed }
+        if is_new_password or name != officer { ended.append(replace(edit live, [])) }
+        officer = name
+      } else {
+        expect starts_as(officer, "")
+      }
+
+      for client in live { expect client.get("/desk").status() == 200 }
+      for client in ended { expect client.get("/desk").status() == 401 }
+      for who in ["rita", "sam"] {
+        for password in ["rita password", "first password", "second password"] {
+          reply = log_in_with(who, password)
+          is_theirs = passwords.get(who) == password
+          expect reply.status()
+            == if not is_theirs { 401 } else if who == officer { 303 } else { 403 }
+          if reply.status() == 303 { live.push(as_user(who).with_login(reply)) }
+        }
+      }
+    }
+  })
+}
+
 test "the desk lists every waiting card, 50 to a page" {
   with_server(() => {
     ids = List.filled_by(51, _ => new_card("Ann", safe_rocket()))
