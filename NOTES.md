@@ -8,7 +8,6 @@
 - **Should a card last only for its launch day?** The spec doesn't say. An approved card stays approved, with its date. A waiting card is in no log, and stays at the top of the desk at the next launch, until it's decided.
 - **Should sending the form twice make one card?** A double click can make two, and each can be approved and logged. They're kept apart because a flyer may fly the same rocket twice.
 - **Can everyone who reaches the server be trusted?** Flyers have no accounts. One of them can use up a shared address's 600 tries, and shut out the others for up to an hour. Cards are kept in memory and never removed, and 600 of the largest take over 100 MB. A code for the day's launch would keep strangers out.
-- **Should a new `OFFICER_PASSWORD` replace a name's old one?** It doesn't. So when an earlier officer is named again, their old password works again, though the log warns that "no working admin" has that name.
 
 ## Rules that must always hold
 1. My rocket's class comes from the sum of all its motors. A ends at 2,500 mNs, each later letter doubles the limit, and a sum exactly on a limit takes the lower letter.
@@ -17,6 +16,7 @@
 4. A card is never marked approved while it lists a reason not to fly.
 5. Only the officer decides a card, and neither the design nor the decision changes afterward.
 6. A card or a decision that was acknowledged is never lost, and each decision is in its day's log once.
+7. Only the officer who was last named can log in, and only with the password last accepted for that name.
 
 ## Other rules
 - Any sum up to 2,500 mNs is class A. There's no 1/2A or 1/4A.
@@ -35,3 +35,6 @@
 - In the log, text that a spreadsheet would run or turn into a number has a ' before it.
 - One network address may try to enter 600 cards in any hour, by the form and the JSON together. A try that's refused for a mistake counts too. A restart clears that count.
 - The officer's login lasts 24 hours, however much or little it's used.
+- A password is too weak if it's under 8 characters, is a very common one, or is only spaces. One with a control character, or over 4,096 bytes, is refused too.
+- Officers' names that differ only in case are the same name.
+- On data from before passwords could be replaced, the first start that gives an officer's password ends their logins, even if it's the same password.

@@ -11,7 +11,7 @@ Flyers start at http://127.0.0.1:8080/, and need no account. The officer logs in
 
 | Setting | Meaning |
 |-|-|
-| `OFFICER_NAME`, `OFFICER_PASSWORD` | The officer's login. The password is only read the first time that a name is used, so to replace the officer or a lost password, start with a new name. That shuts out the earlier one |
+| `OFFICER_NAME`, `OFFICER_PASSWORD` | The officer's login. Naming an officer shuts out every other. The password becomes their only one, and if it differs from their last, their logins end. Leave it unset or empty to keep a known name's password. A weak one stops the start, and changes nothing |
 | `TZ` | The club's time zone, which says when a day's log ends. The default is the machine's |
 | `DATA` | The folder for the data, by default `data` |
 | `HOST`, `PORT` | Where it listens, by default 127.0.0.1 and 8080 |
@@ -55,7 +55,7 @@ Those proofs are about values, and not the words that show them. Reading the for
 Proved, for every change to the data, including any route that's added later:
 - No card is approved while the check finds a reason.
 - A card is never removed. It changes only by being decided once, and the decision is dated when it's made.
-- Only a caller with the officer's role decides a card. Who has that role, and logging in, are only tested.
+- Only a caller with the officer's role decides a card. Who has that role, which password is theirs, and logging in are only tested.
 
 These are also checked at run time. They take the store library's word for how it keeps rows, as do these proofs about single functions, whose routes are only tested:
 - Entering a card saves the flyer and the rocket that were given, under a new id that the store makes. That ids look random is only tested.

@@ -321,14 +321,14 @@ test "naming a new officer shuts out the last one, until they're named again" {
     expect log_in("rita").status() == 403 and log_in("sam").status() == 303
 
     kill()
-    start(["OFFICER_NAME=rita"])
+    start(["OFFICER_NAME=rita", "OFFICER_PASSWORD="])
     expect log_in("rita").status() == 303 and log_in("sam").status() == 403
   })
 }
 
 // Restarts the server with these settings, and returns whether it came up.
 fn starts_as(name: Str, password: Str) -> Bool {
-  kill()
+  if scenarios.program_is_running() { kill() }
   since = checkpoint()
   start(["OFFICER_NAME={name}", "OFFICER_PASSWORD={password}"])
   if since.exit_codes().is_empty() { return true }
@@ -358,6 +358,17 @@ test "the password that's given at the start becomes the officer's only one" {
     expect not starts_as("sam", "abc")
     expect starts_as("rita", "") and third.get("/desk").status() == 200
     expect log_in_with("rita", "third password").status() == 303
+  })
+}
+
+test "whatever fails at a start, the password that's given next is the only one that works" {
+  with_server(() => {
+    _ = simulate(() => start(["OFFICER_PASSWORD=second password"]))
+    given = each("rita password", "second password")
+    expect starts_as("rita", given)
+    for password in ["rita password", "second password"] {
+      expect log_in_with("rita", password).status() == if password == given { 303 } else { 401 }
+    }
   })
 }
 

@@ -7,7 +7,12 @@ import ./card { Card, Decision, Verdict }
 import ./rocket { Name, Rocket }
 import ./staging
 
-pub type State { pub cards: store.Table<Text, Card, store.InMemory, CardIndexes> = store.Table() }
+pub type State {
+  pub cards: store.Table<Text, Card, store.InMemory, CardIndexes> = store.Table(),
+  // Of the password that each officer was last started with, by their id as a member.
+  pub password_hashes: store.Table<Text, Text> = store.Table(),
+}
+
 pub State is store.Tables
 
 pub const database = saved_state.Database<State>.new()
@@ -105,7 +110,8 @@ pub State is saved_state.Stored {
   keeps_members = true
 
   fn rules(before: State, after: State, edit tx: Tx) {
-    State { cards } = after  // A new table won't compile until it's listed here.
+    // A new table won't compile until it's listed here.
+    State { cards, password_hashes: _ } = after
 
     only_decided = cards.all_changes(before.cards, (_, old_card, new_card) => {
       was = old_card else return true

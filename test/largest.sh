@@ -70,6 +70,9 @@ restart
 call "/api/cards/$id" | has '"at_ms"' 2020
 call "/cards/$id" | has 'burns out' 1010
 
+# A name that's known needs no password, and its login lasts.
+unset OFFICER_PASSWORD
+
 # Together these cards are larger than one request's memory. A restart clears the hourly limit.
 at_once='--parallel --parallel-immediate --parallel-max 8 --no-progress-meter'
 for _ in 1 2 3; do
