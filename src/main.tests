@@ -643,6 +643,54 @@ test "a mistake on the form keeps what was typed, and saves nothing" {
   })
 }
 
+fn open_form() -> Text { anonymous().get("/").body }
+
+fn add_motor(form: Str) -> Text {
+  anonymous().post("/draft", "{form_body(form)}&add_to_stage=0", :form).body
+}
+
+// Returns what a browser posts once Ann's rocket is typed into a blank form's rows.
+fn filled_in(form: Str) -> Text {
+  form_body(form)
+    .replace("flyer=&rocket=", "flyer=Ann&rocket=Alpha")
+    .replace("impulse=&burn=&delay=", "impulse=8800&burn=1.9&delay=5")
+}
+
+// Returns the id of the card that it leads to.
+fn send(body: Str) -> Text {
+  anonymous().post("/cards", body, :form).header("location").trim_prefix("/cards/")
+}
+
+fn number_of(id: Str) -> Int { anonymous().get("/api/cards/{id}").int_at("number") }
+
+fn desk_rows() -> List<Text> {
+  lines_of(rita().get("/desk").body).filter(line => line.starts_with("Card "))
+}
+
+test "a form that's sent again leads to its waiting card, and any other makes a new one" {
+  with_server(() => {
+    alpha = filled_in(add_motor(open_form()))
+    ids = simulate(only: [], () => tasks.map_index(2, _ => send(alpha)))
+    expect ids[0] == ids[1]
+    kill()
+    start([])
+    expect send(alpha) == ids[0] and desk_rows() == ["Card 1|Ann|Alpha|D|passed"]
+
+    changed = send(alpha.trim_suffix("5") + "3")
+    expect number_of(changed) == 2
+    expect lines_of(anonymous().get("/cards/{changed}").body).has("2||8,800 mNs|1.9 s|3 s")
+    expect send(alpha) == ids[0]
+
+    expect number_of(send(filled_in(add_motor(open_form())))) == 3
+
+    _ = rita().post("/api/cards/{ids[0]}/approve", "")
+    again = send(alpha)
+    expect send(alpha) == again and number_of(again) == 4 and status_of(again) == "waiting"
+    expect status_of(ids[0]) == "approved"
+    expect log_rows(rita()) == [LogRow { card: 1, flyer: "Ann", decision: "approved" }]
+  })
+}
+
 fn from_address(address: Str) -> TestClient { anonymous().with_header("x-forwarded-for", address) }
 
 test "one address may enter 600 cards in any hour, by the form and the JSON together" {
