@@ -691,6 +691,121 @@ test "a form that's sent again leads to its waiting card, and any other makes a 
   })
 }
 
+// Each but the first changes one thing in `typed_booster`.
+table Retyping | was: Str   | now: Str {
+  nothing      | "Ann"      | "Ann"
+  flyer        | "Ann"      | "ann"
+  rocket       | "Comanche" | "Apache"
+  motor        | "C6-0"     | ""
+  impulse      | "8800"     | "8801"
+  burn         | "1.9"      | "1.901"
+  delay        | "delay=0"  | "delay=P"
+  second_stage | "delay=0"  | "delay=0&{typed_sustainer}"
+}
+
+type Tab = Int where 0 <= it <= 1
+
+type FormStep =
+  | open(Tab)
+  | add_row(Tab)
+  | make_mistake(Tab)
+  | send(Tab, Retyping)
+  | double_click(Tab, Retyping)
+  | send_older_page
+  | decide(Pick, approves: Bool)
+  | power_cut
+
+type FormSteps = List<FormStep> where it.size <= 12
+
+// `opening` counts the times that the form had been opened.
+data OpenForm { opening: Int, page: Text }
+data SentCard { id: Text, opening: Int?, retyping: Retyping, is_waiting: Bool = true }
+
+// Returns the page's hidden fields, and then what's typed.
+fn OpenForm.body(self, retyping: Retyping) -> Text {
+  form_body(@page).cut_text("flyer=").0 + typed_booster.replace(retyping.was, retyping.now)
+}
+
+fn note_arrival(edit cards: List<SentCard>, sent: SentCard) {
+  waiting = cards.first_where(
+    card => card.is_waiting
+      and card.opening is not none
+      and (card.opening, card.retyping) == (sent.opening, sent.retyping)
+  )
+  if waiting is some(card) {
+    expect sent.id == card.id
+    return
+  }
+
+  expect number_of(sent.id) == cards.size + 1
+  cards.push(sent)
+}
+
+test "a form leads to its own waiting card for the same entry, or else a new one" (
+  steps: FormSteps,
+) {
+  set_time_limit(120s)
+  with_server(() => {
+    var tabs = List.filled_by(2, opening => OpenForm { opening, page: open_form() })
+    var openings = 2, cards = List<SentCard>()
+
+    // Whatever the steps did, this ends by sending each form once more.
+    first: List<FormStep> = [:send(0, :nothing)]
+    last: List<FormStep> = [:send(0, :nothing), :send(1, :nothing)]
+    for step in first + steps + last {
+      match step {
+        :open(tab) => {
+          tabs[tab] = OpenForm { opening: openings, page: open_form() }
+          openings += 1
+        }
+        :add_row(tab) => tabs[tab].page = add_motor(tabs[tab].page)
+        :make_mistake(tab) => {
+          body = tabs[tab].body(:nothing).replace("8800", "8.8")
+          tabs[tab].page = anonymous().post("/cards", body, :form).body
+        }
+        :send(tab, retyping) | :double_click(tab, retyping) => {
+          (opening, body) = (tabs[tab].opening, tabs[tab].body(retyping))
+          for id in tasks.map_index(if step is :send(..) { 1 } else { 2 }, _ => send(body)) {
+            note_arrival(edit cards, SentCard { id, opening, retyping })
+          }
+        }
+        :send_older_page => note_arrival(edit cards, SentCard {
+          id: send(typed_booster),
+          opening: none,
+          retyping: :nothing,
+        })
+        :decide(pick, approves) => {
+          edit card = cards[max(cards.size - 1 - pick, 0)]
+          _ = Attempt { card: pick, approves, is_officer: true, is_on_page: true }.send(
+            rita(),
+            card.id,
+          )
+          card.is_waiting = false
+        }
+        :power_cut => {
+          power_loss()
+          start([])
+        }
+      }
+    }
+
+    expect desk_rows().size == cards.count(card => card.is_waiting)
+  })
+}
+
+test "whatever fails, a form that's sent several times at once has one card" {
+  with_server(() => {
+    body = filled_in(open_form())
+    replies = simulate(() => tasks.map_index(2, _ => anonymous().post("/cards", body, :form)))
+    id = send(body)
+    for reply in replies {
+      if reply.end is :status(303) { expect reply.header("location") == "/cards/{id}" }
+    }
+
+    expect desk_rows() == ["Card 1|Ann|Alpha|C|passed"]
+  })
+}
+
 fn from_address(address: Str) -> TestClient { anonymous().with_header("x-forwarded-for", address) }
 
 test "one address may enter 600 cards in any hour, by the form and the JSON together" {
