@@ -6,7 +6,6 @@
 - **May the officer take a decision back?** The spec doesn't say. A decision is final, so that a log that was downloaded stays true, and the flyer enters a new card to try again.
 - **Should a stage that lights very late ground a rocket?** The spec only forbids lighting early. So a timer of an hour passes, and so does one that runs out after the stage below has fired its ejection charge.
 - **Should a card last only for its launch day?** The spec doesn't say. An approved card stays approved, with its date. A waiting card is in no log, and stays at the top of the desk at the next launch, until it's decided.
-- **Should sending the form twice make one card?** A double click can make two, and each can be approved and logged. They're kept apart because a flyer may fly the same rocket twice.
 - **Can everyone who reaches the server be trusted?** Flyers have no accounts. One of them can use up a shared address's 600 tries, and shut out the others for up to an hour. Cards are kept in memory and never removed, and 600 of the largest take over 100 MB. A code for the day's launch would keep strangers out.
 
 ## Rules that must always hold
@@ -17,6 +16,8 @@
 5. Only the officer decides a card, and neither the design nor the decision changes afterward.
 6. A card or a decision that was acknowledged is never lost, and each decision is in its day's log once.
 7. Only the officer who was last named can log in, and only with the password last accepted for that name.
+8. One form, sent any number of times unchanged, never has two cards waiting.
+9. Sending a form never leads to a card that another form made, or to one with a different flyer or rocket.
 
 ## Other rules
 - Any sum up to 2,500 mNs is class A. There's no 1/2A or 1/4A.
@@ -29,11 +30,14 @@
 - A name or a note is refused if it has a tab or another control character in it, or an invisible mark that changes the direction of text, as pasted text may.
 - Anyone who has a card's address can read it. The address can't be guessed, and only the officer can list cards.
 - A card tells its reader nothing of any other, except that its number shows how many came before it.
+- While a card is waiting, sending its form again with the same flyer and rocket leads to that card, even after a restart. Once it's decided, the same form makes a new card.
+- It's the same form after a row is added or a mistake is corrected, and another one when it's opened afresh. What's compared is the flyer and the rocket as they're read, so a blank row, or 1.90 for 1.9, is no change.
+- A post with no `form_id`, as from a page that was opened before forms had one, always makes a new card.
 - For a day, sending the very same entry again with the same `idempotency-key`, from the same network address, gets the first card and not a new one. Flyers on one field may share an address, so keys should be random.
 - Cards are numbered from 1, and the numbers carry on from one launch to the next. A card doesn't expire.
 - A card is in the log of the day that it was decided. A waiting card is in no log.
 - In the log, text that a spreadsheet would run or turn into a number has a ' before it.
-- One network address may try to enter 600 cards in any hour, by the form and the JSON together. A try that's refused for a mistake counts too. A restart clears that count.
+- One network address may try to enter 600 cards in any hour, by the form and the JSON together. A try that's refused for a mistake counts too, and so does a repeat of a form. A restart clears that count.
 - The officer's login lasts 24 hours, however much or little it's used.
 - A password is too weak if it's under 8 characters, is a very common one, or is only spaces. One with a control character, or over 4,096 bytes, is refused too.
 - Officers' names that differ only in case are the same name.

@@ -55,10 +55,12 @@ Those proofs are about values, and not the words that show them. Reading the for
 Proved, for every change to the data, including any route that's added later:
 - No card is approved while the check finds a reason.
 - A card is never removed. It changes only by being decided once, and the decision is dated when it's made.
+- No two waiting cards have the same form's id, flyer and rocket. That a page keeps its id, and that a fresh page has another, is only tested.
 - Only a caller with the officer's role decides a card. Who has that role, which password is theirs, and logging in are only tested.
 
 These are also checked at run time. They take the store library's word for how it keeps rows, as do these proofs about single functions, whose routes are only tested:
 - Entering a card saves the flyer and the rocket that were given, under a new id that the store makes. That ids look random is only tested.
+- Sending a form leads to a waiting card with that form's id, flyer and rocket. If there was one already, no card changes. If there wasn't, or the form has no id, just one card is added.
 - An undecided card with no reason can be approved, any undecided card can be turned away, and that verdict is what's saved.
 - Looking up the decisions between two times finds all of them and no others, in order of time. That a log has each just once, and ends at the club's midnight, is only tested.
 - Adding, changing or removing one card makes no difference to the page, the JSON or the refusal at any other address. This says nothing of timing, and a card's number does show how many came before it. That no other route gives a flyer anything from another's card is only tested.

@@ -4,6 +4,7 @@
 // guarded. A `claim` on the type would prove it too, but it blocks the proofs in `State.rules`.
 must only panic explicitly
 
+import uuid
 import server/store
 import ./rocket { Name, Rocket, is_line }
 import ./staging { Reason }
@@ -15,6 +16,10 @@ pub type Verdict = approved | turned_away(Note?)
 
 pub data Decision { verdict: Verdict, officer: Text, at: Moment }
 
+// One opening of the entry form. With the entries, it's enough to reach a card, so no card shows
+// it.
+pub type FormId = uuid.Uuid
+
 // `number` is for people to call out. The id in a card's address is its key in the store.
 pub type Card {
   pub readonly number: Int,
@@ -22,6 +27,7 @@ pub type Card {
   pub readonly flyer: Name,
   pub readonly rocket: Rocket,
   pub readonly decision: Decision? = none,
+  pub readonly form: FormId? = none,
 }
   // A card is never marked approved while it lists a reason not to fly. Saved cards are tested
   // against this as they're read, so a new kind of reason must not apply to earlier approvals.
@@ -31,8 +37,14 @@ pub type Card {
 
 pub Card is store.Row
 
-pub fn Card.new(number: Int, entered_at: Moment, flyer: Name, rocket: Rocket) -> Card {
-  Card { number, entered_at, flyer, rocket }
+pub fn Card.new(
+  number: Int,
+  entered_at: Moment,
+  flyer: Name,
+  rocket: Rocket,
+  form: FormId? = none,
+) -> Card {
+  Card { number, entered_at, flyer, rocket, form }
 }
 
 pub fn Card.reasons(self) -> List<Reason> { staging.reasons_not_to_fly(@rocket.stages) }
@@ -42,8 +54,12 @@ pub fn Card.has_same_entry(self, other: Card) -> Bool {
   // `State.rules` rests on this, and would still be proved if it let more through.
   claim result == (Card { ..self, decision: none } == Card { ..other, decision: none })
 
-  Card { number, entered_at, flyer, rocket, decision: _ } = other
-  @number == number and @entered_at == entered_at and @flyer == flyer and @rocket == rocket
+  Card { number, entered_at, flyer, rocket, decision: _, form } = other
+  @number == number
+    and @entered_at == entered_at
+    and @flyer == flyer
+    and @rocket == rocket
+    and @form == form
 }
 
 pub table Status | label: Str {

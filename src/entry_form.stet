@@ -2,17 +2,19 @@
 // shows it again.
 import error
 import markup
+import uuid
 import server/http { Anyone, Request, Response }
 import server/rules
 import server/verbs { Verbs }
 import ./access { Flyer }
+import ./card { FormId }
 import ./draft { Draft, Lighter, Mistake, MotorRow, StageDraft }
 import ./layout
 import ./rocket { max_motors_per_stage, max_stages }
 import ./state { database }
 
 pub fn add_routes(edit router: http.Router<Text>) {
-  router.read("GET /", (_: Anyone) => show(200, Draft {}))
+  router.read("GET /", (_: Anyone) => show(200, new_form_id(), Draft {}))
   router.read("POST /draft", add_row)
   router.write("POST /cards", enter)
 }
@@ -20,8 +22,9 @@ pub fn add_routes(edit router: http.Router<Text>) {
 type Column = List<Text> where it.size <= max_stages * max_motors_per_stage
 
 // The inputs repeat: `lighter` and `stage_delay` once for each upper stage, and the other lists
-// once for each motor.
+// once for each motor. A page that was opened before forms had ids posts none.
 data Posted is http.Form {
+  form_id: FormId? = none,
   flyer: Text,
   rocket: Text,
   lighter: List<Lighter> = [],
@@ -33,6 +36,11 @@ data Posted is http.Form {
   delay: Column = [],
   add_to_stage: Size? = none,
 }
+
+fn new_form_id() -> FormId { uuid.v4(Random.bytes(16)) }
+
+// A form that's shown again is still the same form.
+fn Posted.next_form_id(self) -> FormId { @form_id else new_form_id() }
 
 const damaged = "the form's fields don't belong together"
 
@@ -70,19 +78,22 @@ fn add_row(_: Anyone, posted: Posted) -> Response {
     draft.stages.push(StageDraft {})
   }
 
-  show(200, draft)
+  show(200, posted.next_form_id(), draft)
 }
 
 fn enter(_: Flyer, request: Request, posted: Posted) -> Response {
   draft = posted.draft()
-  (flyer, rocket) = draft.finish() catch Mistake(mistake) { return show(400, draft, mistake.text) }
+  (flyer, rocket) = draft.finish() catch Mistake(mistake) {
+    return show(400, posted.next_form_id(), draft, mistake.text)
+  }
+
   database.write(request, rules.no_caller(), (state, tx) => {
-    (id, _) = state.enter(edit tx, flyer, rocket)
+    id = state.send_form(edit tx, posted.form_id, flyer, rocket)
     http.redirect("/cards/{id}")
   })
 }
 
-fn show(status: u16, draft: Draft, mistake: Str? = none) -> Response {
+fn show(status: u16, form_id: FormId, draft: Draft, mistake: Str? = none) -> Response {
   notice: Html = if mistake is some(text) {
     "<p class='box bad' role='alert'>{text}</p>"
   } else {
@@ -100,6 +111,7 @@ fn show(status: u16, draft: Draft, mistake: Str? = none) -> Response {
       <h1>New flight card</h1>
       {notice}
       <form method="post" action="/cards">
+      <input type="hidden" name="form_id" value="{form_id}">
       <button class="off-screen" tabindex="-1" aria-hidden="true"></button>
       <p><label>Your name <input name="flyer" value="{draft.flyer}"></label></p>
       <p><label>Rocket's name <input name="rocket" value="{draft.rocket}"></label></p>

@@ -615,7 +615,7 @@ const typed_four_stage: List<Text> = [
 
 test "what's typed stays under its own heading on the form, and is the rocket that's checked" {
   with_server(() => {
-    typed = typed_four_stage.join("&")
+    typed = hidden_fields(open_form()) + typed_four_stage.join("&")
     form = anonymous().post("/draft", "{typed}&add_to_stage=3", :form).body
     expect form_body(form) == "{typed}&stage=3&name=&impulse=&burn=&delay="
     expect lines_of(form)
@@ -644,6 +644,9 @@ test "a mistake on the form keeps what was typed, and saves nothing" {
 }
 
 fn open_form() -> Text { anonymous().get("/").body }
+
+// Returns what a browser posts ahead of the first thing that's typed.
+fn hidden_fields(form: Str) -> Text { form_body(form).cut_text("flyer=").0 }
 
 fn add_motor(form: Str) -> Text {
   anonymous().post("/draft", "{form_body(form)}&add_to_stage=0", :form).body
@@ -721,9 +724,8 @@ type FormSteps = List<FormStep> where it.size <= 12
 data OpenForm { opening: Int, page: Text }
 data SentCard { id: Text, opening: Int?, retyping: Retyping, is_waiting: Bool = true }
 
-// Returns the page's hidden fields, and then what's typed.
 fn OpenForm.body(self, retyping: Retyping) -> Text {
-  form_body(@page).cut_text("flyer=").0 + typed_booster.replace(retyping.was, retyping.now)
+  hidden_fields(@page) + typed_booster.replace(retyping.was, retyping.now)
 }
 
 fn note_arrival(edit cards: List<SentCard>, sent: SentCard) {
@@ -803,6 +805,34 @@ test "whatever fails, a form that's sent several times at once has one card" {
     }
 
     expect desk_rows() == ["Card 1|Ann|Alpha|C|passed"]
+  })
+}
+
+test "a page from before forms had ids gets one when it's shown again" {
+  with_server(() => {
+    shown = anonymous().post(each("/draft", "/cards"), typed_booster.replace("8800", "8.8"), :form)
+    body = form_body(shown.body).replace("impulse=8.8", "impulse=8800")
+    expect send(body) == send(body)
+  })
+}
+
+test "a card doesn't show its form's id, and an id that's damaged makes no card" {
+  with_server(() => {
+    form = open_form()
+    form_id = hidden_fields(form).trim_prefix("form_id=").trim_suffix("&")
+    expect anonymous().post("/cards", filled_in(form).replace(form_id, "1"), :form).status() == 400
+    card = anonymous().get("{each("", "/api")}/cards/{send(filled_in(form))}")
+    expect card.contains("Alpha") and not card.contains(form_id) and desk_rows().size == 1
+  })
+}
+
+test "a repeat of a form counts as a try" {
+  set_time_limit(120s)
+  with_server(() => {
+    body = filled_in(open_form())
+    id = send(body)
+    for _ in 1..600 { expect send(body) == id }
+    expect anonymous().post("/cards", body, :form).status() == 429
   })
 }
 
@@ -1090,6 +1120,7 @@ fn set_up_launch(name: Str) -> Customer {
   _ = officer.post("/cards/{new_card(name, unsafe_rocket())}/turn-away", "note=No.", :form)
   _ = officer.post("/draft", "{typed_booster}&{typed_sustainer}", :form)
   _ = officer.post("/cards", "{typed_booster}&{typed_sustainer}", :form)
+  _ = officer.post("/cards", filled_in(open_form()), :form)
   Customer { people: [officer] }
 }
 

@@ -3,7 +3,7 @@ import error
 import server/saved_state { Tx }
 import server/store
 import ./access { officer_role }
-import ./card { Card, Decision, Verdict }
+import ./card { Card, Decision, FormId, Verdict }
 import ./rocket { Name, Rocket }
 import ./staging
 
@@ -17,31 +17,81 @@ pub State is store.Tables
 
 pub const database = saved_state.Database<State>.new()
 
-// Each card is in one of these: by its number until it's decided, and then by when that was.
-pub data CardIndexes { waiting: store.Index<Int>, decided: store.Index<Moment> }
+// A card is found by its number and its form until it's decided, and then by when that was.
+pub data CardIndexes {
+  waiting: store.Index<Int>,
+  waiting_by_form: store.Index<FormId>,
+  decided: store.Index<Moment>,
+}
 
 CardIndexes is store.Indexes<Text, Card> {
   fn add_keys(edit self, _id: Text, card: Card) {
     match card.decision {
-      none => @waiting.add(card.number)
+      none => {
+        @waiting.add(card.number)
+        if card.form is some(form) { @waiting_by_form.add(form) }
+      }
       some(decision) => @decided.add(decision.at)
     }
   }
 }
 
 // Returns the new card and its id. No card is ever removed, so counting them gives a fresh number.
-pub fn State.enter(edit self, edit tx: Tx, flyer: Name, rocket: Rocket) -> (Text, Card) {
+pub fn State.enter(
+  edit self,
+  edit tx: Tx,
+  flyer: Name,
+  rocket: Rocket,
+  form: FormId? = none,
+) -> (Text, Card) {
   // What's saved is what was entered, under an id that no other card has.
   claim (old @cards).row(result.0) is none and @cards.row(result.0) == result.1
   claim result.1.flyer == flyer and result.1.rocket == rocket and result.1.decision is none
+  claim result.1.form == form and @cards.differs_only_at(old @cards, result.0)
 
   // The id is the card's only protection, so it comes from the store and not from a counter.
   claim last Tx.new_id returned made and made == result.0
 
   id = tx.new_id()
-  card = Card(@cards.size() + 1, tx.now, flyer, rocket)
+  card = Card(@cards.size() + 1, tx.now, flyer, rocket, form)
   @cards.insert(id, card)
   (id, card)
+}
+
+// Returns the id of the card that this form leads to, which is new unless it's a repeat.
+pub fn State.send_form(edit self, edit tx: Tx, form: FormId?, flyer: Name, rocket: Rocket) -> Text {
+  // It never leads to another form's card, to another flyer or rocket, or to a decided card.
+  claim @is_waiting_as(result, form, flyer, rocket)
+
+  // A repeat changes nothing, and anything else makes just one card.
+  claim if form is not none
+      and (any id: Text { (old self).is_waiting_as(id, form, flyer, rocket) }) {
+    @cards.contents() == (old @cards).contents()
+  } else {
+    (old @cards).row(result) is none and @cards.differs_only_at(old @cards, result)
+  }
+
+  if form is some(known) and @waiting_ids_from(known, flyer, rocket).first() is some(id) {
+    return id
+  }
+
+  @enter(edit tx, flyer, rocket, form).0
+}
+
+spec fn State.is_waiting_as(self, id: Text, form: FormId?, flyer: Name, rocket: Rocket) -> Bool {
+  @cards.row(id) is some(card)
+    and card.decision is none
+    and card.form == form
+    and card.flyer == flyer
+    and card.rocket == rocket
+}
+
+fn State.waiting_ids_from(self, form: FormId, flyer: Name, rocket: Rocket) -> List<Text> {
+  claim every id: Text { result.has(id) == @is_waiting_as(id, form, flyer, rocket) }
+
+  @cards.all_with_key(it => it.waiting_by_form, form).keys().filter(id => {
+    @cards.read(id, card => card.flyer == flyer and card.rocket == rocket) == true
+  })
 }
 
 // Returns the card as it now is.
@@ -138,5 +188,15 @@ pub State is saved_state.Stored {
 
     kept_dated_now = tx.keeps_rule("a decision is dated when it's made", dated_now)
     proved require kept_dated_now
+
+    sent_once = cards.all_changes(before.cards, (id, _, new_card) => {
+      card = new_card else return true
+      form = card.form else return true
+      card.decision is not none
+        or after.waiting_ids_from(form, card.flyer, card.rocket).all(other => other == id)
+    })
+
+    kept_sent_once = tx.keeps_rule("an unchanged form never has two cards waiting", sent_once)
+    proved require kept_sent_once
   }
 }

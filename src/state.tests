@@ -1,5 +1,6 @@
 // These tests break each rule in `State.rules` on purpose. The routes never do, so nothing else
 // would notice if a rule were weakened.
+import uuid
 import ./card { Note }
 import ./samples { safe_rocket, sized_rocket, two_stage, unsafe_rocket }
 
@@ -35,6 +36,7 @@ test "no part of an entry can change, with a decision or without" {
     Card(2, Moment.epoch(), "Ann", safe_rocket()),
     Card(1, Moment.epoch() + 1ms, "Ann", safe_rocket()),
     Card(1, Moment.epoch(), "Bo", safe_rocket()),
+    Card(1, Moment.epoch(), "Ann", safe_rocket(), uuid.nil),
     waiting(Rocket { ..safe_rocket(), name: "Apache" }),
     waiting(two_stage(:timer_ms(2_001))),
   )
@@ -58,6 +60,35 @@ test "only the officer decides a card" {
   expect is_allowed(0, none, waiting(safe_rocket()))
   expect not is_allowed(0, waiting(safe_rocket()), decided(:approved))
   expect not is_allowed(0, none, decided(:approved))
+}
+
+// Returns whether the rules let one change add `added`, beside the cards that are `there`.
+fn may_add(there: [Card], added: [Card]) -> Bool {
+  var before = State {}
+  for index, card in there { before.cards.put("old {index}", card) }
+  var after = copy before
+  for index, card in added { after.cards.put("new {index}", card) }
+  var tx = saved_state.fake_tx("", Moment.epoch())
+  saved_state.run_rules(before, after, edit tx)
+  tx.broken_rule is none
+}
+
+test "an unchanged form never has two cards waiting" {
+  first = Card(1, Moment.epoch(), "Ann", safe_rocket(), uuid.nil)
+  repeat = Card(2, Moment.epoch(), "Ann", safe_rocket(), uuid.nil)
+  expect not may_add([first], [repeat]) and not may_add([], [first, repeat])
+  expect may_add([with_decision(first, :approved)], [repeat])
+  expect may_add([waiting(safe_rocket())], [waiting(safe_rocket())])
+  expect may_add(
+    [first],
+    [
+      each(
+        Card(2, Moment.epoch(), "Bo", safe_rocket(), uuid.nil),
+        Card(2, Moment.epoch(), "Ann", unsafe_rocket(), uuid.nil),
+        Card(2, Moment.epoch(), "Ann", safe_rocket(), uuid.max_value),
+      ),
+    ],
+  )
 }
 
 test "a decision at the stroke of midnight is in just the day that begins then" {

@@ -48,6 +48,11 @@ start
 first_day=$(date +%F)
 call /draft --data-binary @rocket.form | has 'name="impulse"' 1001
 call /cards -L --data-binary @rocket.form | has ', before stage ' 9
+
+# Sent twice with a form's id, it makes one card more.
+form_id=$(call / | sed -n 's/.*name="form_id" value="\([^"]*\)".*/\1/p')
+for _ in 1 2; do call /cards -L -d "form_id=$form_id" --data-binary @rocket.form; done | has '<h1>Flight card 2:' 2
+
 call /login -d name=rita --data-urlencode "password=$OFFICER_PASSWORD"
 
 for _ in $(seq 50); do
@@ -62,7 +67,7 @@ while [ -n "$next" ]; do
   call "$next" | tee -a desk.html >page.html
   next=$(grep -o "/desk?from=[^']*" page.html || true)
 done
-has '/cards/' 51 <desk.html
+has '/cards/' 52 <desk.html
 
 for id in $(cat ids); do call "/api/cards/$id/approve" -X POST | has '"status":"approved"' 1; done
 
