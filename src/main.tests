@@ -836,6 +836,31 @@ test "a repeat of a form counts as a try" {
   })
 }
 
+const not_allowed = "such characters aren't allowed"
+
+test "direction marks are dropped from pasted text, and a refused tab is named as the reason" {
+  with_server(() => {
+    id = send(
+      typed_booster
+        .replace("Ann", "\u{202a}Ann Lee\u{202c}".percent_encode())
+        .replace("C6-0", "C6-5\u{200e}".percent_encode())
+    )
+    note = "\u{200f}".percent_encode()
+    expect rita().post("/cards/{id}/turn-away", "note={note}", :form).status() == 303
+    card = anonymous().get("/api/cards/{id}")
+    expect card.text_at("flyer") == "Ann Lee"
+    expect card.text_at("rocket.stages.0.motors.0.name") == "C6-5"
+    expect card.text_at("status") == "turned_away" and not card.contains(`"note"`)
+
+    on_page = anonymous().post("/cards", typed_booster.replace("Ann", "Ann%09Lee"), :form)
+    for refusal in [on_page, enter(entry("Ann\tLee", safe_rocket()))] {
+      expect refusal.status() == 400 and refusal.contains(not_allowed)
+    }
+
+    expect desk_rows() == []
+  })
+}
+
 fn from_address(address: Str) -> TestClient { anonymous().with_header("x-forwarded-for", address) }
 
 test "one address may enter 600 cards in any hour, by the form and the JSON together" {
