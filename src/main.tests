@@ -2,6 +2,7 @@
 import csv
 import json
 import tasks
+import unicode
 import server/access_test { Customer }
 import server/fakes
 import server/request_search
@@ -858,6 +859,135 @@ test "direction marks are dropped from pasted text, and a refused tab is named a
     }
 
     expect desk_rows() == []
+  })
+}
+
+table TextField | max_chars: Int | is_optional: Bool | path: Str {
+  flyer         | 100            | false             | "flyer"
+  rocket        | 100            | false             | "rocket.name"
+  motor         | 24             | true              | "rocket.stages.0.motors.0.name"
+  note          | 500            | true              | "note"
+}
+
+// Sends an entry or a refusal that has `text` in this field, and returns the reply.
+fn TextField.post(self, text: Str, is_on_page: Bool) -> Reply {
+  (for_page, for_json) = (text.percent_encode(), json.quote(text))
+  if self is :note {
+    path = "/cards/{new_card("Ann", safe_rocket())}/turn-away"
+    if is_on_page { return rita().post(path, "note={for_page}", :form) }
+    return rita().post("/api{path}", "\{\"note\":{for_json}}")
+  }
+
+  (typed, in_json) = match self {
+    :flyer => ("Ann", `"Ann"`)
+    :rocket => ("Comanche", `"Ladder"`)
+    else => ("C6-0", `"E9-P"`)
+  }
+
+  if is_on_page {
+    return anonymous().post("/cards", typed_booster.replace(typed, for_page), :form)
+  }
+
+  enter(entry("Ann", four_stage()).replace(in_json, for_json))
+}
+
+// Checks the reply to a text that should be read as `read`.
+fn TextField.check(self, reply: Reply, read: Str, has_bad_character: Bool, is_on_page: Bool) {
+  is_left_out = read.is_blank() and @is_optional and is_on_page
+  if has_bad_character {
+    expect reply.status() == 400 and reply.contains(not_allowed)
+  } else if (read.is_blank() and not is_left_out) or read.char_count() > @max_chars {
+    expect reply.status() == 400 and reply.contains(" {@max_chars} characters")
+    expect not reply.contains(not_allowed)
+  } else {
+    card = if is_on_page { anonymous().get("/api{reply.header("location")}") } else { reply }
+    if is_left_out {
+      expect card.body.count(`"name"`) == 1
+      expect not card.contains(`"note"`)
+    } else {
+      expect card.text_at(@path) == read
+    }
+  }
+}
+
+const marks: List<Text> = [
+  "\u{61c}",
+  "\u{200e}",
+  "\u{200f}",
+  "\u{202a}",
+  "\u{202b}",
+  "\u{202c}",
+  "\u{202d}",
+  "\u{202e}",
+  "\u{2066}",
+  "\u{2067}",
+  "\u{2068}",
+  "\u{2069}",
+]
+
+const controls: List<Text> = ["\t", "\n", "\r", "\u{0}", "\u{1b}", "\u{7f}", "\u{85}", "\u{2028}"]
+
+// Some of these are right next to a mark in Unicode, and none may be dropped.
+const ordinary: List<Text> = [
+  "é",
+  "🚀",
+  "\u{61b}",
+  "\u{61d}",
+  "a\u{200d}b",
+  "\u{2010}",
+  "a\u{202f}b",
+]
+
+type Which = Int where 0 <= it < 12
+
+// `filler` is one character short of the field's limit.
+type Piece = space | filler | ordinary(Which) | mark(Which) | control(Which)
+type Pieces = List<Piece> where it.size <= 6
+
+fn check_pasted(field: TextField, pieces: [Piece]) {
+  var pasted = "", unmarked = ""
+  for piece in pieces {
+    text: Text = match piece {
+      :space => " "
+      :filler => "x".repeat(field.max_chars - 1)
+      :ordinary(which) => ordinary[which % ordinary.size]
+      :mark(which) => marks[which]
+      :control(which) => controls[which % controls.size]
+    }
+
+    pasted.add(text)
+    if piece is not :mark(_) { unmarked.add(text) }
+  }
+
+  tidied = unicode.trim(unmarked)
+  field.check(field.post(pasted, true), tidied, controls.any(bad => tidied.contains(bad)), true)
+  field.check(
+    field.post(pasted, false),
+    pasted,
+    (controls + marks).any(bad => pasted.contains(bad)),
+    false,
+  )
+}
+
+test "any name or note is saved as it's read, or refused for the true reason" (
+  field: TextField,
+  pieces: Pieces,
+) {
+  with_server(() => check_pasted(field, pieces))
+}
+
+test "no direction mark is counted or keeps a space, in any name or note" {
+  with_server(() => {
+    for field in TextField.all {
+      for which in 0..marks.size {
+        mark = Piece.mark(which)
+        check_pasted(field, [mark, :space, :filler, mark, :ordinary(0), :space, mark])
+      }
+
+      check_pasted(field, [:mark(0), :space, :mark(1)])
+      check_pasted(field, [:filler, :ordinary(0), :ordinary(1)])
+      check_pasted(field, [:filler, :control(0), :ordinary(1)])
+    }
   })
 }
 
