@@ -26,8 +26,8 @@
 - A stage that nothing lights is a reason not to fly. It's left off the timeline, and so is a stage that waits on its burnout or its charge. A timer still lights a stage above it.
 - A rocket that can't fly still gets a card, which waits until the officer turns it away.
 - A design is refused, with no card, if its sum is past class Z, or it has over 10 stages, over 100 motors in a stage, or a time of over an hour.
-- Names are one line of up to 100 characters, or 24 for a motor. The officer's note may have 500. The forms drop spaces around these, so a note that's only spaces is no note.
-- A name or a note is refused if it has a tab or another control character in it, or an invisible mark that changes the direction of text, as pasted text may.
+- Names are one line of up to 100 characters, or 24 for a motor. The officer's note may have 500. The pages drop direction marks from these (U+061C, U+200E, U+200F, U+202A to U+202E and U+2066 to U+2069), and then the spaces around them, before counting. A note or a motor's name with nothing left is left out.
+- A name or a note is refused if it has a tab or another control character in it, and the JSON refuses a direction mark too. The message says that such characters aren't allowed, even if the length is wrong as well.
 - Anyone who has a card's address can read it. The address can't be guessed, and only the officer can list cards.
 - A card tells its reader nothing of any other, except that its number shows how many came before it.
 - While a card is waiting, sending its form again with the same flyer and rocket leads to that card, even after a restart. Once it's decided, the same form makes a new card.

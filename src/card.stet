@@ -6,18 +6,17 @@ must only panic explicitly
 
 import uuid
 import server/store
-import ./rocket { Name, Rocket, is_line }
+import ./rocket { Line, Name, Rocket, fits }
 import ./staging { Reason }
 
-pub type Note = Text where is_line(it, 500), "must be one line of 1 to 500 characters"
+pub type Note = Line where fits(it, 500), "must be one line of 1 to 500 characters"
 
 // A note counts as a reason not to fly, so only a card that's turned away can have one.
 pub type Verdict = approved | turned_away(Note?)
 
 pub data Decision { verdict: Verdict, officer: Text, at: Moment }
 
-// One opening of the entry form. With the entries, it's enough to reach a card, so no card shows
-// it.
+// One opening of the entry form. With the entry, it leads to the card, so no card shows it.
 pub type FormId = uuid.Uuid
 
 // `number` is for people to call out. The id in a card's address is its key in the store.

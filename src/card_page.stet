@@ -1,7 +1,6 @@
 // The printable flight card, on which the officer also decides it.
 import error
 import markup
-import unicode
 import zone { Zone }
 import server/http { IfSignedIn, Request, Response }
 import server/verbs { Verbs }
@@ -10,9 +9,10 @@ import ./card { Card, Note, Verdict }
 import ./club_time { club_zone }
 import ./impulse_class { class_of }
 import ./layout
-import ./rocket { Stage, Stages }
+import ./rocket { Line, Stage, Stages }
 import ./state { State, database }
 import ./timeline
+import ./typed
 import ./wording { seconds }
 
 pub fn add_routes(edit router: http.Router<Text>) {
@@ -60,11 +60,11 @@ fn approve(officer: Officer, request: Request, id: Str) -> Response {
 data TurnAway is http.Form { note: Text = "" }
 
 fn turn_away(officer: Officer, request: Request, id: Str, form: TurnAway) -> Response {
-  typed = unicode.trim(form.note)
-  note: Note? = if typed.is_empty() {
+  text = Line.of(typed.tidy(form.note)) else fail error.bad_request("The note {typed.not_a_line}.")
+  note: Note? = if text.is_empty() {
     none
   } else {
-    error.check_field("note", Note.of(typed), "must be one line of up to 500 characters")
+    error.check_field("note", Note.of(text), "must be one line of up to 500 characters")
   }
 
   decide(officer, request, id, :turned_away(note))

@@ -1,9 +1,9 @@
 // A card as it's being typed into the entry form, where times are in seconds.
-import unicode
 import ./rocket {
-  BurnTime, Cluster, Delay, Ejection, Ignition, Impulse, Motor, MotorName, Name, Rocket, Stage,
-  Stages,
+  BurnTime, Cluster, Delay, Ejection, Ignition, Impulse, Line, Motor, MotorName, Name, Rocket,
+  Stage, Stages,
 }
+import ./typed
 import ./wording { Seconds }
 
 pub table Lighter | label: Str {
@@ -30,9 +30,9 @@ pub data Mistake { text: Text }
 // Returns the flyer and the rocket. Blank rows are left out, and so are blank stages at the top,
 // which is how a flyer removes one.
 pub fn Draft.finish(self) -> (Name, Rocket) {
-  flyer = Name.of(unicode.trim(@flyer))
+  flyer = Name.of(read_name(@flyer, "Your name"))
     else fail Mistake { text: "Give your name, in up to 100 characters." }
-  name = Name.of(unicode.trim(@rocket))
+  name = Name.of(read_name(@rocket, "The rocket's name"))
     else fail Mistake { text: "Give the rocket's name, in up to 100 characters." }
   top = @stages.find_last_where(stage => not stage.rows.all(row => row.is_blank()))
     else fail Mistake { text: "Give the rocket at least one motor." }
@@ -76,15 +76,17 @@ fn StageDraft.motors(self, place: Str) -> Cluster {
   Cluster.of(motors) else fail Mistake { text: "{place}: give it 1 to 100 motors." }
 }
 
+fn MotorRow.has_no_name(self) -> Bool { typed.tidy(@name).is_blank() }
+
 fn MotorRow.is_blank(self) -> Bool {
-  @name.is_blank() and @impulse.is_blank() and @burn.is_blank() and @delay.is_blank()
+  @has_no_name() and @impulse.is_blank() and @burn.is_blank() and @delay.is_blank()
 }
 
 fn MotorRow.motor(self, place: Str) -> Motor {
-  name: MotorName? = if @name.is_blank() {
+  name: MotorName? = if @has_no_name() {
     none
   } else {
-    MotorName.of(unicode.trim(@name))
+    MotorName.of(read_name(@name, "{place}: its name"))
       else fail Mistake { text: "{place}: give its name in up to 24 characters." }
   }
 
@@ -99,6 +101,11 @@ fn MotorRow.motor(self, place: Str) -> Motor {
   }
 
   Motor { name, impulse_mns, burn_ms, ejection }
+}
+
+// `label` is what a mistake calls it. Its length is left to the caller.
+fn read_name(text: Str, label: Str) -> Line {
+  Line.of(typed.tidy(text)) else fail Mistake { text: "{label} {typed.not_a_line}." }
 }
 
 fn read_impulse(text: Str) -> Impulse? { Impulse.of(try text.trim().to_int()) }

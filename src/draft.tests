@@ -26,6 +26,12 @@ test "a draft becomes a rocket, without its blank rows and top stages" {
   expect comanche().finish() == ("Ann", safe_rocket())
 }
 
+test "a row with only a direction mark in it is blank" {
+  var draft = comanche()
+  draft.stages[2].rows[0].name = "\u{200e}"
+  expect draft.finish() == ("Ann", safe_rocket())
+}
+
 test "each way to light a stage is read" {
   expect StageDraft { lighter: :ejection_charge }.ignition("") == :ejection_charge
   expect StageDraft { lighter: :after_burnout, delay: "0.25" }.ignition("")
@@ -45,6 +51,10 @@ test "a time is never rounded or guessed" {
 test "a mistake says where it is" {
   expect mistake(draft => draft.flyer = "").starts_with("Give your name")
   expect mistake(draft => draft.rocket = " ").starts_with("Give the rocket's name")
+  expect mistake(draft => draft.flyer = "A\tB").starts_with("Your name has a tab")
+  expect mistake(draft => draft.rocket = "A\tB").starts_with("The rocket's name has a tab")
+  expect mistake(draft => draft.stages[1].rows[0].name = "A\tB")
+    .starts_with("Stage 2, motor 1: its name has a tab")
   expect mistake(draft => draft.stages = []).contains("at least one motor")
   expect mistake(draft => draft.stages[0].rows[2].impulse = "8.8")
     .starts_with("Stage 1, motor 3: give its impulse")

@@ -14,15 +14,17 @@ pub type Impulse = Int where 1 <= it <= max_impulse_mns
 pub type BurnTime = Int where 1 <= it <= max_time_ms
 pub type Delay = Int where 0 <= it <= max_time_ms
 
-pub type Name = Text where is_line(it, 100), "must be one line of 1 to 100 characters"
+pub type Line = Text
+  where not it.char_list().any(char => char.is_unsafe_to_print()),
+    "has a control character, such as a tab or a direction mark, and such characters aren't allowed"
+
+pub type Name = Line where fits(it, 100), "must be one line of 1 to 100 characters"
 
 // Such as "C6-5".
-pub type MotorName = Text where is_line(it, 24), "must be one line of 1 to 24 characters"
+pub type MotorName = Line where fits(it, 24), "must be one line of 1 to 24 characters"
 
-pub fn is_line(text: Str, max_chars: Int) -> Bool {
-  not unicode.trim(text).is_empty()
-    and text.char_count() <= max_chars
-    and not text.char_list().any(char => char.is_unsafe_to_print())
+pub fn fits(text: Str, max_chars: Int) -> Bool {
+  not unicode.trim(text).is_empty() and text.char_count() <= max_chars
 }
 
 // The delay runs from the motor's own burnout. A plugged motor has no ejection charge.
