@@ -1,12 +1,7 @@
 # Notes
 
 ## Open questions
-- **Should an ejection charge that fires under thrust ground a rocket?** In a mixed cluster, one motor's charge can fire while another still burns. The spec gives no such rule, so it's a reason not to fly only if that charge lights the next stage. Every charge is on the timeline, for the officer to judge.
-- **Does the club's waiver limit the class?** The spec gives no limit, so no class is a reason not to fly.
-- **May the officer take a decision back?** The spec doesn't say. A decision is final, so that a log that was downloaded stays true, and the flyer enters a new card to try again.
-- **Should a stage that lights very late ground a rocket?** The spec only forbids lighting early. So a timer of an hour passes, and so does one that runs out after the stage below has fired its ejection charge.
-- **Should a card last only for its launch day?** The spec doesn't say. An approved card stays approved, with its date. A waiting card is in no log, and stays at the top of the desk at the next launch, until it's decided.
-- **Can everyone who reaches the server be trusted?** Flyers have no accounts. One of them can use up a shared address's 600 tries, and shut out the others for up to an hour. Cards are kept in memory and never removed, and 600 of the largest take over 100 MB. A code for the day's launch would keep strangers out.
+None.
 
 ## Rules that must always hold
 1. My rocket's class comes from the sum of all its motors. A ends at 2,500 mNs, each later letter doubles the limit, and a sum exactly on a limit takes the lower letter.
@@ -24,6 +19,9 @@
 - A stage may light at the very instant of the last burnout below it.
 - All of a stage's motors light together.
 - A stage that nothing lights is a reason not to fly. It's left off the timeline, and so is a stage that waits on its burnout or its charge. A timer still lights a stage above it.
+- A charge that fires under thrust, a late ignition and a high class are not, in themselves, reasons not to fly. The officer judges them. A charge that lights the next stage early is still a reason.
+- A decision is final, so a log that was downloaded stays true. To try again, the flyer enters a new card.
+- A card doesn't expire with the date. An approved card stays approved, and a waiting one stays on the desk until it's decided.
 - A rocket that can't fly still gets a card, which waits until the officer turns it away.
 - A design is refused, with no card, if its sum is past class Z, or it has over 10 stages, over 100 motors in a stage, or a time of over an hour.
 - Names are one line of up to 100 characters, or 24 for a motor. The officer's note may have 500. The pages drop direction marks from these (U+061C, U+200E, U+200F, U+202A to U+202E and U+2066 to U+2069), and then the spaces around them, before counting. A note or a motor's name with nothing left is left out.
@@ -34,9 +32,10 @@
 - It's the same form after a row is added or a mistake is corrected, and another one when it's opened afresh. What's compared is the flyer and the rocket as they're read, so a blank row, or 1.90 for 1.9, is no change.
 - A post with no `form_id`, as from a page that was opened before forms had one, always makes a new card.
 - For a day, sending the very same entry again with the same `idempotency-key`, from the same network address, gets the first card and not a new one. Flyers on one field may share an address, so keys should be random.
-- Cards are numbered from 1, and the numbers carry on from one launch to the next. A card doesn't expire.
+- Cards are numbered from 1, and the numbers carry on from one launch to the next.
 - A card is in the log of the day that it was decided. A waiting card is in no log.
 - In the log, text that a spreadsheet would run or turn into a number has a ' before it.
+- The service is for the club's own network, whose users are trusted not to flood it.
 - One network address may try to enter 600 cards in any hour, by the form and the JSON together. A try that's refused for a mistake counts too, and so does a repeat of a form. A restart clears that count.
 - The officer's login lasts 24 hours, however much or little it's used.
 - A password is too weak if it's under 8 characters, is a very common one, or is only spaces. One with a control character, or over 4,096 bytes, is refused too.

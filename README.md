@@ -2,6 +2,8 @@
 
 An HTTP service for a hobby rocketry club's launch. A flyer enters a rocket's stages and motors, and gets a printable flight card with its class, a timeline of every ignition and burnout, and any reason that it can't fly. The range safety officer approves or turns away each card, and downloads the day's launch log as CSV.
 
+It's for the club's own network, whose users are trusted not to flood it. Flyers have no accounts, one of them can use up the tries of everyone at the same address, and nothing caps the memory that cards take.
+
 ## Running it
 
     stet build
@@ -50,7 +52,7 @@ Proved, for every rocket:
 - Each reason has the right stages and times. There's one for every stage that lights early, and for every stage that needs a charge from plugged motors.
 - For the stages that light, the timeline has every ignition, burnout and ejection charge once, at its true time from liftoff, in order of time, and has nothing else. A lone motor's burnout may be given as just its stage's.
 
-Those proofs are about values, and not the words that show them. Reading the form and the JSON, the wording, and what goes where on the pages, in the JSON and in the log are only tested. So is the order of events at one instant.
+Those proofs are about values, and not the words that show them. Reading the form and the JSON, dropping direction marks, the wording, and what goes where on the pages, in the JSON and in the log are only tested. So is the order of events at one instant.
 
 Proved, for every change to the data, including any route that's added later:
 - No card is approved while the check finds a reason.
