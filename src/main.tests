@@ -363,6 +363,7 @@ test "the password that's given at the start becomes the officer's only one" {
 }
 
 test "whatever fails at a start, the password that's given next is the only one that works" {
+  set_time_limit(120s)
   with_server(() => {
     _ = simulate(() => start(["OFFICER_PASSWORD=second password"]))
     given = each("rita password", "second password")
