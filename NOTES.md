@@ -13,15 +13,25 @@ None.
 7. Only the officer who was last named can log in, and only with the password last accepted for that name.
 8. One form, sent any number of times unchanged, never has two cards waiting.
 9. Sending a form never leads to a card that another form made, or to one with a different flyer or rocket.
+10. A card that's approved while a launch is open is within that launch's limits.
+11. Opening or closing a launch never changes a decided card or its reasons.
+12. Even in a crash, a launch either closes with every waiting card turned away, or stays open and turns none away.
+13. Only the officer opens, closes or lists launches, or downloads their logs. At most one is open, and one that's closed is never reopened.
 
 ## Other rules
 - Any sum up to 2,500 mNs is class A. There's no 1/2A or 1/4A.
 - A stage may light at the very instant of the last burnout below it.
 - All of a stage's motors light together.
 - A stage that nothing lights is a reason not to fly. It's left off the timeline, and so is a stage that waits on its burnout or its charge. A timer still lights a stage above it.
-- A charge that fires under thrust, a late ignition and a high class are not, in themselves, reasons not to fly. The officer judges them. A charge that lights the next stage early is still a reason.
+- A charge that fires under thrust is not, in itself, a reason not to fly, and nor is a late ignition or a high class that's over no launch's limit. The officer judges them. A charge that lights the next stage early is still a reason.
+- While a launch is open, every waiting card is checked against its limits, whenever it was entered. Those reasons follow the others: first the class, and then each coast from the bottom up. A class or a coast exactly on its limit passes.
+- A stage's coast runs from the last burnout of any motor that lights below it to its own ignition. A stage that lights early, or never, has no coast.
+- A card that's decided while a launch is open belongs to it, and keeps the reasons that it had then. Any other card belongs to no launch.
+- Launches are numbered from 1, and may share a name. One stays open through restarts, midnight and a change of officer.
+- A launch's name follows the rules for a rocket's. Its class is one capital letter, and its coast is 0 to an hour. For no limit on the coast, leave it blank on the desk, or out of the JSON, where a null is refused.
+- Closing a launch turns away every card that's waiting at that moment, even one that came after the desk counted them. They're logged in order of number.
 - A decision is final, so a log that was downloaded stays true. To try again, the flyer enters a new card.
-- A card doesn't expire with the date. An approved card stays approved, and a waiting one stays on the desk until it's decided.
+- A card doesn't expire with the date. An approved card stays approved, and a waiting one stays on the desk until it's decided or a launch closes.
 - A rocket that can't fly still gets a card, which waits until the officer turns it away.
 - A design is refused, with no card, if its sum is past class Z, or it has over 10 stages, over 100 motors in a stage, or a time of over an hour.
 - Names are one line of up to 100 characters, or 24 for a motor. The officer's note may have 500. The pages drop direction marks from these (U+061C, U+200E, U+200F, U+202A to U+202E and U+2066 to U+2069), and then the spaces around them, before counting. A note or a motor's name with nothing left is left out.
@@ -33,7 +43,7 @@ None.
 - A post with no `form_id`, as from a page that was opened before forms had one, always makes a new card.
 - For a day, sending the very same entry again with the same `idempotency-key`, from the same network address, gets the first card and not a new one. Flyers on one field may share an address, so keys should be random.
 - Cards are numbered from 1, and the numbers carry on from one launch to the next.
-- A card is in the log of the day that it was decided. A waiting card is in no log.
+- A card is in the log of the day that it was decided, and in its launch's log if it has one. A waiting card is in no log.
 - In the log, text that a spreadsheet would run or turn into a number has a ' before it.
 - The service is for the club's own network, whose users are trusted not to flood it.
 - One network address may try to enter 600 cards in any hour, by the form and the JSON together. A try that's refused for a mistake counts too, and so does a repeat of a form. A restart clears that count.
