@@ -1,6 +1,6 @@
 // Rockets for the other tests.
 import json
-import ./rocket { BurnTime, Delay, Ignition, Motor, Rocket, Stage }
+import ./rocket { BurnTime, Delay, Ignition, Impulse, Motor, Rocket, Stage }
 
 pub fn motor(burn_ms: BurnTime, delay_ms: Delay) -> Motor {
   Motor { impulse_mns: 5_000, burn_ms, ejection: :delay_ms(delay_ms) }
@@ -8,6 +8,15 @@ pub fn motor(burn_ms: BurnTime, delay_ms: Delay) -> Motor {
 
 pub fn plugged(burn_ms: BurnTime) -> Motor {
   Motor { impulse_mns: 5_000, burn_ms, ejection: :plugged }
+}
+
+// Each motor is plugged, and burns for 1 s.
+pub fn motors_of(impulses: [Impulse]) -> List<Motor> {
+  impulses.map(impulse_mns => Motor { ..plugged(1_000), impulse_mns })
+}
+
+pub fn cluster_of(impulses: [Impulse]) -> Rocket {
+  Rocket { name: "Alpha", stages: [Stage { motors: motors_of(impulses) }] }
 }
 
 // The booster's motors burn out at 0.8 s and 1.9 s, and each fires its charge at once.

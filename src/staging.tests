@@ -1,4 +1,5 @@
-import ./rocket { Ignition }
+import ./field_limits { Excess, Limits, LongCoast }
+import ./rocket { Ignition, Rocket }
 import ./samples { motor, plugged, two_stage }
 import ./timeline
 
@@ -105,10 +106,7 @@ fn cluster(small: SmallCluster) -> Cluster {
   })
 }
 
-test "the timeline and the reasons match a simulated flight" (
-  first: SmallCluster,
-  upper_stages: UpperStages,
-) {
+fn stack(first: SmallCluster, upper_stages: UpperStages) -> Stages {
   var stages: List<Stage> = [Stage { motors: cluster(first) }]
   for (lighter, time, motors) in upper_stages {
     ignition: Ignition = match lighter {
@@ -120,6 +118,14 @@ test "the timeline and the reasons match a simulated flight" (
     stages.push(Stage { ignition, motors: cluster(motors) })
   }
 
+  stages
+}
+
+test "the timeline and the reasons match a simulated flight" (
+  first: SmallCluster,
+  upper_stages: UpperStages,
+) {
+  stages = stack(first, upper_stages)
   (lit_at, reasons, events) = (fly(stages), reasons_not_to_fly(stages), timeline.events(stages))
   for stage, time in lit_at {
     ignition = events.first_where(event => event.stage == stage and event.happening is :ignition)
@@ -134,4 +140,33 @@ test "the timeline and the reasons match a simulated flight" (
 
     if time is not none { expect not reasons.has(:never_lit(stage)) }
   }
+}
+
+// Steps back from the stage's ignition until a motor below it has yet to burn out.
+fn counted_coast(stages: [Stage], lit_at: [Int?], upper: Int) -> Int {
+  var sooner = copy lit_at, coast_ms = 0
+  loop {
+    sooner[upper] = (sooner[upper] else return 0) - 1
+    if lit_too_soon(stages, sooner, upper) { return coast_ms }
+    coast_ms += 1
+  }
+}
+
+test "the coasts that are over a limit match a simulated flight" (
+  first: SmallCluster,
+  upper_stages: UpperStages,
+  limit_ms: Tick,
+) {
+  stages = stack(first, upper_stages)
+  lit_at = fly(stages)
+  var expected = List<Excess>()
+  for stage in 1..stages.size {
+    coast_ms = counted_coast(stages, lit_at, stage)
+    if coast_ms > limit_ms {
+      expected.push(:coast(LongCoast { stage, coast_ms, limit_ms }))
+    }
+  }
+
+  limits = Limits { max_class: 'Z', max_coast_ms: limit_ms }
+  expect field_limits.excesses(Rocket { name: "Any", stages }, limits) == expected
 }

@@ -1,4 +1,5 @@
 // The words that people read. Here stages and motors are counted from 1.
+import ./field_limits { Excess }
 import ./rocket { Ignition }
 import ./staging { Reason }
 import ./timeline { Event }
@@ -24,6 +25,14 @@ pub fn reason(why: Reason) -> Text {
       + "before stage {early.lower + 1} burns out at {seconds(early.burnout_ms)}."
     :never_lit(stage) => "Stage {stage + 1} never ignites: it needs an ejection charge, "
       + "and every motor in stage {stage} is plugged."
+  }
+}
+
+pub fn excess(what: Excess) -> Text {
+  match what {
+    :class(high) => "Class {high.class} is over this launch's limit of class {high.limit}."
+    :coast(long) => "Stage {long.stage + 1} ignites after a coast of {seconds(long.coast_ms)}, "
+      + "over this launch's limit of {seconds(long.limit_ms)}."
   }
 }
 

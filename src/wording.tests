@@ -1,3 +1,4 @@
+import ./field_limits { HighClass, LongCoast }
 import ./staging { EarlyIgnition }
 
 test ignition {
@@ -15,6 +16,13 @@ test "a reason names the stage that's still burning, however far below it is" {
 test "a reason names the stage that never lights, and the plugged one below it" {
   expect reason(:never_lit(2))
     == "Stage 3 never ignites: it needs an ejection charge, and every motor in stage 2 is plugged."
+}
+
+test "a reason names what's over the launch's limit, and the limit" {
+  expect excess(:class(HighClass { class: 'H', limit: 'G' }))
+    == "Class H is over this launch's limit of class G."
+  expect excess(:coast(LongCoast { stage: 1, coast_ms: 7_000, limit_ms: 2_000 }))
+    == "Stage 2 ignites after a coast of 7 s, over this launch's limit of 2 s."
 }
 
 // No flight lasts longer than a burn and a delay of an hour each, in each of ten stages.
