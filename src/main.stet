@@ -14,6 +14,7 @@ import ./api
 import ./card_page
 import ./desk
 import ./entry_form
+import ./launch_api
 import ./launch_log
 import ./layout
 import ./officer
@@ -25,6 +26,7 @@ fn add_routes(edit router: http.Router<Text>) {
   card_page.add_routes(edit router)
   desk.add_routes(edit router)
   entry_form.add_routes(edit router)
+  launch_api.add_routes(edit router)
   launch_log.add_routes(edit router)
   officer.add_routes(edit router)
   router.health("/healthz", () => true)

@@ -302,6 +302,7 @@ test "every route needs a login, but for these" {
     expect open.sorted() == [
       "GET /",
       "GET /api/cards/:id",
+      "GET /api/launch",
       "GET /cards/:id",
       "GET /healthz",
       "GET /login",
@@ -1264,6 +1265,65 @@ test "the cards, the desk and each day's log agree with a plain list" (actions: 
         expect log_rows(officer, "?date=2027-03-{(day + 1).zero_pad(2)}") == rows
       }
     }
+  })
+}
+
+const spring = `{"name":"Spring","max_class":"G","max_coast_ms":2000}`
+const summer = `{"name":"Summer","max_class":"A"}`
+
+fn open_launch(body: Str) -> Reply { rita().post("/api/launches", body) }
+
+fn current_launch() -> Reply { anonymous().get("/api/launch") }
+
+test "the officer opens one launch at a time, and anyone may read it" {
+  with_server(() => {
+    expect anonymous().post("/api/launches", spring).status() == 401
+    expect current_launch().status() == 404
+    move_clock(5m)
+    opened = open_launch(spring)
+    expect opened.status() == 201
+      and opened.body.starts_with(
+        `{"number":1,"name":"Spring","max_class":"G","max_coast_ms":2000,"opened_at":"2027-03-01T09:05:`
+      )
+
+    second = open_launch(summer)
+    expect second.status() == 409 and second.text_at("error") == "launch_open"
+    expect current_launch().body == opened.body
+  })
+}
+
+test "a launch that makes no sense is refused, and nothing opens" {
+  with_server(() => {
+    for (field, right, wrongs) in [
+      ("name", `"Spring"`, [`""`, `" "`, `"A\tB"`, `"\u200eA"`, json.quote("x".repeat(101)), "1"]),
+      ("max_class", `"G"`, [`"GG"`, `"g"`, `""`, `"@"`, `"["`, "71"]),
+      ("max_coast_ms", "2000", ["-1", "3600001", "1.5", `"2000"`, "null", "true"]),
+    ] {
+      for wrong in wrongs {
+        refusal = open_launch(spring.replace(right, wrong))
+        expect refusal.status() == 400 and refusal.text_at("field") == field
+      }
+    }
+
+    expect open_launch(`{"name":"Spring"}`).status() == 400
+    expect open_launch(spring.replace("max_coast_ms", "max_coast")).status() == 400
+    expect current_launch().status() == 404
+  })
+}
+
+test "a launch's coast is 0 to an hour, or is left out" {
+  with_server(() => {
+    fields = `"max_class":"Z",` + each(`"max_coast_ms":0,`, `"max_coast_ms":3600000,`, "")
+    expect open_launch("\{{fields}\"name\":\"Spring\"}").contains("{fields}\"opened_at\"")
+  })
+}
+
+test "a launch stays open through a restart, midnight and a change of officer" {
+  with_server(() => {
+    opened = open_launch(spring)
+    move_clock(48h)
+    power_loss()
+    expect starts_as("sam", "sam password") and current_launch().body == opened.body
   })
 }
 

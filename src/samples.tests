@@ -1,5 +1,7 @@
 // Rockets for the other tests.
 import json
+import ./field_limits { Class, Limits }
+import ./launch { Launch }
 import ./rocket { BurnTime, Delay, Ignition, Impulse, Motor, Rocket, Stage }
 
 pub fn motor(burn_ms: BurnTime, delay_ms: Delay) -> Motor {
@@ -88,6 +90,11 @@ pub fn sized_rocket(height: Size, width: Size) -> Rocket {
       motors,
     }),
   }
+}
+
+pub fn launch_up_to(max_class: Class) -> Launch {
+  limits = Limits { max_class, max_coast_ms: none }
+  Launch { number: 1, name: "Spring", limits, opened_at: Moment.epoch() }
 }
 
 // The body of a request for a new card.

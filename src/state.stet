@@ -4,6 +4,8 @@ import server/saved_state { Tx }
 import server/store
 import ./access { officer_role }
 import ./card { Card, Decision, FormId, Verdict }
+import ./field_limits { Limits }
+import ./launch { Launch }
 import ./rocket { Name, Rocket }
 import ./staging
 
@@ -11,6 +13,7 @@ pub type State {
   pub cards: store.Table<Text, Card, store.InMemory, CardIndexes> = store.Table(),
   // Of the password that each officer was last started with, by their id as a member.
   pub password_hashes: store.Table<Text, Text> = store.Table(),
+  pub open_launch: Launch? = none,
 }
 
 pub State is store.Tables
@@ -122,6 +125,16 @@ pub fn State.decide(edit self, tx: Tx, id: Str, verdict: Verdict) -> Card {
   card
 }
 
+pub fn State.open(edit self, tx: Tx, name: Name, limits: Limits) -> Launch {
+  if @open_launch is not none {
+    fail error.conflict("A launch is already open.", code: "launch_open")
+  }
+
+  launch = Launch { number: 1, name, limits, opened_at: tx.now }
+  @open_launch = launch
+  launch
+}
+
 // The two lists below hold ids, since a card may be 200 KB. Fetch their cards one at a time.
 pub fn State.listed_card(self, id: Str) -> Card {
   @cards.get(id) else panic("the id came from one of this state's lists")
@@ -161,7 +174,7 @@ pub State is saved_state.Stored {
 
   fn rules(before: State, after: State, edit tx: Tx) {
     // A new table won't compile until it's listed here.
-    State { cards, password_hashes: _ } = after
+    State { cards, password_hashes: _, open_launch } = after
 
     only_decided = cards.all_changes(before.cards, (_, old_card, new_card) => {
       was = old_card else return true
@@ -198,5 +211,9 @@ pub State is saved_state.Stored {
 
     kept_sent_once = tx.keeps_rule("an unchanged form never has two cards waiting", sent_once)
     proved require kept_sent_once
+
+    run_by_officer = tx.role >= officer_role or open_launch == before.open_launch
+    kept_run_by_officer = tx.keeps_rule("only the officer opens or closes a launch", run_by_officer)
+    proved require kept_run_by_officer
   }
 }

@@ -2,7 +2,7 @@
 // would notice if a rule were weakened.
 import uuid
 import ./card { Note }
-import ./samples { safe_rocket, sized_rocket, two_stage, unsafe_rocket }
+import ./samples { launch_up_to, safe_rocket, sized_rocket, two_stage, unsafe_rocket }
 
 fn waiting(rocket: Rocket) -> Card { Card(1, Moment.epoch(), "Ann", rocket) }
 
@@ -13,14 +13,18 @@ fn with_decision(take card: Card, verdict: Verdict, at: Moment = Moment.epoch())
 
 fn decided(verdict: Verdict) -> Card { with_decision(waiting(safe_rocket()), verdict) }
 
+fn keeps_rules(role: Int, before: State, after: State) -> Bool {
+  var tx = saved_state.fake_tx("someone", Moment.epoch(), role: role)
+  saved_state.run_rules(before, after, edit tx)
+  tx.broken_rule is none
+}
+
 // Returns whether the rules let a caller with this role turn the first row into the second.
 fn is_allowed(role: Int, was: Card?, now: Card?) -> Bool {
   var before = State {}, after = State {}
   if was is some(card) { before.cards.put("id", card) }
   if now is some(card) { after.cards.put("id", card) }
-  var tx = saved_state.fake_tx("someone", Moment.epoch(), role: role)
-  saved_state.run_rules(before, after, edit tx)
-  tx.broken_rule is none
+  keeps_rules(role, before, after)
 }
 
 test "a card is never removed, and changes only by being decided once" {
@@ -89,6 +93,11 @@ test "an unchanged form never has two cards waiting" {
       ),
     ],
   )
+}
+
+test "only the officer opens a launch" {
+  open = State { open_launch: launch_up_to('G') }
+  expect keeps_rules(officer_role, State {}, open) and not keeps_rules(0, State {}, open)
 }
 
 test "a decision at the stroke of midnight is in just the day that begins then" {
