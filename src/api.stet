@@ -5,8 +5,9 @@ import server/http { Anyone, Created, Reply, Request, Response }
 import server/rules
 import server/verbs { Verbs }
 import ./access { Flyer, Officer }
-import ./card { Card, Note }
+import ./card { Card, Note, Verdict }
 import ./impulse_class { class_of }
+import ./launch { Launch }
 import ./rocket { Name, Rocket }
 import ./state { State, database }
 import ./timeline
@@ -33,11 +34,12 @@ data CardReply is Json {
   officer: Text?,
   decided_at: Moment?,
   note: Text?,
+  launch: Int?,
 }
 
 data EventReply { at_ms: Int, event: Text }
 
-fn CardReply.new(id: Str, card: Card) -> CardReply {
+fn CardReply.new(id: Str, card: Card, open: Launch?) -> CardReply {
   CardReply {
     id,
     number: card.number,
@@ -46,13 +48,14 @@ fn CardReply.new(id: Str, card: Card) -> CardReply {
     rocket: card.rocket,
     total_impulse_mns: card.rocket.total_impulse(),
     class: "{class_of(card.rocket)}",
-    reasons: card.reasons().map(wording.reason),
+    reasons: wording.reasons(card.reasons(open)),
     timeline: timeline.events(card.rocket.stages)
       .map(event => EventReply { at_ms: event.at_ms, event: wording.event(event) }),
     status: card.status().name,
     officer: card.decision?.officer,
     decided_at: card.decision?.at,
     note: card.note(),
+    launch: card.decision?.launch?.number,
   }
 }
 
@@ -61,7 +64,7 @@ data NewCard is Json { flyer: Name, rocket: Rocket }
 fn enter(_: Flyer, request: Request, new: NewCard) -> Response {
   database.write(request, rules.no_caller(), (state, tx) => {
     (id, card) = state.enter(edit tx, new.flyer, new.rocket)
-    Created(CardReply(id, card)).respond()
+    Created(CardReply(id, card, state.open_launch)).respond()
   })
 }
 
@@ -69,21 +72,22 @@ fn show(_: Anyone, id: Str) -> Response { card_reply(database.state(), id) }
 
 // privacy.stet's proof covers this and not `show`, so put any new logic here.
 pub fn card_reply(state: State, id: Str) -> Response {
-  http.json_of(200, CardReply(id, error.found(state.cards.get(id))))
+  http.json_of(200, CardReply(id, error.found(state.cards.get(id)), state.open_launch))
 }
 
 fn approve(officer: Officer, request: Request, id: Str) -> Response {
-  database.write(
-    request,
-    officer,
-    (state, tx) => http.json_of(200, CardReply(id, state.decide(tx, id, :approved))),
-  )
+  decide(officer, request, id, :approved)
 }
 
 data TurnAway is Json { note: Note? = none }
 
 fn turn_away(officer: Officer, request: Request, id: Str, given: TurnAway) -> Response {
+  decide(officer, request, id, :turned_away(given.note))
+}
+
+fn decide(officer: Officer, request: Request, id: Str, verdict: Verdict) -> Response {
   database.write(request, officer, (state, tx) => {
-    http.json_of(200, CardReply(id, state.decide(tx, id, :turned_away(given.note))))
+    card = state.decide(tx, id, verdict)
+    http.json_of(200, CardReply(id, card, state.open_launch))
   })
 }

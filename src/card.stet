@@ -6,6 +6,8 @@ must only panic explicitly
 
 import uuid
 import server/store
+import ./field_limits { Excess }
+import ./launch { Launch }
 import ./rocket { Line, Name, Rocket, fits }
 import ./staging { Reason }
 
@@ -14,7 +16,9 @@ pub type Note = Line where fits(it, 500), "must be one line of 1 to 500 characte
 // A note counts as a reason not to fly, so only a card that's turned away can have one.
 pub type Verdict = approved | turned_away(Note?)
 
-pub data Decision { verdict: Verdict, officer: Text, at: Moment }
+// `launch` is the one that was open. It's a copy, so a decided card's reasons rest on nothing but
+// the card.
+pub data Decision { verdict: Verdict, officer: Text, at: Moment, launch: Launch? = none }
 
 // One opening of the entry form. With the entry, it leads to the card, so no card shows it.
 pub type FormId = uuid.Uuid
@@ -32,7 +36,10 @@ pub type Card {
   // against this as they're read, so a new kind of reason must not apply to earlier approvals.
   where if decision?.verdict is some(:approved) {
     staging.reasons_not_to_fly(rocket.stages).is_empty()
-  }
+  },
+    if decision?.verdict is some(:approved) and decision?.launch is some(launch) {
+      field_limits.excesses(rocket, launch.limits).is_empty()
+    }
 
 pub Card is store.Row
 
@@ -46,7 +53,25 @@ pub fn Card.new(
   Card { number, entered_at, flyer, rocket, form }
 }
 
-pub fn Card.reasons(self) -> List<Reason> { staging.reasons_not_to_fly(@rocket.stages) }
+// The launch whose limits apply to this card, given the one that's open now.
+pub fn Card.launch(self, open: Launch?) -> Launch? {
+  if @decision is some(decision) { decision.launch } else { open }
+}
+
+pub data Reasons { staging: List<Reason>, excesses: List<Excess> }
+
+pub fn Reasons.is_empty(self) -> Bool { @staging.is_empty() and @excesses.is_empty() }
+
+pub fn Card.reasons(self, open: Launch?) -> Reasons {
+  Reasons {
+    staging: staging.reasons_not_to_fly(@rocket.stages),
+    excesses: if @launch(open) is some(launch) {
+      field_limits.excesses(@rocket, launch.limits)
+    } else {
+      []
+    },
+  }
+}
 
 // Whether the two differ in nothing but their decisions.
 pub fn Card.has_same_entry(self, other: Card) -> Bool {
@@ -68,7 +93,10 @@ pub table Status | label: Str {
 }
 
 pub fn Card.status(self) -> Status {
-  claim if result is :approved { @reasons().is_empty() and @note() is none }
+  claim if result is :approved {
+    @note() is none and every open: Launch? { @reasons(open).is_empty() }
+  }
+
   claim (result is :waiting) == (@decision is none)
   claim (result is :approved) == (@decision?.verdict is some(:approved))
 
@@ -88,10 +116,13 @@ pub type DecisionError = already_decided | cannot_fly
 pub fn Card.decide(edit self, decision: Decision) {
   claim fails
     == (old @decision is not none
-      or (decision.verdict is :approved and not (old self).reasons().is_empty()))
+      or (decision.verdict is :approved and not (old self).reasons(decision.launch).is_empty()))
   claim if fails { self == old self } else { self == Card { ..old self, decision: some(decision) } }
 
   if @decision is not none { fail DecisionError.already_decided }
-  if decision.verdict is :approved and not @reasons().is_empty() { fail DecisionError.cannot_fly }
+  if decision.verdict is :approved and not @reasons(decision.launch).is_empty() {
+    fail DecisionError.cannot_fly
+  }
+
   @decision = decision
 }

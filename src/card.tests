@@ -1,4 +1,4 @@
-import ./samples { safe_rocket, unsafe_rocket }
+import ./samples { launch_up_to, safe_rocket, unsafe_rocket }
 
 fn decision(verdict: Verdict) -> Decision {
   Decision { verdict, officer: "rita", at: Moment.epoch() }
@@ -16,4 +16,14 @@ test "a decision is final" {
   var card = Card(1, Moment.epoch(), "Ann", safe_rocket())
   card.decide(decision(each(verdicts)))
   expect card.decide(decision(each(verdicts))) fails :already_decided
+}
+
+test "a card that's over its launch's limit can only be turned away, and keeps that reason" {
+  var card = Card(1, Moment.epoch(), "Ann", safe_rocket())
+  launch = launch_up_to('C')
+  reasons = card.reasons(launch)
+  expect reasons.excesses.size == 1 and card.reasons(none).is_empty()
+  expect card.decide(Decision { ..decision(:approved), launch }) fails :cannot_fly
+  card.decide(Decision { ..decision(:turned_away(none)), launch })
+  expect card.reasons(each<Launch?>(none, launch_up_to('A'), launch_up_to('Z'))) == reasons
 }

@@ -5,9 +5,10 @@ import zone { Zone }
 import server/http { IfSignedIn, Request, Response }
 import server/verbs { Verbs }
 import ./access { Officer, officer_role }
-import ./card { Card, Note, Verdict }
+import ./card { Card, Note, Reasons, Verdict }
 import ./club_time { club_zone }
 import ./impulse_class { class_of }
+import ./launch { Launch }
 import ./layout
 import ./rocket { Line, Stage, Stages }
 import ./state { State, database }
@@ -28,11 +29,17 @@ fn show(visitor: IfSignedIn<Text>, id: Str) -> Response {
 
 // privacy.stet's proof covers this and not `show`, so put any new logic here.
 pub fn card_reply(state: State, id: Str, is_officer: Bool, club: Zone) -> Response {
-  page(id, error.found(state.cards.get(id)), is_officer, club)
+  page(id, error.found(state.cards.get(id)), state.open_launch, is_officer, club)
 }
 
-fn page(id: Str, card: Card, is_officer: Bool, club: Zone) -> Response {
-  controls: Html = if is_officer and card.decision is none { decision_forms(id, card) } else { "" }
+fn page(id: Str, card: Card, open: Launch?, is_officer: Bool, club: Zone) -> Response {
+  reasons = card.reasons(open)
+  controls: Html = if is_officer and card.decision is none {
+    decision_forms(id, reasons)
+  } else {
+    ""
+  }
+
   stages = card.rocket.stages
   var stage_tables = List<Html>()
   for index, stage in stages { stage_tables.push(stage_table(index, stage)) }
@@ -45,7 +52,7 @@ fn page(id: Str, card: Card, is_officer: Bool, club: Zone) -> Response {
       <h1>Flight card {card.number}: {card.rocket.name}</h1>
       <p>Flyer: <b>{card.flyer}</b><br>Entered {club_time.shown(club, card.entered_at)}</p>
       {standing(card, club)}
-      {reasons(card)}
+      {reason_list(reasons)}
       {controls}
       {stage_tables}
       {timeline_table(stages)}
@@ -87,11 +94,11 @@ fn standing(card: Card, club: Zone) -> Html {
     """
 }
 
-fn decision_forms(id: Str, card: Card) -> Html {
+fn decision_forms(id: Str, reasons: Reasons) -> Html {
   """
     <div class="box screen-only">
     <form method="post" action="/cards/{id}/approve">
-    <p><button disabled={not card.reasons().is_empty()}>Approve</button></p>
+    <p><button disabled={not reasons.is_empty()}>Approve</button></p>
     </form>
     <form method="post" action="/cards/{id}/turn-away">
     <p><label>Note <input name="note" maxlength="500"></label> <button>Turn away</button></p>
@@ -100,8 +107,8 @@ fn decision_forms(id: Str, card: Card) -> Html {
     """
 }
 
-fn reasons(card: Card) -> Html {
-  items: List<Html> = card.reasons().map<Html>(reason => "<li>{wording.reason(reason)}</li>")
+fn reason_list(reasons: Reasons) -> Html {
+  items: List<Html> = wording.reasons(reasons).map<Html>(reason => "<li>{reason}</li>")
   if items.is_empty() {
     return "<p>The staging check found no reason not to fly.</p>"
   }

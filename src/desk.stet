@@ -6,6 +6,7 @@ import ./access { Officer }
 import ./card { Card }
 import ./club_time
 import ./impulse_class { class_of }
+import ./launch { Launch }
 import ./layout
 import ./state { database }
 
@@ -16,7 +17,7 @@ data Cursor is http.Query { from: Text = "" }
 fn show(_: Officer, request: Request, cursor: Cursor) -> Response {
   (rows, next_cursor) = database.read(request, state => {
     waiting = state.waiting_ids(cursor.from)
-    (waiting.items.map(id => row(id, state.listed_card(id))), waiting.next)
+    (waiting.items.map(id => row(id, state.listed_card(id), state.open_launch)), waiting.next)
   })
 
   queue: Html = if rows.is_empty() {
@@ -54,8 +55,13 @@ fn show(_: Officer, request: Request, cursor: Cursor) -> Response {
   )
 }
 
-fn row(id: Str, card: Card) -> Html {
-  verdict: Html = if card.reasons().is_empty() { "passed" } else { "<b class='bad'>can't fly</b>" }
+fn row(id: Str, card: Card, open: Launch?) -> Html {
+  verdict: Html = if card.reasons(open).is_empty() {
+    "passed"
+  } else {
+    "<b class='bad'>can't fly</b>"
+  }
+
   """
     <tr><td><a href="/cards/{id}">Card {card.number}</a></td><td>{card.flyer}</td>
     <td>{card.rocket.name}</td><td>{class_of(card.rocket)}</td><td>{verdict}</td></tr>

@@ -67,7 +67,7 @@ fn cell(column: Column, card: Card, club: Zone) -> Text {
     :class => "{class_of(card.rocket)}"
     :decision => card.status().label
     :officer => decision.officer
-    :reasons => card.reasons().map(wording.reason).join(" ")
+    :reasons => wording.reasons(card.reasons(decision.launch)).join(" ")
     :note => card.note() else ""
   }
 }

@@ -12,8 +12,10 @@ import server/scenarios {
 }
 import server/two_worlds
 import ./pages { form_body, lines_of }
-import ./rocket { Rocket, Stage, Stages }
-import ./samples { entry, faulty_rocket, four_stage, plugged, safe_rocket, unsafe_rocket }
+import ./rocket { Delay, Motor, Rocket, Stage, Stages }
+import ./samples {
+  cluster_of, entry, faulty_rocket, four_stage, motors_of, plugged, safe_rocket, unsafe_rocket,
+}
 
 with scenarios
 
@@ -1324,6 +1326,102 @@ test "a launch stays open through a restart, midnight and a change of officer" {
     move_clock(48h)
     power_loss()
     expect starts_as("sam", "sam password") and current_launch().body == opened.body
+  })
+}
+
+const over_g = "Class H is over this launch's limit of class G."
+
+fn card_json(id: Str) -> Reply { anonymous().get("/api/cards/{id}") }
+
+fn reasons_of(id: Str) -> List<Text> { json.decode<List<Text>>(card_json(id).json_at("reasons")) }
+
+fn launch_of(id: Str) -> Int? { json.parse(card_json(id).body).at("launch").opt_int() }
+
+fn approve(id: Str) -> Reply { rita().post("/api/cards/{id}/approve", "") }
+
+// Its first stage burns out at 1.9 s.
+fn timed_rocket(timer_ms: Delay) -> Rocket {
+  motor = motors_of([8_800])[0]
+  Rocket {
+    name: "Timed",
+    stages: [
+      Stage { motors: [motor, Motor { ..motor, burn_ms: 1_900 }] },
+      Stage { ignition: :timer_ms(timer_ms), motors: [motor] },
+    ],
+  }
+}
+
+fn gapped_rocket() -> Rocket {
+  motors = motors_of([60_000])
+  Rocket {
+    name: "Gap",
+    stages: [
+      Stage { motors },
+      Stage { ignition: :ejection_charge, motors },
+      Stage { ignition: :timer_ms(5_000), motors },
+    ],
+  }
+}
+
+const gapped_reasons: List<Text> = [
+  "Stage 2 never ignites: it needs an ejection charge, and every motor in stage 1 is plugged.",
+  over_g,
+  "Stage 3 ignites after a coast of 4 s, over this launch's limit of 2 s.",
+]
+
+// Opens Spring, and returns the ids of seven cards, of which 2, 4, 6 and 7 are left waiting.
+fn run_spring() -> List<Text> {
+  expect current_launch().status() == 404
+  (one, two) = (new_card("Ann", cluster_of([200_000])), new_card("Bo", cluster_of([200_000])))
+  expect reasons_of(one) == [] and reasons_of(two) == [] and approve(one).status() == 200
+
+  expect open_launch(spring).int_at("number") == 1
+  expect reasons_of(two) == [over_g] and desk_rows() == ["Card 2|Bo|Alpha|H|can't fly"]
+  refusal = approve(two)
+  expect refusal.status() == 409 and refusal.text_at("error") == "cannot_fly"
+  expect status_of(one) == "approved" and reasons_of(one) == []
+  expect not card_json(one).contains(`"launch"`) and not card_json(two).contains(`"launch"`)
+
+  three = new_card("Cy", cluster_of([80_000, 80_000]))
+  expect reasons_of(three) == [] and approve(three).int_at("launch") == 1
+  four = new_card("Di", cluster_of([80_000, 80_001]))
+  expect reasons_of(four) == [over_g]
+
+  five = new_card("Ed", timed_rocket(3_900))
+  expect reasons_of(five) == [] and approve(five).status() == 200
+  six = new_card("Flo", timed_rocket(3_901))
+  expect reasons_of(six)
+    == ["Stage 2 ignites after a coast of 2.001 s, over this launch's limit of 2 s."]
+
+  seven = new_card("Gus", gapped_rocket())
+  expect reasons_of(seven) == gapped_reasons
+  [one, two, three, four, five, six, seven]
+}
+
+test "a launch's limits apply to every waiting card, and to none that was decided before" {
+  with_server(() => expect run_spring().map(launch_of) == [none, none, 1, none, 1, none, none])
+}
+
+test "the page, the JSON and the log each give a launch's reasons after the others" {
+  with_server(() => {
+    _ = open_launch(spring)
+    (entered, officer) = (enter(entry("Ann", gapped_rocket())), rita())
+    id = entered.text_at("id")
+    expect entered.json_at("reasons") == json.encode(gapped_reasons)
+    expect lines_of(officer.get("/cards/{id}").body).join("|").contains(gapped_reasons.join("|"))
+    expect officer.post("/api/cards/{id}/turn-away", `{}`).json_at("reasons")
+      == json.encode(gapped_reasons)
+    expect csv.rows(officer.get("/log.csv").body, ',')[1].has(gapped_reasons.join(" "))
+  })
+}
+
+test "a card that's over a limit can't be approved from a page that was opened earlier" {
+  with_server(() => {
+    (id, officer) = (new_card("Ann", cluster_of([200_000])), rita())
+    expect not officer.get("/cards/{id}").body.contains("<button disabled")
+    _ = open_launch(spring)
+    expect officer.post("/cards/{id}/approve", "", :form).status() == 409
+    expect officer.get("/cards/{id}").body.contains("<button disabled")
   })
 }
 

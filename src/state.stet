@@ -104,7 +104,7 @@ pub fn State.decide(edit self, tx: Tx, id: Str, verdict: Verdict) -> Card {
     == (tx.members.get(tx.user_id) is not none
       and (old @cards).row(id) is some(was)
       and was.decision is none
-      and (verdict is :turned_away(_) or staging.reasons_not_to_fly(was.rocket.stages).is_empty()))
+      and (verdict is :turned_away(_) or may_fly(was.rocket, old @open_launch)))
   claim if succeeds {
     @cards.row(id) == result and result.decision?.verdict == verdict
   }
@@ -113,7 +113,12 @@ pub fn State.decide(edit self, tx: Tx, id: Str, verdict: Verdict) -> Card {
 
   officer = tx.members.get(tx.user_id) else fail error.forbidden()
   var card = error.found(@cards.get(id))
-  card.decide(Decision { verdict, officer: officer.name, at: tx.now }) catch e {
+  card.decide(Decision {
+    verdict,
+    officer: officer.name,
+    at: tx.now,
+    launch: @open_launch,
+  }) catch e {
     fail match e {
       :already_decided =>
         error.conflict("This card has already been decided.", code: "already_decided")
@@ -123,6 +128,11 @@ pub fn State.decide(edit self, tx: Tx, id: Str, verdict: Verdict) -> Card {
 
   @cards.put(id, card)
   card
+}
+
+spec fn may_fly(rocket: Rocket, open: Launch?) -> Bool {
+  staging.reasons_not_to_fly(rocket.stages).is_empty()
+    and if open is some(launch) { field_limits.excesses(rocket, launch.limits).is_empty() }
 }
 
 pub fn State.open(edit self, tx: Tx, name: Name, limits: Limits) -> Launch {
@@ -201,6 +211,16 @@ pub State is saved_state.Stored {
 
     kept_dated_now = tx.keeps_rule("a decision is dated when it's made", dated_now)
     proved require kept_dated_now
+
+    // Card's `where` then keeps an approved card within that launch's limits.
+    in_open_launch = cards.all_changes(before.cards, (_, _, new_card) => {
+      decision = new_card?.decision else return true
+      decision.launch == before.open_launch
+        and (open_launch is none or open_launch == before.open_launch)
+    })
+
+    kept_in_open_launch = tx.keeps_rule("a decision belongs to the open launch", in_open_launch)
+    proved require kept_in_open_launch
 
     sent_once = cards.all_changes(before.cards, (id, _, new_card) => {
       card = new_card else return true

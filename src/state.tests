@@ -100,6 +100,23 @@ test "only the officer opens a launch" {
   expect keeps_rules(officer_role, State {}, open) and not keeps_rules(0, State {}, open)
 }
 
+fn decided_in(launch: Launch?, verdict: Verdict) -> Card {
+  var card = waiting(safe_rocket())
+  card.decide(Decision { verdict, officer: "rita", at: Moment.epoch(), launch })
+  card
+}
+
+test "a decision belongs to the open launch" {
+  launches: List<Launch?> = [none, launch_up_to('G'), launch_up_to('Z')]
+  (open, named) = (each(launches), each(launches))
+  var after = State { open_launch: open }
+  after.cards.put("id", decided_in(named, :approved))
+  expect keeps_rules(officer_role, State { open_launch: open }, after) == (named == open)
+
+  // Nor can a change that opens a launch slip a card past its limits.
+  if open is not none { expect not keeps_rules(officer_role, State {}, after) }
+}
+
 test "a decision at the stroke of midnight is in just the day that begins then" {
   var state = State {}
   state.cards.put("id", decided(:approved))

@@ -1,4 +1,5 @@
 // The words that people read. Here stages and motors are counted from 1.
+import ./card { Reasons }
 import ./field_limits { Excess }
 import ./rocket { Ignition }
 import ./staging { Reason }
@@ -19,7 +20,9 @@ pub fn ignition(how: Ignition) -> Text {
   }
 }
 
-pub fn reason(why: Reason) -> Text {
+pub fn reasons(all: Reasons) -> List<Text> { all.staging.map(reason) + all.excesses.map(excess) }
+
+fn reason(why: Reason) -> Text {
   match why {
     :early(early) => "Stage {early.upper + 1} ignites at {seconds(early.ignition_ms)}, "
       + "before stage {early.lower + 1} burns out at {seconds(early.burnout_ms)}."
@@ -28,7 +31,7 @@ pub fn reason(why: Reason) -> Text {
   }
 }
 
-pub fn excess(what: Excess) -> Text {
+fn excess(what: Excess) -> Text {
   match what {
     :class(high) => "Class {high.class} is over this launch's limit of class {high.limit}."
     :coast(long) => "Stage {long.stage + 1} ignites after a coast of {seconds(long.coast_ms)}, "
