@@ -5,13 +5,14 @@ import server/http { Anyone, Created, Request, Response }
 import server/verbs { Verbs }
 import ./access { Officer }
 import ./field_limits { Class, Limits }
-import ./launch { Launch }
+import ./launch { ClosedLaunch, Launch }
 import ./rocket { Delay, Name }
 import ./state { database }
 
 pub fn add_routes(edit router: http.Router<Text>) {
   router.read("GET /api/launch", show)
   router.write("POST /api/launches", open)
+  router.write("POST /api/launches/:number/close", close)
 }
 
 data LaunchReply is Json {
@@ -20,6 +21,8 @@ data LaunchReply is Json {
   max_class: Char,
   max_coast_ms: Int?,
   opened_at: Moment,
+  closed_at: Moment? = none,
+  turned_away: Int? = none,
 }
 
 fn LaunchReply.new(launch: Launch) -> LaunchReply {
@@ -43,5 +46,12 @@ fn open(officer: Officer, request: Request, new: NewLaunch) -> Response {
   limits = Limits { max_class: new.max_class, max_coast_ms: new.max_coast_ms }
   database.write(request, officer, (state, tx) => {
     Created(LaunchReply(state.open(tx, new.name, limits))).respond()
+  })
+}
+
+fn close(officer: Officer, request: Request, number: Int) -> Response {
+  database.write(request, officer, (state, tx) => {
+    ClosedLaunch { launch, closed_at, turned_away } = state.close(tx, number)
+    http.json_of(200, LaunchReply { ..LaunchReply(launch), closed_at, turned_away })
   })
 }

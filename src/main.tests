@@ -297,7 +297,7 @@ test "every route needs a login, but for these" {
     id = new_card("Ann", safe_rocket())
     var open = List<Text>()
     for (method, pattern) in served_routes() {
-      reply = anonymous().call(method, pattern.replace(":id", id), "")
+      reply = anonymous().call(method, pattern.replace(":id", id).replace(":number", "1"), "")
       if reply.status() != 401 { open.push("{method} {pattern}") }
     }
 
@@ -1425,13 +1425,118 @@ test "a card that's over a limit can't be approved from a page that was opened e
   })
 }
 
+const closing_note = "The launch closed before this card was decided."
+
+fn close_launch(number: Int) -> Reply { rita().post("/api/launches/{number}/close", "") }
+
+test "closing turns away the waiting cards, and no card's reasons change then or at the next launch" {
+  with_server(() => {
+    ids = run_spring()
+    (reasons, opened) = (ids.map(reasons_of), current_launch())
+    kill()
+    start([])
+    move_clock(5m)
+    expect anonymous().post("/api/launches/1/close", "").status() == 401
+    expect close_launch(2).status() == 404
+    closed = close_launch(1)
+    expect closed.status() == 200 and closed.body.starts_with(opened.body.trim_suffix("}"))
+    expect closed.int_at("turned_away") == 4
+    expect closed.text_at("closed_at").starts_with("2027-03-01T09:05:")
+    for number in [2, 4, 6, 7] {
+      card = card_json(ids[number - 1])
+      expect card.text_at("status") == "turned_away" and card.text_at("note") == closing_note
+      expect card.text_at("decided_at") == closed.text_at("closed_at")
+    }
+
+    expect ids.map(reasons_of) == reasons and ids.map(launch_of) == [none, 1, 1, 1, 1, 1, 1]
+    expect desk_rows() == [] and current_launch().status() == 404
+    expect close_launch(9).status() == 404 and close_launch(1).status() == 409
+
+    expect open_launch(summer).int_at("number") == 2
+    again = close_launch(1)
+    expect again.status() == 409 and again.text_at("error") == "launch_closed"
+    expect current_launch().text_at("name") == "Summer" and ids.map(reasons_of) == reasons
+    expect [1, 3, 5].all(number => status_of(ids[number - 1]) == "approved")
+  })
+}
+
+test "the officer who closes a launch is the one who turns its cards away" {
+  with_server(() => {
+    id = new_card("Ann", safe_rocket())
+    _ = open_launch(spring)
+    expect starts_as("sam", "sam password")
+    _ = as_user("sam").with_login(log_in("sam")).post("/api/launches/1/close", "")
+    expect card_json(id).text_at("officer") == "sam"
+  })
+}
+
+test "whatever fails, a launch closes with every waiting card turned away, or turns none away" {
+  set_time_limit(120s)
+  with_server(() => {
+    (ids, officer) = (List.filled_by(3, _ => new_card("Ann", safe_rocket())), rita())
+    _ = open_launch(spring)
+    reply = simulate(() => officer.post("/api/launches/1/close", ""))
+    power_loss()
+    start([])
+    is_closed = current_launch().status() == 404
+    if reply.end is :status(200) { expect is_closed }
+    for id in ids {
+      expect status_of(id) == if is_closed { "turned_away" } else { "waiting" }
+    }
+
+    expect close_launch(1).status() == if is_closed { 409 } else { 200 }
+    expect log_rows(officer).map(row => row.card) == [1, 2, 3]
+  })
+}
+
+test "a card that's entered or approved as a launch closes is wholly before or after that" {
+  with_server(() => {
+    (first, officer) = (new_card("Ann", safe_rocket()), rita())
+    _ = open_launch(spring)
+    calls: List<(Text, Text)> = [
+      ("/api/launches/1/close", ""),
+      ("/api/cards/{first}/approve", ""),
+      ("/api/cards", entry("Bo", cluster_of([200_000]))),
+    ]
+
+    replies =
+      simulate(only: [], () => tasks.map_index(3, i => officer.post(calls[i].0, calls[i].1)))
+    second = replies[2].text_at("id")
+    expect replies[1].status() == if status_of(first) == "approved" { 200 } else { 409 }
+    expect launch_of(first) == 1
+    expect (status_of(second) == "waiting") == (replies[2].json_at("reasons") == "[]")
+    expect replies[0].int_at("turned_away")
+      == [first, second].count(id => status_of(id) == "turned_away")
+  })
+}
+
+test "when openings race with an approval, one launch opens, and has no approval over its limit" {
+  with_server(() => {
+    (id, officer) = (new_card("Ann", cluster_of([200_000])), rita())
+    calls: List<(Text, Text)> = [
+      ("/api/launches", spring),
+      ("/api/launches", summer),
+      ("/api/cards/{id}/approve", ""),
+    ]
+    codes = simulate(
+      only: [],
+      () => tasks.map_index(3, i => officer.post(calls[i].0, calls[i].1).status()),
+    )
+    expect codes[..2] == if current_launch().contains("Spring") { [201, 409] } else { [409, 201] }
+    expect codes[2] == if status_of(id) == "approved" { 200 } else { 409 }
+    expect launch_of(id) is none
+  })
+}
+
 // Takes cards through each route, for the search below to start from.
 fn set_up_launch(name: Str) -> Customer {
   officer = rita()
+  _ = officer.post("/api/launches", spring)
   _ = officer.post("/api/cards/{new_card(name, safe_rocket())}/approve", "")
   _ = officer.post("/api/cards/{new_card(name, unsafe_rocket())}/turn-away", `{"note":"No."}`)
   _ = officer.post("/cards/{new_card(name, safe_rocket())}/approve", "", :form)
   _ = officer.post("/cards/{new_card(name, unsafe_rocket())}/turn-away", "note=No.", :form)
+  _ = officer.post("/api/launches/{current_launch().int_at("number")}/close", "")
   _ = officer.post("/draft", "{typed_booster}&{typed_sustainer}", :form)
   _ = officer.post("/cards", "{typed_booster}&{typed_sustainer}", :form)
   _ = officer.post("/cards", filled_in(open_form()), :form)

@@ -3,9 +3,9 @@ import error
 import server/saved_state { Tx }
 import server/store
 import ./access { officer_role }
-import ./card { Card, Decision, FormId, Verdict }
+import ./card { Card, Decision, FormId, Note, Verdict }
 import ./field_limits { Limits }
-import ./launch { Launch }
+import ./launch { ClosedLaunch, Launch }
 import ./rocket { Name, Rocket }
 import ./staging
 
@@ -14,6 +14,7 @@ pub type State {
   // Of the password that each officer was last started with, by their id as a member.
   pub password_hashes: store.Table<Text, Text> = store.Table(),
   pub open_launch: Launch? = none,
+  pub closed_launches: store.Table<Int, ClosedLaunch> = store.Table(),
 }
 
 pub State is store.Tables
@@ -140,10 +141,30 @@ pub fn State.open(edit self, tx: Tx, name: Name, limits: Limits) -> Launch {
     fail error.conflict("A launch is already open.", code: "launch_open")
   }
 
-  launch = Launch { number: 1, name, limits, opened_at: tx.now }
+  launch = Launch { number: @closed_launches.size() + 1, name, limits, opened_at: tx.now }
   @open_launch = launch
   launch
 }
+
+const closing_note: Note = "The launch closed before this card was decided."
+
+// Turns away every waiting card. That's one change, however large, so a crash can't split it.
+pub fn State.close(edit self, tx: Tx, number: Int) -> ClosedLaunch {
+  if @closed_launches.has(number) {
+    fail error.conflict("This launch has already closed.", code: "launch_closed")
+  }
+
+  launch = error.found(if @open_launch?.number == number { @open_launch } else { none })
+  waiting = @cards.all_by(it => it.waiting).keys()
+  for id in waiting { _ = @decide(tx, id, :turned_away(closing_note)) }
+
+  closed = ClosedLaunch { launch, closed_at: tx.now, turned_away: waiting.size }
+  @closed_launches.insert(number, closed)
+  @open_launch = none
+  closed
+}
+
+pub fn State.waiting_count(self) -> Int { @cards.all_by(it => it.waiting).count() }
 
 // The two lists below hold ids, since a card may be 200 KB. Fetch their cards one at a time.
 pub fn State.listed_card(self, id: Str) -> Card {
@@ -184,7 +205,7 @@ pub State is saved_state.Stored {
 
   fn rules(before: State, after: State, edit tx: Tx) {
     // A new table won't compile until it's listed here.
-    State { cards, password_hashes: _, open_launch } = after
+    State { cards, password_hashes: _, open_launch, closed_launches } = after
 
     only_decided = cards.all_changes(before.cards, (_, old_card, new_card) => {
       was = old_card else return true
@@ -235,5 +256,21 @@ pub State is saved_state.Stored {
     run_by_officer = tx.role >= officer_role or open_launch == before.open_launch
     kept_run_by_officer = tx.keeps_rule("only the officer opens or closes a launch", run_by_officer)
     proved require kept_run_by_officer
+
+    is_closing = before.open_launch is not none and open_launch != before.open_launch
+    desk_cleared = not is_closing
+      or (after.waiting_count() == 0 and cards.all_changes(before.cards, (_, _, new_card) => {
+        new_card?.decision?.verdict is some(:turned_away(_))
+      }))
+
+    kept_desk_cleared = tx.keeps_rule("closing turns away every waiting card", desk_cleared)
+    proved require kept_desk_cleared
+
+    closed_once = closed_launches.all_changes(before.closed_launches, (_, was, now) => {
+      is_closing and was is none and now?.launch == before.open_launch
+    })
+
+    kept_closed_once = tx.keeps_rule("only the open launch closes, and just once", closed_once)
+    proved require kept_closed_once
   }
 }

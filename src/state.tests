@@ -95,9 +95,10 @@ test "an unchanged form never has two cards waiting" {
   )
 }
 
-test "only the officer opens a launch" {
+test "only the officer opens or closes a launch" {
   open = State { open_launch: launch_up_to('G') }
   expect keeps_rules(officer_role, State {}, open) and not keeps_rules(0, State {}, open)
+  expect keeps_rules(officer_role, open, State {}) and not keeps_rules(0, open, State {})
 }
 
 fn decided_in(launch: Launch?, verdict: Verdict) -> Card {
@@ -115,6 +116,35 @@ test "a decision belongs to the open launch" {
 
   // Nor can a change that opens a launch slip a card past its limits.
   if open is not none { expect not keeps_rules(officer_role, State {}, after) }
+}
+
+test "closing turns away every waiting card" {
+  launch = launch_up_to('G')
+  var before = State { open_launch: launch }
+  before.cards.put("id", waiting(safe_rocket()))
+  var after = copy before
+  after.open_launch = each<Launch?>(none, launch_up_to('Z'))
+  expect not keeps_rules(officer_role, before, after)
+
+  after.open_launch = none
+  after.cards.put("id", decided_in(launch, :approved))
+  expect not keeps_rules(officer_role, before, after)
+  after.cards.put("id", decided_in(launch, :turned_away(none)))
+  expect keeps_rules(officer_role, before, after)
+}
+
+test "only the open launch closes, and just once" {
+  launch = launch_up_to('G')
+  var closed = State {}
+  closed.closed_launches.put(1, ClosedLaunch { launch, closed_at: Moment.epoch(), turned_away: 0 })
+  expect keeps_rules(officer_role, State { open_launch: launch }, closed)
+  expect not keeps_rules(officer_role, State {}, closed)
+  expect not keeps_rules(officer_role, State { open_launch: launch_up_to('Z') }, closed)
+
+  var reopened = copy closed
+  reopened.open_launch = launch
+  reopened.closed_launches.remove(1)
+  expect not keeps_rules(officer_role, closed, reopened)
 }
 
 test "a decision at the stroke of midnight is in just the day that begins then" {
