@@ -72,7 +72,7 @@ fn show(_: Anyone, id: Str) -> Response { card_reply(database.state(), id) }
 
 // privacy.stet's proof covers this and not `show`, so put any new logic here.
 pub fn card_reply(state: State, id: Str) -> Response {
-  http.json_of(200, CardReply(id, error.found(state.cards.get(id)), state.open_launch))
+  http.json_of(200, CardReply(id, error.found(state.card(id)), state.open_launch))
 }
 
 fn approve(officer: Officer, request: Request, id: Str) -> Response {

@@ -31,6 +31,8 @@ pub type Card {
   pub readonly rocket: Rocket,
   pub readonly decision: Decision? = none,
   pub readonly form: FormId? = none,
+  // The number of the first launch to close after this was entered.
+  pub readonly closes_with: Int = 1,
 }
   // A card is never marked approved while it lists a reason not to fly. Saved cards are tested
   // against this as they're read, so a new kind of reason must not apply to earlier approvals.
@@ -49,8 +51,9 @@ pub fn Card.new(
   flyer: Name,
   rocket: Rocket,
   form: FormId? = none,
+  closes_with: Int = 1,
 ) -> Card {
-  Card { number, entered_at, flyer, rocket, form }
+  Card { number, entered_at, flyer, rocket, form, closes_with }
 }
 
 // The launch whose limits apply to this card, given the one that's open now.
@@ -78,12 +81,13 @@ pub fn Card.has_same_entry(self, other: Card) -> Bool {
   // `State.rules` rests on this, and would still be proved if it let more through.
   claim result == (Card { ..self, decision: none } == Card { ..other, decision: none })
 
-  Card { number, entered_at, flyer, rocket, decision: _, form } = other
+  Card { number, entered_at, flyer, rocket, decision: _, form, closes_with } = other
   @number == number
     and @entered_at == entered_at
     and @flyer == flyer
     and @rocket == rocket
     and @form == form
+    and @closes_with == closes_with
 }
 
 pub table Status | label: Str {

@@ -29,7 +29,7 @@ fn show(visitor: IfSignedIn<Text>, id: Str) -> Response {
 
 // privacy.stet's proof covers this and not `show`, so put any new logic here.
 pub fn card_reply(state: State, id: Str, is_officer: Bool, club: Zone) -> Response {
-  page(id, error.found(state.cards.get(id)), state.open_launch, is_officer, club)
+  page(id, error.found(state.card(id)), state.open_launch, is_officer, club)
 }
 
 fn page(id: Str, card: Card, open: Launch?, is_officer: Bool, club: Zone) -> Response {

@@ -4,6 +4,3 @@ import ./rocket { Name }
 
 // None of this changes once the launch has opened.
 pub data Launch { number: Int, name: Name, limits: Limits, opened_at: Moment }
-
-// `turned_away` counts the cards that were still waiting.
-pub data ClosedLaunch { launch: Launch, closed_at: Moment, turned_away: Int }

@@ -5,7 +5,7 @@ import server/http { Anyone, Created, Request, Response }
 import server/verbs { Verbs }
 import ./access { Officer }
 import ./field_limits { Class, Limits }
-import ./launch { ClosedLaunch, Launch }
+import ./launch { Launch }
 import ./rocket { Delay, Name }
 import ./state { database }
 
@@ -51,7 +51,9 @@ fn open(officer: Officer, request: Request, new: NewLaunch) -> Response {
 
 fn close(officer: Officer, request: Request, number: Int) -> Response {
   database.write(request, officer, (state, tx) => {
-    ClosedLaunch { launch, closed_at, turned_away } = state.close(tx, number)
-    http.json_of(200, LaunchReply { ..LaunchReply(launch), closed_at, turned_away })
+    turned_away = state.waiting_count()
+    closing = state.close(tx, number)
+    reply = LaunchReply { ..LaunchReply(closing.launch), closed_at: closing.at, turned_away }
+    http.json_of(200, reply)
   })
 }

@@ -1446,6 +1446,7 @@ test "closing turns away the waiting cards, and no card's reasons change then or
       card = card_json(ids[number - 1])
       expect card.text_at("status") == "turned_away" and card.text_at("note") == closing_note
       expect card.text_at("decided_at") == closed.text_at("closed_at")
+      expect approve(ids[number - 1]).text_at("error") == "already_decided"
     }
 
     expect ids.map(reasons_of) == reasons and ids.map(launch_of) == [none, 1, 1, 1, 1, 1, 1]

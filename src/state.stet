@@ -3,28 +3,32 @@ import error
 import server/saved_state { Tx }
 import server/store
 import ./access { officer_role }
-import ./card { Card, Decision, FormId, Note, Verdict }
+import ./card { Card, Decision, FormId, Verdict }
+import ./closing { Closing, closing_note }
 import ./field_limits { Limits }
-import ./launch { ClosedLaunch, Launch }
+import ./launch { Launch }
 import ./rocket { Name, Rocket }
 import ./staging
 
 pub type State {
+  // A row doesn't show that a closing has turned it away, so read one by `State.card`.
   pub cards: store.Table<Text, Card, store.InMemory, CardIndexes> = store.Table(),
   // Of the password that each officer was last started with, by their id as a member.
   pub password_hashes: store.Table<Text, Text> = store.Table(),
   pub open_launch: Launch? = none,
-  pub closed_launches: store.Table<Int, ClosedLaunch> = store.Table(),
+  // By their launches' numbers.
+  pub closings: store.Table<Int, Closing> = store.Table(),
 }
 
 pub State is store.Tables
 
 pub const database = saved_state.Database<State>.new()
 
-// A card is found by its number and its form until it's decided, and then by when that was.
+// A card is found by its number and its form until its row has a decision, and then by when that
+// was. The first two have its `closes_with`, which sets the waiting cards apart.
 pub data CardIndexes {
-  waiting: store.Index<Int>,
-  waiting_by_form: store.Index<FormId>,
+  undecided: store.Index<(Int, Int)>,
+  undecided_by_form: store.Index<(Int, FormId)>,
   decided: store.Index<Moment>,
 }
 
@@ -32,12 +36,30 @@ CardIndexes is store.Indexes<Text, Card> {
   fn add_keys(edit self, _id: Text, card: Card) {
     match card.decision {
       none => {
-        @waiting.add(card.number)
-        if card.form is some(form) { @waiting_by_form.add(form) }
+        @undecided.add((card.closes_with, card.number))
+        if card.form is some(form) { @undecided_by_form.add((card.closes_with, form)) }
       }
       some(decision) => @decided.add(decision.at)
     }
   }
+}
+
+// The number of the open launch, or else of the next one to open.
+fn State.next_to_close(self) -> Int { @closings.size() + 1 }
+
+fn State.is_waiting(self, row: Card) -> Bool {
+  row.decision is none and row.closes_with == @next_to_close()
+}
+
+// Returns the card with its decision, which is a closing's if it was waiting at one.
+pub fn State.card(self, id: Str) -> Card? {
+  var card = try @cards.get(id)
+  if card.decision is none and not @is_waiting(card) {
+    closing = @closings.get(card.closes_with) else panic("each earlier launch has a closing")
+    card.decide(closing.decision()) catch _ { panic("an undecided card can be turned away") }
+  }
+
+  card
 }
 
 // Returns the new card and its id. No card is ever removed, so counting them gives a fresh number.
@@ -50,14 +72,14 @@ pub fn State.enter(
 ) -> (Text, Card) {
   // What's saved is what was entered, under an id that no other card has.
   claim (old @cards).row(result.0) is none and @cards.row(result.0) == result.1
-  claim result.1.flyer == flyer and result.1.rocket == rocket and result.1.decision is none
+  claim result.1.flyer == flyer and result.1.rocket == rocket and @is_waiting(result.1)
   claim result.1.form == form and @cards.differs_only_at(old @cards, result.0)
 
   // The id is the card's only protection, so it comes from the store and not from a counter.
   claim last Tx.new_id returned made and made == result.0
 
   id = tx.new_id()
-  card = Card(@cards.size() + 1, tx.now, flyer, rocket, form)
+  card = Card(@cards.size() + 1, tx.now, flyer, rocket, form, @next_to_close())
   @cards.insert(id, card)
   (id, card)
 }
@@ -84,7 +106,7 @@ pub fn State.send_form(edit self, edit tx: Tx, form: FormId?, flyer: Name, rocke
 
 spec fn State.is_waiting_as(self, id: Text, form: FormId?, flyer: Name, rocket: Rocket) -> Bool {
   @cards.row(id) is some(card)
-    and card.decision is none
+    and @is_waiting(card)
     and card.form == form
     and card.flyer == flyer
     and card.rocket == rocket
@@ -93,7 +115,7 @@ spec fn State.is_waiting_as(self, id: Text, form: FormId?, flyer: Name, rocket: 
 fn State.waiting_ids_from(self, form: FormId, flyer: Name, rocket: Rocket) -> List<Text> {
   claim every id: Text { result.has(id) == @is_waiting_as(id, form, flyer, rocket) }
 
-  @cards.all_with_key(it => it.waiting_by_form, form).keys().filter(id => {
+  @cards.all_with_key(it => it.undecided_by_form, (@next_to_close(), form)).keys().filter(id => {
     @cards.read(id, card => card.flyer == flyer and card.rocket == rocket) == true
   })
 }
@@ -104,7 +126,7 @@ pub fn State.decide(edit self, tx: Tx, id: Str, verdict: Verdict) -> Card {
   claim succeeds
     == (tx.members.get(tx.user_id) is not none
       and (old @cards).row(id) is some(was)
-      and was.decision is none
+      and (old self).is_waiting(was)
       and (verdict is :turned_away(_) or may_fly(was.rocket, old @open_launch)))
   claim if succeeds {
     @cards.row(id) == result and result.decision?.verdict == verdict
@@ -113,7 +135,7 @@ pub fn State.decide(edit self, tx: Tx, id: Str, verdict: Verdict) -> Card {
   claim @cards.differs_only_at(old @cards, id)
 
   officer = tx.members.get(tx.user_id) else fail error.forbidden()
-  var card = error.found(@cards.get(id))
+  var card = error.found(@card(id))
   card.decide(Decision {
     verdict,
     officer: officer.name,
@@ -141,39 +163,38 @@ pub fn State.open(edit self, tx: Tx, name: Name, limits: Limits) -> Launch {
     fail error.conflict("A launch is already open.", code: "launch_open")
   }
 
-  launch = Launch { number: @closed_launches.size() + 1, name, limits, opened_at: tx.now }
+  launch = Launch { number: @next_to_close(), name, limits, opened_at: tx.now }
   @open_launch = launch
   launch
 }
 
-const closing_note: Note = "The launch closed before this card was decided."
-
-// Turns away every waiting card. That's one change, however large, so a crash can't split it.
-pub fn State.close(edit self, tx: Tx, number: Int) -> ClosedLaunch {
-  if @closed_launches.has(number) {
+// This saves one row, which turns away every waiting card (see `State.card`). A change that rewrote
+// each of them would outgrow the store's time and memory, and a crash could split several changes.
+pub fn State.close(edit self, tx: Tx, number: Int) -> Closing {
+  officer = tx.members.get(tx.user_id) else fail error.forbidden()
+  if @closings.has(number) {
     fail error.conflict("This launch has already closed.", code: "launch_closed")
   }
 
-  launch = error.found(if @open_launch?.number == number { @open_launch } else { none })
-  waiting = @cards.all_by(it => it.waiting).keys()
-  for id in waiting { _ = @decide(tx, id, :turned_away(closing_note)) }
-
-  closed = ClosedLaunch { launch, closed_at: tx.now, turned_away: waiting.size }
-  @closed_launches.insert(number, closed)
+  launch = error.found(if number == @next_to_close() { @open_launch } else { none })
+  closing = Closing { launch, officer: officer.name, at: tx.now, note: closing_note }
+  @closings.insert(number, closing)
   @open_launch = none
-  closed
+  closing
 }
 
-pub fn State.waiting_count(self) -> Int { @cards.all_by(it => it.waiting).count() }
+pub fn State.waiting_count(self) -> Int {
+  @cards.all_by(it => it.undecided).under(@next_to_close()).count()
+}
 
 // The two lists below hold ids, since a card may be 200 KB. Fetch their cards one at a time.
 pub fn State.listed_card(self, id: Str) -> Card {
-  @cards.get(id) else panic("the id came from one of this state's lists")
+  @card(id) else panic("the id came from one of this state's lists")
 }
 
 // One page of the officer's queue, oldest first.
 pub fn State.waiting_ids(self, cursor: Str) -> store.Page<Text> {
-  @cards.all_by(it => it.waiting).page<Text>(cursor, 50, (id, _) => id)
+  @cards.all_by(it => it.undecided).under(@next_to_close()).page<Text>(cursor, 50, (id, _) => id)
 }
 
 // `end` isn't included.
@@ -181,11 +202,7 @@ pub fn State.ids_decided_between(self, start: Moment, end: Moment) -> List<Text>
   // It has just the cards that were decided then, in that order. That none is repeated is only
   // tested.
   claim every id: Text {
-    if @cards.row(id) is some(card)
-        and card.decision is some(decision)
-        and start <= decision.at < end {
-      result.has(id)
-    }
+    if @decided_at(id) is some(at) and start <= at < end { result.has(id) }
   }
 
   claim every id in result { @decided_at(id) is some(at) and start <= at < end }
@@ -195,22 +212,54 @@ pub fn State.ids_decided_between(self, start: Moment, end: Moment) -> List<Text>
     }
   }
 
-  @cards.all_by(it => it.decided).from(start).before(end).keys()
+  closed = @closings.all().keys().filter(number => {
+    @closings.get(number) is some(closing) and start <= closing.at < end
+  })
+
+  @in_log_order(
+    @cards.all_by(it => it.decided).from(start).before(end).keys()
+      + closed.flat_map(number => @undecided_ids(number))
+  )
 }
 
-spec fn State.decided_at(self, id: Text) -> Moment? { @cards.row(id)?.decision?.at }
+// In order of number.
+fn State.undecided_ids(self, closes_with: Int) -> List<Text> {
+  @cards.all_by(it => it.undecided).under(closes_with).keys()
+}
+
+fn State.in_log_order(self, ids: [Text]) -> List<Text> {
+  ids.map(id => (@place_in_log(id), id)).sorted().map(((_, id)) => id)
+}
+
+// At one instant, a closing's cards follow those that were decided before it, and precede the rest.
+fn State.place_in_log(self, id: Str) -> (Moment, Int, Bool) {
+  (at, closes_with) = @cards.read(id, row => (row.decision?.at, row.closes_with))
+    else panic("the id came from one of this state's lists")
+  if at is some(own) { return (own, closes_with, false) }
+  closing = @closings.get(closes_with) else panic("the log has only decided cards")
+  (closing.at, closes_with, true)
+}
+
+spec fn State.decision_of(self, id: Text) -> Decision? {
+  row = @cards.row(id) else return none
+  if row.decision is not none { return row.decision }
+  closing = @closings.row(row.closes_with) else return none
+  closing.decision()
+}
+
+spec fn State.decided_at(self, id: Text) -> Moment? { @decision_of(id)?.at }
 
 pub State is saved_state.Stored {
   keeps_members = true
 
   fn rules(before: State, after: State, edit tx: Tx) {
     // A new table won't compile until it's listed here.
-    State { cards, password_hashes: _, open_launch, closed_launches } = after
+    State { cards, password_hashes: _, open_launch, closings } = after
 
     only_decided = cards.all_changes(before.cards, (_, old_card, new_card) => {
-      was = old_card else return true
       now = new_card else return false
-      was.decision is none and now.has_same_entry(was)
+      was = old_card else return now.closes_with == before.next_to_close()
+      before.is_waiting(was) and now.has_same_entry(was)
     })
 
     kept_only_decided =
@@ -257,17 +306,21 @@ pub State is saved_state.Stored {
     kept_run_by_officer = tx.keeps_rule("only the officer opens or closes a launch", run_by_officer)
     proved require kept_run_by_officer
 
+    // A closing covers the cards that were there before it, so no card may change along with it.
     is_closing = before.open_launch is not none and open_launch != before.open_launch
-    desk_cleared = not is_closing
-      or (after.waiting_count() == 0 and cards.all_changes(before.cards, (_, _, new_card) => {
-        new_card?.decision?.verdict is some(:turned_away(_))
-      }))
+    desk_cleared = if is_closing {
+      after.next_to_close() == before.next_to_close() + 1
+        and closings.get(before.next_to_close())?.launch == before.open_launch
+        and cards.all_changes(before.cards, (_, _, _) => false)
+    } else {
+      after.next_to_close() == before.next_to_close()
+    }
 
     kept_desk_cleared = tx.keeps_rule("closing turns away every waiting card", desk_cleared)
     proved require kept_desk_cleared
 
-    closed_once = closed_launches.all_changes(before.closed_launches, (_, was, now) => {
-      is_closing and was is none and now?.launch == before.open_launch
+    closed_once = closings.all_changes(before.closings, (_, was, now) => {
+      is_closing and was is none and now?.at == tx.now
     })
 
     kept_closed_once = tx.keeps_rule("only the open launch closes, and just once", closed_once)

@@ -41,6 +41,7 @@ test "no part of an entry can change, with a decision or without" {
     Card(1, Moment.epoch() + 1ms, "Ann", safe_rocket()),
     Card(1, Moment.epoch(), "Bo", safe_rocket()),
     Card(1, Moment.epoch(), "Ann", safe_rocket(), uuid.nil),
+    Card(1, Moment.epoch(), "Ann", safe_rocket(), none, 2),
     waiting(Rocket { ..safe_rocket(), name: "Apache" }),
     waiting(two_stage(:timer_ms(2_001))),
   )
@@ -95,10 +96,28 @@ test "an unchanged form never has two cards waiting" {
   )
 }
 
+fn closing_of(launch: Launch) -> Closing {
+  Closing { launch, officer: "rita", at: Moment.epoch(), note: closing_note }
+}
+
+// It has one waiting card.
+fn with_open_launch() -> State {
+  var state = State { open_launch: launch_up_to('G') }
+  state.cards.put("id", waiting(safe_rocket()))
+  state
+}
+
+fn closed(before: State) -> State {
+  var after = copy before
+  after.open_launch = none
+  after.closings.put(1, closing_of(launch_up_to('G')))
+  after
+}
+
 test "only the officer opens or closes a launch" {
   open = State { open_launch: launch_up_to('G') }
   expect keeps_rules(officer_role, State {}, open) and not keeps_rules(0, State {}, open)
-  expect keeps_rules(officer_role, open, State {}) and not keeps_rules(0, open, State {})
+  expect keeps_rules(officer_role, open, closed(open)) and not keeps_rules(0, open, closed(open))
 }
 
 fn decided_in(launch: Launch?, verdict: Verdict) -> Card {
@@ -118,33 +137,72 @@ test "a decision belongs to the open launch" {
   if open is not none { expect not keeps_rules(officer_role, State {}, after) }
 }
 
-test "closing turns away every waiting card" {
-  launch = launch_up_to('G')
-  var before = State { open_launch: launch }
-  before.cards.put("id", waiting(safe_rocket()))
+test "a card that a closing turned away can't be decided again" {
+  before = closed(with_open_launch())
   var after = copy before
-  after.open_launch = each<Launch?>(none, launch_up_to('Z'))
+  after.cards.put("id", decided(:approved))
   expect not keeps_rules(officer_role, before, after)
+}
 
-  after.open_launch = none
-  after.cards.put("id", decided_in(launch, :approved))
-  expect not keeps_rules(officer_role, before, after)
-  after.cards.put("id", decided_in(launch, :turned_away(none)))
-  expect keeps_rules(officer_role, before, after)
+test "a new card closes with the next launch to close" {
+  (before, closes_with) = (closed(with_open_launch()), each(1, 2, 3))
+  var after = copy before
+  after.cards.put("new", Card(2, Moment.epoch(), "Bo", safe_rocket(), none, closes_with))
+  expect keeps_rules(0, before, after) == (closes_with == 2)
+}
+
+test "closing turns away every waiting card" {
+  before = with_open_launch()
+  expect keeps_rules(officer_role, before, closed(before))
+  expect closed(before).card("id")?.decision == closing_of(launch_up_to('G')).decision()
+
+  var unrecorded = copy before
+  unrecorded.open_launch = each<Launch?>(none, launch_up_to('Z'))
+  expect not keeps_rules(officer_role, before, unrecorded)
+
+  var approving = closed(before)
+  approving.cards.put("id", decided_in(launch_up_to('G'), :approved))
+  expect not keeps_rules(officer_role, before, approving)
 }
 
 test "only the open launch closes, and just once" {
-  launch = launch_up_to('G')
-  var closed = State {}
-  closed.closed_launches.put(1, ClosedLaunch { launch, closed_at: Moment.epoch(), turned_away: 0 })
-  expect keeps_rules(officer_role, State { open_launch: launch }, closed)
-  expect not keeps_rules(officer_role, State {}, closed)
-  expect not keeps_rules(officer_role, State { open_launch: launch_up_to('Z') }, closed)
+  (before, closing) = (with_open_launch(), closing_of(launch_up_to('G')))
+  for (number, wrong) in [
+    (2, closing),
+    (1, closing_of(launch_up_to('Z'))),
+    (1, Closing { ..closing, at: closing.at - 1ms }),
+  ] {
+    var after = copy before
+    after.open_launch = none
+    after.closings.put(number, wrong)
+    expect not keeps_rules(officer_role, before, after)
+  }
 
-  var reopened = copy closed
-  reopened.open_launch = launch
-  reopened.closed_launches.remove(1)
-  expect not keeps_rules(officer_role, closed, reopened)
+  var still_open = copy before
+  still_open.closings.put(1, closing)
+  expect not keeps_rules(officer_role, before, still_open)
+
+  var reworded = closed(before)
+  reworded.closings.put(1, Closing { ..closing, note: "Too windy." })
+  expect not keeps_rules(officer_role, closed(before), reworded)
+  expect not keeps_rules(officer_role, closed(before), before)
+}
+
+test "at one instant, the log has a closing's cards after earlier decisions and before later ones" {
+  var state = State {}
+  for (number, closes_with, is_decided) in [
+    (1, 1, false),
+    (2, 1, true),
+    (3, 1, false),
+    (4, 2, true),
+  ] {
+    card = Card(number, Moment.epoch(), "Ann", safe_rocket(), none, closes_with)
+    state.cards.put("{number}", if is_decided { with_decision(card, :approved) } else { card })
+  }
+
+  state.closings.put(1, closing_of(launch_up_to('G')))
+  expect state.ids_decided_between(Moment.epoch(), Moment.epoch() + 24h) == ["2", "1", "3", "4"]
+  expect state.ids_decided_between(Moment.epoch() - 24h, Moment.epoch()) == []
 }
 
 test "a decision at the stroke of midnight is in just the day that begins then" {

@@ -91,5 +91,13 @@ for day in $(printf '%s\n' "$first_day" "$(date +%F)" | uniq); do call "/log.csv
 has approved 50 <log.csv
 has 'turned away' 1800 <log.csv
 
+# A launch closes on more cards than the store would let one change rewrite.
+launch='{"name":"'$(repeat 100 '\ud83d\ude80' '')'","max_class":"A","max_coast_ms":0}'
+call /api/launches --json "$launch" | has '"number":1,' 1
+call '/cards?n=[1-600]' $at_once --data-binary @rocket.form
+call /api/launches/1/close -X POST | has '"turned_away":602}' 1
+restart
+call /desk | has 'No cards are waiting' 1
+
 kill "$server"
 wait "$server"
