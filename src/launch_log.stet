@@ -1,4 +1,4 @@
-// The day's launch log, as a spreadsheet for the club's records.
+// The log of a day or of a launch, as a spreadsheet for the club's records.
 import csv
 import error
 import time { Date }
@@ -28,25 +28,34 @@ table Column        | format: csv.ColumnFormat {
   officer           | :words
   reasons           | :words
   note              | :words
+  launch            | :words
 }
 
-data Wanted is http.Query { date: Date? }
+data Wanted is http.Query { date: Date?, launch: Int? }
 
 fn download(_: Officer, request: Request, wanted: Wanted) -> Response {
   club = club_zone()
+  if wanted.launch is some(number) {
+    error.check(wanted.date is none, "Ask for a launch's log or a day's, and not both.")
+    return database.read(request, state => {
+      ids = error.found(state.ids_decided_in(number))
+      sheets.download("launch-{number}-log.csv", sheet_of(state, ids, club))
+    })
+  }
+
   day = wanted.date else club_time.today(club)
   next_day = error.check_field("date", day.plus_days(1), "is too far in the future")
   (start, end) = (club.start_of_day(day), club.start_of_day(next_day))
-  database.read(
-    request,
-    state => sheets.download("launch-log-{day}.csv", sheet_of(state, start, end, club)),
-  )
+  database.read(request, state => {
+    ids = state.ids_decided_between(start, end)
+    sheets.download("launch-log-{day}.csv", sheet_of(state, ids, club))
+  })
 }
 
-fn sheet_of(state: State, start: Moment, end: Moment, club: Zone) -> csv.Writer {
+fn sheet_of(state: State, ids: [Text], club: Zone) -> csv.Writer {
   var sheet = csv.Writer.for_people(',', Column.all.map(column => column.format))
   sheet.write_row(Column.all.map<Text>(column => column.name))
-  for id in state.ids_decided_between(start, end) {
+  for id in ids {
     card = state.listed_card(id)
     sheet.write_row(Column.all.map(column => cell(column, card, club)))
   }
@@ -69,5 +78,6 @@ fn cell(column: Column, card: Card, club: Zone) -> Text {
     :officer => decision.officer
     :reasons => wording.reasons(card.reasons(decision.launch)).join(" ")
     :note => card.note() else ""
+    :launch => decision.launch?.name else ""
   }
 }

@@ -12,7 +12,7 @@ test "a log takes no more than 2 KB of memory for each card, whatever the size o
   // That leaves room to work on one whole card at a time.
   limits = tasks.Limits { memory: count * 2_000 + 500_000 }
   log = tasks.isolated(limits, () => {
-    var sheet = sheet_of(state, midnight, midnight + 24h, Zone.new_utc())
+    var sheet = sheet_of(state, state.ids_decided_between(midnight, midnight + 24h), Zone.new_utc())
     sheet.take_text()
   })
 

@@ -512,7 +512,7 @@ test "a note that's only spaces is no note, and spaces around one are dropped" {
     (space, note) = (each(" ", "\t", "\u{a0}", "\u{3000} "), each("", "A fin is loose."))
     typed = (space + note + space).percent_encode()
     expect officer.post("/cards/{id}/turn-away", "note={typed}", :form).status() == 303
-    expect csv.rows(officer.get("/log.csv").body, ',')[1].last() == note
+    expect csv.rows(officer.get("/log.csv").body, ',')[1].last_items(2) == [note, ""]
   })
 }
 
@@ -544,10 +544,10 @@ test "the log has the decided cards, in the order that they were decided" {
     log = officer.get("/log.csv")
     expect log.header("content-disposition").contains("launch-log-2027-03-01.csv")
     expect csv.rows(log.body, ',').map(row => row.join("|")) == [
-      "card|decided_at|flyer|rocket|stages|motors|total_impulse_mns|class|decision|officer|reasons|note",
+      "card|decided_at|flyer|rocket|stages|motors|total_impulse_mns|class|decision|officer|reasons|note|launch",
       "2|2027-03-01 02:00 MST|'=1+1|Comanche|2|3|15000|D|turned away|rita|"
-        + `Stage 2 ignites at 0.8 s, before stage 1 burns out at 1.9 s.|Plug it, then "ask".`,
-      "1|2027-03-01 02:01 MST|Ann|Comanche|2|3|15000|D|approved|rita||",
+        + `Stage 2 ignites at 0.8 s, before stage 1 burns out at 1.9 s.|Plug it, then "ask".|`,
+      "1|2027-03-01 02:01 MST|Ann|Comanche|2|3|15000|D|approved|rita|||",
     ]
 
     expect anonymous().get("/log.csv").status() == 401
@@ -1526,6 +1526,64 @@ test "when openings race with an approval, one launch opens, and has no approval
     expect codes[..2] == if current_launch().contains("Spring") { [201, 409] } else { [409, 201] }
     expect codes[2] == if status_of(id) == "approved" { 200 } else { 409 }
     expect launch_of(id) is none
+  })
+}
+
+// Returns each row's first and last cells, as in "3 Spring".
+fn logged(query: Str) -> List<Text> {
+  csv.rows(rita().get("/log.csv{query}").body, ',')[1..].map(row => "{row[0]} {row[row.size - 1]}")
+}
+
+test "a launch's log has just its decisions, and a day's log names each one's launch" {
+  with_server(() => {
+    _ = run_spring()
+    expect logged("?launch=1") == ["3 Spring", "5 Spring"]
+    _ = close_launch(1)
+    _ = open_launch(summer)
+    expect logged("?launch=2") == []
+    motors = motors_of([1_000])
+    stages: Stages = [Stage { motors }, Stage { ignition: :timer_ms(60_000), motors }]
+    eight = new_card("Hal", Rocket { name: "Patient", stages })
+    expect reasons_of(eight) == [] and approve(eight).status() == 200
+
+    in_spring = [3, 5, 2, 4, 6, 7].map(number => "{number} Spring")
+    expect logged("?launch=1") == in_spring and logged("?launch=2") == ["8 Summer"]
+    expect logged("") == ["1 "] + in_spring + ["8 Summer"]
+  })
+}
+
+test "a launch's log runs across days, in the same form as theirs" {
+  with_server(() => {
+    _ = open_launch(spring.replace("Spring", "=1+1"))
+    _ = new_card("Ann", cluster_of([200_000]))
+    _ = approve(new_card("Bo", safe_rocket()))
+    move_clock(24h)
+    _ = close_launch(1)
+    _ = approve(new_card("Cy", safe_rocket()))
+
+    log = rita().get("/log.csv?launch=1")
+    expect log.header("content-disposition").contains("launch-1-log.csv")
+    expect csv.rows(log.body, ',').map(row => row.join("|")) == [
+      "card|decided_at|flyer|rocket|stages|motors|total_impulse_mns|class|decision|officer|reasons|note|launch",
+      "2|2027-03-01 02:00 MST|Bo|Comanche|2|3|15000|D|approved|rita|||'=1+1",
+      "1|2027-03-02 02:00 MST|Ann|Alpha|1|1|200000|H|turned away|rita|{over_g}|{closing_note}|'=1+1",
+    ]
+
+    expect logged("?date=2027-03-01") == ["2 '=1+1"] and logged("") == ["1 '=1+1", "3 "]
+  })
+}
+
+test "a launch's log is refused to a flyer, for an unknown launch, and along with a date" {
+  with_server(() => {
+    _ = new_card("Ann", safe_rocket())
+    expect rita().get("/log.csv?launch=1").status() == 404
+    _ = open_launch(spring)
+    expect anonymous().get("/log.csv?launch=1").status() == 401
+    for number in [-1, 0, 2] {
+      expect rita().get("/log.csv?launch={number}").status() == 404
+    }
+
+    expect rita().get("/log.csv?launch=1&date=2027-03-01").status() == 400
   })
 }
 

@@ -24,12 +24,14 @@ pub State is store.Tables
 
 pub const database = saved_state.Database<State>.new()
 
-// A card is found by its number and its form until its row has a decision, and then by when that
-// was. The first two have its `closes_with`, which sets the waiting cards apart.
+// A card is found by its number and its form until its row has a decision, and then by that
+// decision's time and launch. The first two have its `closes_with`, which sets the waiting cards
+// apart.
 pub data CardIndexes {
   undecided: store.Index<(Int, Int)>,
   undecided_by_form: store.Index<(Int, FormId)>,
   decided: store.Index<Moment>,
+  decided_by_launch: store.Index<Int>,
 }
 
 CardIndexes is store.Indexes<Text, Card> {
@@ -39,7 +41,10 @@ CardIndexes is store.Indexes<Text, Card> {
         @undecided.add((card.closes_with, card.number))
         if card.form is some(form) { @undecided_by_form.add((card.closes_with, form)) }
       }
-      some(decision) => @decided.add(decision.at)
+      some(decision) => {
+        @decided.add(decision.at)
+        if decision.launch is some(launch) { @decided_by_launch.add(launch.number) }
+      }
     }
   }
 }
@@ -187,7 +192,7 @@ pub fn State.waiting_count(self) -> Int {
   @cards.all_by(it => it.undecided).under(@next_to_close()).count()
 }
 
-// The two lists below hold ids, since a card may be 200 KB. Fetch their cards one at a time.
+// The lists below hold ids, since a card may be 200 KB. Fetch their cards one at a time.
 pub fn State.listed_card(self, id: Str) -> Card {
   @card(id) else panic("the id came from one of this state's lists")
 }
@@ -220,6 +225,13 @@ pub fn State.ids_decided_between(self, start: Moment, end: Moment) -> List<Text>
     @cards.all_by(it => it.decided).from(start).before(end).keys()
       + closed.flat_map(number => @undecided_ids(number))
   )
+}
+
+// Returns none if no launch has this number.
+pub fn State.ids_decided_in(self, launch: Int) -> List<Text>? {
+  one_by_one = @cards.all_with_key(it => it.decided_by_launch, launch).keys()
+  if @closings.has(launch) { return @in_log_order(one_by_one + @undecided_ids(launch)) }
+  if @open_launch?.number == launch { @in_log_order(one_by_one) } else { none }
 }
 
 // In order of number.

@@ -98,6 +98,7 @@ call '/cards?n=[1-600]' $at_once --data-binary @rocket.form
 call /api/launches/1/close -X POST | has '"turned_away":602}' 1
 restart
 call /desk | has 'No cards are waiting' 1
+call '/log.csv?launch=1' | has 'limit of class A' 602
 
 kill "$server"
 wait "$server"
