@@ -51,6 +51,7 @@ fn page(id: Str, card: Card, open: Launch?, is_officer: Bool, club: Zone) -> Res
       <p class="class">Class <b>{class_of(card.rocket)}</b> {card.rocket.total_impulse().with_commas()} mNs</p>
       <h1>Flight card {card.number}: {card.rocket.name}</h1>
       <p>Flyer: <b>{card.flyer}</b><br>Entered {club_time.shown(club, card.entered_at)}</p>
+      {layout.launch_box(card.launch(open))}
       {standing(card, club)}
       {reason_list(reasons)}
       {controls}

@@ -15,9 +15,13 @@ pub fn add_routes(edit router: http.Router<Text>) { router.read("GET /desk", sho
 data Cursor is http.Query { from: Text = "" }
 
 fn show(_: Officer, request: Request, cursor: Cursor) -> Response {
-  (rows, next_cursor) = database.read(request, state => {
+  (rows, next_cursor, open) = database.read(request, state => {
     waiting = state.waiting_ids(cursor.from)
-    (waiting.items.map(id => row(id, state.listed_card(id), state.open_launch)), waiting.next)
+    (
+      waiting.items.map(id => row(id, state.listed_card(id), state.open_launch)),
+      waiting.next,
+      state.open_launch,
+    )
   })
 
   queue: Html = if rows.is_empty() {
@@ -43,6 +47,7 @@ fn show(_: Officer, request: Request, cursor: Cursor) -> Response {
     "Officer's desk",
     """
       <h1>Officer's desk</h1>
+      {layout.launch_box(open)}
       <h2>Waiting, oldest first</h2>
       {queue}
       {more}

@@ -109,6 +109,7 @@ fn show(status: u16, form_id: FormId, draft: Draft, mistake: Str? = none) -> Res
     "New flight card",
     """
       <h1>New flight card</h1>
+      {layout.launch_box(database.state().open_launch)}
       {notice}
       <form method="post" action="/cards">
       <input type="hidden" name="form_id" value="{form_id}">

@@ -3,6 +3,8 @@ import error
 import markup
 import server/http { Request, Response }
 import server/page
+import ./launch { Launch }
+import ./wording
 
 const style: Html = embed "style.html"
 
@@ -18,6 +20,11 @@ pub fn respond(status: u16, title: Str, body: Html) -> Response {
     <main>{body}</main>
     </html>
     """)
+}
+
+pub fn launch_box(shown: Launch?) -> Html {
+  launch = shown else return ""
+  "<p class='box'>Launch: <b>{launch.name}</b><br>Limits: {wording.limits(launch.limits)}</p>"
 }
 
 pub fn login_page(status: u16, problem: Str = "") -> Response {

@@ -1587,6 +1587,58 @@ test "a launch's log is refused to a flyer, for an unknown launch, and along wit
   })
 }
 
+// Returns the page's lines about a launch.
+fn launch_lines(page: Reply) -> List<Text> {
+  lines_of(page.body).filter(line => line.starts_with("Launch: ") or line.starts_with("Limits: "))
+}
+
+const spring_lines: List<Text> = [
+  "Launch: Spring",
+  "Limits: up to class G, and a coast of up to 2 s",
+]
+
+const summer_lines: List<Text> = ["Launch: Summer", "Limits: up to class A, and any coast"]
+
+test "the entry form, the desk and a waiting card show the open launch" {
+  with_server(() => {
+    id = new_card("Ann", safe_rocket())
+    (body, lines) = each((spring, spring_lines), (summer, summer_lines))
+    for is_open in [false, true] {
+      if is_open { _ = open_launch(body) }
+      for page in [
+        anonymous().get("/"),
+        anonymous().post("/draft", typed_booster, :form),
+        anonymous().post("/cards", typed_booster.replace("8800", "8.8"), :form),
+        anonymous().get("/cards/{id}"),
+        rita().get("/desk"),
+      ] {
+        expect launch_lines(page) == if is_open { lines } else { [] }
+      }
+    }
+  })
+}
+
+test "a decided card's page shows its own launch, and stays the same as others open and close" {
+  with_server(() => {
+    ids = run_spring()
+    _ = close_launch(1)
+    shown = ids.map(id => anonymous().get("/cards/{id}"))
+    expect shown.map(launch_lines) == [List<Text>()] + List.filled(6, spring_lines)
+    expect lines_of(shown[1].body)[3..9]
+      == ["Entered 2027-03-01 02:00 MST"] + spring_lines + [
+        "turned away by rita, 2027-03-01 02:00 MST. {closing_note}",
+        "This rocket can't fly.",
+        over_g,
+      ]
+
+    _ = open_launch(summer)
+    for at, id in ids { expect anonymous().get("/cards/{id}").body == shown[at].body }
+    _ = close_launch(2)
+    for at, id in ids { expect anonymous().get("/cards/{id}").body == shown[at].body }
+    expect launch_lines(anonymous().get("/")) == []
+  })
+}
+
 // Takes cards through each route, for the search below to start from.
 fn set_up_launch(name: Str) -> Customer {
   officer = rita()

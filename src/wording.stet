@@ -1,6 +1,6 @@
 // The words that people read. Here stages and motors are counted from 1.
 import ./card { Reasons }
-import ./field_limits { Excess }
+import ./field_limits { Excess, Limits }
 import ./rocket { Ignition }
 import ./staging { Reason }
 import ./timeline { Event }
@@ -18,6 +18,16 @@ pub fn ignition(how: Ignition) -> Text {
     :timer_ms(ms) => "by a timer, {seconds(ms)} after liftoff"
     :after_burnout_ms(ms) => "{seconds(ms)} after the stage below burns out"
   }
+}
+
+pub fn limits(allowed: Limits) -> Text {
+  coast: Text = if allowed.max_coast_ms is some(ms) {
+    "a coast of up to {seconds(ms)}"
+  } else {
+    "any coast"
+  }
+
+  "up to class {allowed.max_class}, and {coast}"
 }
 
 pub fn reasons(all: Reasons) -> List<Text> { all.staging.map(reason) + all.excesses.map(excess) }
