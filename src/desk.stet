@@ -1,5 +1,7 @@
 // The officer's page, with the cards that are waiting for a decision.
 import markup
+import time { Date }
+import zone { Zone }
 import server/http { Request, Response }
 import server/verbs { Verbs }
 import ./access { Officer }
@@ -7,23 +9,23 @@ import ./card { Card }
 import ./club_time
 import ./impulse_class { class_of }
 import ./launch { Launch }
+import ./launch_forms
 import ./layout
-import ./state { database }
+import ./state { State, database }
 
 pub fn add_routes(edit router: http.Router<Text>) { router.read("GET /desk", show) }
 
 data Cursor is http.Query { from: Text = "" }
 
 fn show(_: Officer, request: Request, cursor: Cursor) -> Response {
-  (rows, next_cursor, open) = database.read(request, state => {
-    waiting = state.waiting_ids(cursor.from)
-    (
-      waiting.items.map(id => row(id, state.listed_card(id), state.open_launch)),
-      waiting.next,
-      state.open_launch,
-    )
-  })
+  club = club_time.club_zone()
+  today = club_time.today(club)
+  database.read(request, state => page(state, cursor.from, today, club))
+}
 
+fn page(state: State, cursor: Str, today: Date, club: Zone) -> Response {
+  waiting = state.waiting_ids(cursor)
+  rows = waiting.items.map(id => row(id, state.listed_card(id), state.open_launch))
   queue: Html = if rows.is_empty() {
     "<p>No cards are waiting.</p>"
   } else {
@@ -35,26 +37,27 @@ fn show(_: Officer, request: Request, cursor: Cursor) -> Response {
       """
   }
 
-  more: Html = if next_cursor is some(next) {
+  more: Html = if waiting.next is some(next) {
     "<p><a href='/desk?from={next}'>More cards</a></p>"
   } else {
     ""
   }
 
-  today = club_time.today(club_time.club_zone()).text()
   layout.respond(
     200,
     "Officer's desk",
     """
       <h1>Officer's desk</h1>
-      {layout.launch_box(open)}
+      {layout.launch_box(state.open_launch)}
       <h2>Waiting, oldest first</h2>
       {queue}
       {more}
+      {launch_forms.open_or_close(state)}
       <h2>Launch log</h2>
       <form action="/log.csv">
-      <label>Day <input type="date" name="date" value="{today}"></label> <button>Download</button>
+      <label>Day <input type="date" name="date" value="{today.text()}"></label> <button>Download</button>
       </form>
+      {launch_forms.list(state, club)}
       <form method="post" action="/logout"><p><button>Log out</button></p></form>
       """,
   )

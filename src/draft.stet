@@ -24,7 +24,7 @@ pub data StageDraft {
 
 pub data Draft { flyer: Text = "", rocket: Text = "", stages: List<StageDraft> = [StageDraft {}] }
 
-// What the flyer has to correct.
+// What has to be corrected in a form.
 pub data Mistake { text: Text }
 
 // Returns the flyer and the rocket. Blank rows are left out, and so are blank stages at the top,
@@ -104,13 +104,13 @@ fn MotorRow.motor(self, place: Str) -> Motor {
 }
 
 // `label` is what a mistake calls it. Its length is left to the caller.
-fn read_name(text: Str, label: Str) -> Line {
+pub fn read_name(text: Str, label: Str) -> Line {
   Line.of(typed.tidy(text)) else fail Mistake { text: "{label} {typed.not_a_line}." }
 }
 
 fn read_impulse(text: Str) -> Impulse? { Impulse.of(try text.trim().to_int()) }
 fn read_burn_time(text: Str) -> BurnTime? { BurnTime.of(try read_delay(text)) }
-fn read_delay(text: Str) -> Delay? { Delay.of((try Seconds.read(text.trim())).units) }
+pub fn read_delay(text: Str) -> Delay? { Delay.of((try Seconds.read(text.trim())).units) }
 
 fn read_ejection(text: Str) -> Ejection? {
   if text.trim().equals_no_case_ascii("P") { :plugged } else { :delay_ms(try read_delay(text)) }

@@ -15,6 +15,7 @@ import ./card_page
 import ./desk
 import ./entry_form
 import ./launch_api
+import ./launch_forms
 import ./launch_log
 import ./layout
 import ./officer
@@ -27,6 +28,7 @@ fn add_routes(edit router: http.Router<Text>) {
   desk.add_routes(edit router)
   entry_form.add_routes(edit router)
   launch_api.add_routes(edit router)
+  launch_forms.add_routes(edit router)
   launch_log.add_routes(edit router)
   officer.add_routes(edit router)
   router.health("/healthz", () => true)

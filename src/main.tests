@@ -1639,6 +1639,128 @@ test "a decided card's page shows its own launch, and stays the same as others o
   })
 }
 
+const typed_park = "name=Park&max_class=D&max_coast=1.5"
+
+fn closing_warning() -> Text? {
+  lines_of(rita().get("/desk").body).first_where(line => line.starts_with("Closing"))
+}
+
+test "the officer opens and closes a launch on the desk, and a form then makes a new card" {
+  with_server(() => {
+    earlier = new_card("Bo", cluster_of([200_000]))
+    _ = approve(earlier)
+    var browser = anonymous().with_cookies()
+    expect browser.post("/launches", typed_park).status() == 401
+    desk = browser.post("/login", "name=rita&password=rita+password")
+    expect desk.contains(`action="/launches"`) and closing_warning() is none
+
+    open_desk = browser.post("/launches", typed_park)
+    expect open_desk.contains(`action="/launches/1/close"`)
+    expect not open_desk.contains(`action="/launches"`)
+    expect launch_lines(anonymous().get("/"))
+      == ["Launch: Park", "Limits: up to class D, and a coast of up to 1.5 s"]
+    body = filled_in(open_form()).replace("impulse=8800", "impulse=20001")
+    first = send(body)
+    expect send(body) == first
+      and lines_of(anonymous().get("/cards/{first}").body)
+        .has("Class E is over this launch's limit of class D.")
+    expect closing_warning() == "Closing will turn away 1 card. It can't be undone."
+
+    _ = browser.post_cross_site("/launches/1/close", "")
+    expect status_of(first) == "waiting"
+    expect browser.post("/launches/1/close", "").contains("No cards are waiting")
+    second = send(body)
+    expect second != first and send(body) == second and status_of(first) == "turned_away"
+    expect status_of(second) == "waiting" and reasons_of(second) == []
+    expect status_of(earlier) == "approved" and reasons_of(earlier) == []
+  })
+}
+
+test "an old desk neither opens a second launch nor closes a later one" {
+  with_server(() => {
+    _ = open_launch(spring)
+    _ = close_launch(1)
+    _ = open_launch(summer)
+    refusals = [
+      ("/launches", typed_park),
+      ("/launches/1/close", ""),
+      ("/launches/3/close", ""),
+    ].map(((path, body)) => rita().post(path, body, :form))
+    expect refusals.map(reply => reply.status()) == [409, 409, 404]
+    expect refusals[..2].map(reply => lines_of(reply.body)[1])
+      == ["A launch is already open.", "This launch has already closed."]
+    expect current_launch().text_at("name") == "Summer"
+  })
+}
+
+test "a mistake in a launch on the desk is explained, keeps what was typed, and opens nothing" {
+  with_server(() => {
+    mistakes: List<(Text, List<Text>, Text)> = [
+      ("Park", ["", "+", "%E2%80%8E", "x".repeat(101)], "in up to 100 characters"),
+      ("Park", ["A%09B", "A%0AB"], not_allowed),
+      ("=D", ["=", "=DD", "=d", "=1"], "one capital letter"),
+      ("1.5", ["-1", "3600.001", "1.5005", "soon"], "0 to 3600 seconds"),
+    ]
+
+    for (right, wrongs, explanation) in mistakes {
+      for wrong in wrongs {
+        refusal = rita().post("/launches", typed_park.replace(right, wrong), :form)
+        expect refusal.status() == 400 and refusal.contains(explanation)
+      }
+    }
+
+    mistyped = typed_park.replace("1.5", "soon")
+    expect form_body(rita().post("/launches", mistyped, :form).body) == mistyped
+    expect current_launch().status() == 404
+  })
+}
+
+test "on the desk, a launch's name is tidied, and its coast is in seconds or blank" {
+  with_server(() => {
+    (typed, ms) = each<(Text, Int?)>(("", none), ("+", none), ("0", 0), ("3600", 3_600_000))
+    name = " \u{202a}<b>Park</b>\u{202c} ".percent_encode()
+    _ = rita().post("/launches", "name={name}&max_class=Z&max_coast={typed}", :form)
+    expect current_launch().text_at("name") == "<b>Park</b>"
+    expect json.parse(current_launch().body).at("max_coast_ms").opt_int() == ms
+    expect rita().get("/desk").body.count("&lt;b&gt;Park") == 2
+  })
+}
+
+test "the desk counts the waiting cards on all of its pages, and closing logs them in order" {
+  with_server(() => {
+    _ = open_launch(spring)
+    expect closing_warning() == "Closing will turn away 0 cards. It can't be undone."
+    for _ in 0..51 { _ = new_card("Ann", safe_rocket()) }
+    expect closing_warning() == "Closing will turn away 51 cards. It can't be undone."
+    cursor = (rita().get("/desk").body.cut_text("/desk?from=").1 else "").cut('\'').0
+    expect close_launch(1).int_at("turned_away") == 51
+    expect logged(each("", "?launch=1")) == List.filled_by(51, at => "{at + 1} Spring")
+    expect rita().get("/desk?from={cursor}").contains("No cards are waiting")
+  })
+}
+
+test "the desk lists the launches, newest first, each with a link to its log" {
+  with_server(() => {
+    for number in 1..=2 {
+      _ = open_launch(spring)
+      _ = close_launch(number)
+      move_clock(24h)
+    }
+
+    _ = open_launch(summer)
+    desk = rita().get("/desk").body
+    expect lines_of(desk).filter(line => line.starts_with("Log of")) == [
+      "Log of launch 3, Summer, opened 2027-03-03 02:00 MST",
+      "Log of launch 2, Spring, opened 2027-03-02 02:00 MST",
+      "Log of launch 1, Spring, opened 2027-03-01 02:00 MST",
+    ]
+
+    for number in 1..=3 {
+      expect desk.contains("/log.csv?launch={number}\">Log of launch {number}")
+    }
+  })
+}
+
 // Takes cards through each route, for the search below to start from.
 fn set_up_launch(name: Str) -> Customer {
   officer = rita()
@@ -1651,6 +1773,9 @@ fn set_up_launch(name: Str) -> Customer {
   _ = officer.post("/draft", "{typed_booster}&{typed_sustainer}", :form)
   _ = officer.post("/cards", "{typed_booster}&{typed_sustainer}", :form)
   _ = officer.post("/cards", filled_in(open_form()), :form)
+  _ = officer.post("/launches", typed_park, :form)
+  _ = officer.post("/launches/{current_launch().int_at("number")}/close", "", :form)
+  _ = officer.get("/log.csv?launch=1")
   Customer { people: [officer] }
 }
 

@@ -188,6 +188,12 @@ pub fn State.close(edit self, tx: Tx, number: Int) -> Closing {
   closing
 }
 
+// Newest first.
+pub fn State.launches(self) -> List<Launch> {
+  closed = @closings.all().reversed().values().map(closing => closing.launch)
+  if @open_launch is some(open) { [open] + closed } else { closed }
+}
+
 pub fn State.waiting_count(self) -> Int {
   @cards.all_by(it => it.undecided).under(@next_to_close()).count()
 }

@@ -1,0 +1,99 @@
+// The parts of the officer's desk that open, close and list launches.
+import markup
+import zone { Zone }
+import server/http { Request, Response }
+import server/verbs { Verbs }
+import ./access { Officer }
+import ./club_time
+import ./draft { Mistake }
+import ./field_limits { Class, Limits }
+import ./layout
+import ./rocket { Delay, Name }
+import ./state { State, database }
+
+pub fn add_routes(edit router: http.Router<Text>) {
+  router.write("POST /launches", open)
+  router.write("POST /launches/:number/close", close)
+}
+
+data Posted is http.Form { name: Text, max_class: Text, max_coast: Text = "" }
+
+fn Posted.finish(self) -> (Name, Limits) {
+  name = Name.of(draft.read_name(@name, "The launch's name"))
+    else fail Mistake { text: "Give the launch's name, in up to 100 characters." }
+  max_class = read_class(@max_class)
+    else fail Mistake { text: "Give the highest class, as one capital letter." }
+  max_coast_ms: Delay? = if @max_coast.is_blank() {
+    none
+  } else {
+    draft.read_delay(@max_coast) else fail Mistake {
+      text: "Give the longest coast as 0 to 3600 seconds, or leave it blank for no limit.",
+    }
+  }
+
+  (name, Limits { max_class, max_coast_ms })
+}
+
+fn read_class(text: Str) -> Class? {
+  [letter] = text.char_list() else return none
+  Class.of(letter)
+}
+
+fn open(officer: Officer, request: Request, posted: Posted) -> Response {
+  (name, limits) = posted.finish() catch Mistake(mistake) {
+    page: Html = "<p class='box bad' role='alert'>{mistake.text}</p>{opening_form(posted)}"
+    return layout.respond(400, "Open a launch", page)
+  }
+
+  database.write(request, officer, (state, tx) => {
+    _ = state.open(tx, name, limits)
+    http.redirect("/desk")
+  })
+}
+
+fn close(officer: Officer, request: Request, number: Int) -> Response {
+  database.write(request, officer, (state, tx) => {
+    _ = state.close(tx, number)
+    http.redirect("/desk")
+  })
+}
+
+pub fn open_or_close(state: State) -> Html {
+  launch = state.open_launch else return opening_form(Posted { name: "", max_class: "" })
+  """
+    <h2>Close the launch</h2>
+    <form method="post" action="/launches/{launch.number}/close">
+    <p>Closing will turn away {state.waiting_count().with_noun("card", "cards")}. It can't be undone.</p>
+    <p><button>Close the launch</button></p>
+    </form>
+    """
+}
+
+fn opening_form(posted: Posted) -> Html {
+  classes = "ABCDEFGHIJKLMNOPQRSTUVWXYZ".char_list().map<Html>(class => {
+    "<option value='{class}' selected={read_class(posted.max_class) == class}>{class}</option>"
+  })
+
+  """
+    <h2>Open a launch</h2>
+    <form method="post" action="/launches">
+    <p><label>Name <input name="name" value="{posted.name}" required></label></p>
+    <p><label>Highest class <select name="max_class" required>
+    <option value="">Choose one</option>{classes}</select></label></p>
+    <p><label>Longest coast (s) <input name="max_coast" size="6" value="{posted.max_coast}"></label>
+    Leave it blank for no limit.</p>
+    <p><button>Open the launch</button></p>
+    </form>
+    """
+}
+
+pub fn list(state: State, club: Zone) -> Html {
+  launches = state.launches()
+  if launches.is_empty() { return "" }
+  items = launches.map<Html>(launch => """
+    <li><a href="/log.csv?launch={launch.number}">Log of launch {launch.number}, {launch.name}</a>,
+    opened {club_time.shown(club, launch.opened_at)}</li>
+    """)
+
+  "<h2>Launches, newest first</h2><ul>{items}</ul>"
+}
