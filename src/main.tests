@@ -12,7 +12,7 @@ import server/scenarios {
 }
 import server/two_worlds
 import ./pages { form_body, lines_of }
-import ./rocket { Delay, Motor, Rocket, Stage, Stages }
+import ./rocket { Delay, Impulse, Motor, Rocket, Stage, Stages }
 import ./samples {
   cluster_of, entry, faulty_rocket, four_stage, motors_of, plugged, safe_rocket, unsafe_rocket,
 }
@@ -1757,6 +1757,142 @@ test "the desk lists the launches, newest first, each with a link to its log" {
 
     for number in 1..=3 {
       expect desk.contains("/log.csv?launch={number}\">Log of launch {number}")
+    }
+  })
+}
+
+// Class G ends at 160,000 mNs, and class H at 320,000.
+table Design | impulse_mns: Impulse | coast_ms: Delay | class: Char {
+  modest     | 80_000               | 2_000           | 'G'
+  strong     | 80_001               | 2_000           | 'H'
+  patient    | 80_000               | 3_000           | 'G'
+  extreme    | 160_000              | 3_000           | 'H'
+}
+
+table Field | max_class: Char | max_coast: Str {
+  small     | 'G'             | "2"
+  narrow    | 'G'             | ""
+  low       | 'H'             | "2"
+}
+
+type LaunchStep =
+  | enter(Design)
+  | decide(Pick, approves: Bool)
+  | open(Field)
+  | close(launches_ago: Tab)
+  | power_cut
+
+type LaunchSteps = List<LaunchStep> where it.size <= 12
+
+data PlainCard {
+  id: Text,
+  design: Design,
+  status: Text = "waiting",
+  reasons: List<Text> = [],
+  launch: Int? = none,
+}
+
+// `open` is the last of the launches, which `opened` counts. `log` has the cards' places.
+type PlainClub {
+  cards: List<PlainCard> = [],
+  opened: Int = 0,
+  open: Field? = none,
+  log: List<Int> = [],
+}
+
+fn PlainClub.recheck_waiting(edit self) {
+  for edit card in @cards {
+    if card.status != "waiting" { continue }
+    card.reasons = []
+    field = @open else continue
+    if card.design.class > field.max_class { card.reasons.push(over_g) }
+    if card.design.coast_ms > 2_000 and field.max_coast == "2" {
+      card.reasons.push("Stage 2 ignites after a coast of 3 s, over this launch's limit of 2 s.")
+    }
+  }
+}
+
+fn PlainClub.decide(edit self, at: Int, status: Str) {
+  @cards[at].status = status
+  @cards[at].launch = if @open is none { none } else { @opened }
+  @log.push(at)
+}
+
+fn PlainClub.take_step(edit self, step: LaunchStep, officer: TestClient) {
+  match step {
+    :enter(design) => {
+      motors = motors_of([design.impulse_mns])
+      stages: Stages = [
+        Stage { motors },
+        Stage { ignition: :after_burnout_ms(design.coast_ms), motors },
+      ]
+      @cards.push(PlainCard { id: new_card("Ann", Rocket { name: "Any", stages }), design })
+    }
+    :decide(pick, approves) => {
+      at = max(@cards.size - 1 - pick, 0)
+      card = @cards[at]
+      is_allowed = card.status == "waiting" and (not approves or card.reasons.is_empty())
+      attempt = Attempt { card: pick, approves, is_officer: true, is_on_page: false }
+      expect attempt.send(officer, card.id) == if is_allowed { 200 } else { 409 }
+      if is_allowed {
+        @decide(at, if approves { "approved" } else { "turned_away" })
+      }
+    }
+    :open(field) => {
+      body = "name=L{@opened + 1}&max_class={field.max_class}&max_coast={field.max_coast}"
+      expect officer.post("/launches", body, :form).status()
+        == if @open is none { 303 } else { 409 }
+      if @open is none { (@open, @opened) = (field, @opened + 1) }
+    }
+    :close(launches_ago) => {
+      number = @opened - launches_ago
+      reply = officer.post("/api/launches/{number}/close", "")
+      if @open is none or launches_ago > 0 {
+        expect reply.status() == if number >= 1 { 409 } else { 404 }
+        return
+      }
+
+      waiting = List.filled_by(@cards.size, at => at).filter(at => @cards[at].status == "waiting")
+      expect reply.int_at("turned_away") == waiting.size
+      for at in waiting { @decide(at, "turned_away") }
+      @open = none
+    }
+    :power_cut => {
+      power_loss()
+      start([])
+    }
+  }
+}
+
+fn PlainClub.check(self, officer: TestClient) {
+  desk = officer.get("/desk")
+  for card in @cards {
+    expect (status_of(card.id), reasons_of(card.id), launch_of(card.id))
+      == (card.status, card.reasons, card.launch)
+    expect desk.contains(card.id) == (card.status == "waiting")
+  }
+
+  expect log_rows(officer).map(row => row.card - 1) == @log
+  for number in 1..=@opened {
+    expect log_rows(officer, "?launch={number}").map(row => row.card - 1)
+      == @log.filter(at => @cards[at].launch == number)
+  }
+}
+
+test "through any launches, the cards, the desk and the logs agree with a plain list" (
+  steps: LaunchSteps,
+) {
+  set_time_limit(120s)
+  with_server(() => {
+    var club = PlainClub {}
+    officer = rita()
+    first: List<LaunchStep> = [:enter(:extreme)]
+    last: List<LaunchStep> = [:close(0), :enter(:strong), :open(:small)]
+    for step in first + steps + last {
+      club.take_step(step, officer)
+      club.recheck_waiting()
+      club.check(officer)
+      move_clock(1s)
     }
   })
 }
