@@ -66,6 +66,14 @@ pub data Reasons { staging: List<Reason>, excesses: List<Excess> }
 pub fn Reasons.is_empty(self) -> Bool { @staging.is_empty() and @excesses.is_empty() }
 
 pub fn Card.reasons(self, open: Launch?) -> Reasons {
+  // A decided card is judged by its own launch, whichever is open now.
+  spec applies = if @decision is some(decision) { decision.launch } else { open }
+  claim result.staging == staging.reasons_not_to_fly(@rocket.stages)
+  claim match applies {
+    some(launch) => result.excesses == field_limits.excesses(@rocket, launch.limits)
+    none => result.excesses.is_empty()
+  }
+
   Reasons {
     staging: staging.reasons_not_to_fly(@rocket.stages),
     excesses: if @launch(open) is some(launch) {

@@ -5,8 +5,14 @@ pub type Letter = u8 where 'A' <= it <= 'Z'
 pub type Total = Int where 0 <= it <= max_impulse_mns
 
 // The largest sum that takes this letter.
-spec fn limit_of(letter: Int) -> Int {
+pub spec fn limit_of(letter: Int) -> Int {
   if letter <= 'A' { 2_500 } else { 2 * limit_of(letter - 1) }
+}
+
+pub proof fn limits_grow(lower: Int, higher: Int) {
+  claim if lower <= higher { 0 < limit_of(lower) <= limit_of(higher) }
+
+  if 'A' < higher { limits_grow(min(lower, higher - 1), higher - 1) }
 }
 
 fn letter_for(total_mns: Total) -> Letter {

@@ -168,7 +168,7 @@ spec fn is_safe(stages: [Stage], flight: [Burn?]) -> Bool {
 }
 
 // Whether each stage that lights below `upper` has burned out by this time.
-spec fn are_out_by(flight: [Burn?], upper: Int, time: Int) -> Bool {
+pub spec fn are_out_by(flight: [Burn?], upper: Int, time: Int) -> Bool {
   every lower in 0..min(upper, flight.size) {
     if flight[lower] is some(below) { below.burnout_ms <= time }
   }

@@ -56,8 +56,31 @@ fn State.is_waiting(self, row: Card) -> Bool {
   row.decision is none and row.closes_with == @next_to_close()
 }
 
+// Launches close in order, and an undecided row is either waiting or has a closing. Every change is
+// proved to keep this, and it's true of data from before launches.
+spec fn State.is_valid(self) -> Bool {
+  (if @open_launch is some(open) { open.number == @next_to_close() })
+    and (every number: Int {
+      if @closings.row(number) is some(closing) {
+        closing.launch.number == number < @next_to_close()
+      }
+    })
+    and every id: Text {
+      if @cards.row(id) is some(row) {
+        row.closes_with == @next_to_close() or @closings.row(row.closes_with) is not none
+      }
+    }
+}
+
+pub proof fn new_state_is_valid() { claim State {}.is_valid() }
+
 // Returns the card with its decision, which is a closing's if it was waiting at one.
 pub fn State.card(self, id: Str) -> Card? {
+  claim (result is none) == (@cards.row(id) is none)
+  claim if @is_valid() and result is some(card) {
+    card.decision == @decision_of(id) and @cards.row(id) is some(row) and card.has_same_entry(row)
+  }
+
   var card = try @cards.get(id)
   if card.decision is none and not @is_waiting(card) {
     closing = @closings.get(card.closes_with) else panic("each earlier launch has a closing")
@@ -164,6 +187,13 @@ spec fn may_fly(rocket: Rocket, open: Launch?) -> Bool {
 }
 
 pub fn State.open(edit self, tx: Tx, name: Name, limits: Limits) -> Launch {
+  claim succeeds == (old @open_launch is none)
+  claim if succeeds {
+    @open_launch == result and result.name == name and result.limits == limits
+  }
+
+  claim every id: Text { @decision_of(id) == (old self).decision_of(id) }
+
   if @open_launch is not none {
     fail error.conflict("A launch is already open.", code: "launch_open")
   }
@@ -176,6 +206,34 @@ pub fn State.open(edit self, tx: Tx, name: Name, limits: Limits) -> Launch {
 // This saves one row, which turns away every waiting card (see `State.card`). A change that rewrote
 // each of them would outgrow the store's time and memory, and a crash could split several changes.
 pub fn State.close(edit self, tx: Tx, number: Int) -> Closing {
+  claim if (old self).is_valid() {
+    succeeds == (tx.members.get(tx.user_id) is not none and (old @open_launch)?.number == number)
+  }
+
+  claim if succeeds { old @open_launch == result.launch and @open_launch is none }
+
+  // No card is left without a decision.
+  claim if succeeds and (old self).is_valid() {
+    every id: Text {
+      if @cards.row(id) is not none { @decision_of(id) is not none }
+    }
+  }
+
+  // Each waiting card is turned away in this launch, and no other decision changes.
+  claim every id: Text {
+    if succeeds and (old @cards).row(id) is some(row) and (old self).is_waiting(row) {
+      @decision_of(id) is some(decision)
+        and decision.verdict == :turned_away(closing_note)
+        and decision.launch == old @open_launch
+    }
+  }
+
+  claim every id: Text {
+    if fails or (old self).decision_of(id) is not none {
+      @decision_of(id) == (old self).decision_of(id)
+    }
+  }
+
   officer = tx.members.get(tx.user_id) else fail error.forbidden()
   if @closings.has(number) {
     fail error.conflict("This launch has already closed.", code: "launch_closed")
@@ -223,18 +281,46 @@ pub fn State.ids_decided_between(self, start: Moment, end: Moment) -> List<Text>
     }
   }
 
-  closed = @closings.all().keys().filter(number => {
+  @in_log_order(@ids_decided_singly(start, end) + @ids_closed_between(start, end))
+}
+
+fn State.ids_decided_singly(self, start: Moment, end: Moment) -> List<Text> {
+  claim every id: Text {
+    result.has(id) == (@cards.row(id)?.decision is some(decision) and start <= decision.at < end)
+  }
+
+  @cards.all_by(it => it.decided).from(start).before(end).keys()
+}
+
+fn State.ids_closed_between(self, start: Moment, end: Moment) -> List<Text> {
+  claim every id: Text {
+    result.has(id)
+      == (@cards.row(id) is some(row)
+        and row.decision is none
+        and @closings.row(row.closes_with) is some(closing)
+        and start <= closing.at < end)
+  }
+
+  @launches_closed_between(start, end).flat_map(number => @undecided_ids(number))
+}
+
+fn State.launches_closed_between(self, start: Moment, end: Moment) -> List<Int> {
+  claim every number: Int {
+    result.has(number) == (@closings.row(number) is some(closing) and start <= closing.at < end)
+  }
+
+  @closings.all().keys().filter(number => {
     @closings.get(number) is some(closing) and start <= closing.at < end
   })
-
-  @in_log_order(
-    @cards.all_by(it => it.decided).from(start).before(end).keys()
-      + closed.flat_map(number => @undecided_ids(number))
-  )
 }
 
 // Returns none if no launch has this number.
 pub fn State.ids_decided_in(self, launch: Int) -> List<Text>? {
+  // It has just the cards that belong to that launch.
+  claim if @is_valid() and result is some(ids) {
+    every id: Text { ids.has(id) == (@decision_of(id)?.launch?.number == launch) }
+  }
+
   one_by_one = @cards.all_with_key(it => it.decided_by_launch, launch).keys()
   if @closings.has(launch) { return @in_log_order(one_by_one + @undecided_ids(launch)) }
   if @open_launch?.number == launch { @in_log_order(one_by_one) } else { none }
@@ -242,15 +328,29 @@ pub fn State.ids_decided_in(self, launch: Int) -> List<Text>? {
 
 // In order of number.
 fn State.undecided_ids(self, closes_with: Int) -> List<Text> {
+  claim every id: Text {
+    result.has(id)
+      == (@cards.row(id) is some(row) and row.decision is none and row.closes_with == closes_with)
+  }
+
   @cards.all_by(it => it.undecided).under(closes_with).keys()
 }
 
 fn State.in_log_order(self, ids: [Text]) -> List<Text> {
+  claim every id: Text { result.has(id) == ids.has(id) }
+  claim every i in 1..result.size {
+    if @decided_at(result[i - 1]) is some(earlier) and @decided_at(result[i]) is some(later) {
+      earlier <= later
+    }
+  }
+
   ids.map(id => (@place_in_log(id), id)).sorted().map(((_, id)) => id)
 }
 
 // At one instant, a closing's cards follow those that were decided before it, and precede the rest.
 fn State.place_in_log(self, id: Str) -> (Moment, Int, Bool) {
+  claim @decided_at(id) == result.0
+
   (at, closes_with) = @cards.read(id, row => (row.decision?.at, row.closes_with))
     else panic("the id came from one of this state's lists")
   if at is some(own) { return (own, closes_with, false) }
@@ -343,5 +443,9 @@ pub State is saved_state.Stored {
 
     kept_closed_once = tx.keeps_rule("only the open launch closes, and just once", closed_once)
     proved require kept_closed_once
+
+    if not tx.skips_proof {
+      proved require if before.is_valid() { after.is_valid() }
+    }
   }
 }
