@@ -20,13 +20,9 @@ import ./samples {
 with scenarios
 
 // A scene starts on 2027-03-01 at 09:00 UTC, which is 02:00 for this club.
-fn with_server(scene: fn()) {
-  scenarios.run(
-    main,
-    settings: ["TZ=MST7", "OFFICER_NAME=rita", "OFFICER_PASSWORD=rita password"],
-    scene,
-  )
-}
+const club_settings: [Str] = ["TZ=MST7", "OFFICER_NAME=rita", "OFFICER_PASSWORD=rita password"]
+
+fn with_server(scene: fn()) { scenarios.run(main, settings: club_settings, scene) }
 
 fn log_in_with(name: Str, password: Str) -> Reply {
   anonymous().post("/login", "name={name}&password={password.percent_encode()}", :form)
@@ -1645,10 +1641,31 @@ fn closing_warning() -> Text? {
   lines_of(rita().get("/desk").body).first_where(line => line.starts_with("Closing"))
 }
 
+// The last build without launches wrote these files. They have two cards of class H.
+const old_data = embed "before_launches/"
+const old_approved = "06647c0acf93103cf92e8783940cb578"
+const old_waiting = "06647c0acfc1f0254ab5a154f1c24357"
+
+fn with_old_data(scene: fn()) {
+  paths = old_data.map(((name, _)) => "data/{name}")
+  var files = List<(Str, [u8])>()
+  for at, (_, bytes) in old_data { files.push((paths[at], bytes)) }
+  scenarios.run(main, settings: club_settings, files: files, scene)
+}
+
+test "a card that was waiting before there were launches is checked and closed by the first" {
+  with_old_data(() => {
+    expect desk_rows() == ["Card 2|Bo|Heavy|H|passed"]
+    _ = open_launch(spring)
+    expect reasons_of(old_waiting) == [over_g] and close_launch(1).int_at("turned_away") == 1
+    expect logged("?launch=1") == ["2 Spring"] and logged("?date=2027-01-07") == ["1 "]
+    expect launch_of(old_approved) is none
+  })
+}
+
 test "the officer opens and closes a launch on the desk, and a form then makes a new card" {
-  with_server(() => {
-    earlier = new_card("Bo", cluster_of([200_000]))
-    _ = approve(earlier)
+  with_old_data(() => {
+    _ = rita().post("/api/cards/{old_waiting}/turn-away", `{}`)
     var browser = anonymous().with_cookies()
     expect browser.post("/launches", typed_park).status() == 401
     desk = browser.post("/login", "name=rita&password=rita+password")
@@ -1672,7 +1689,7 @@ test "the officer opens and closes a launch on the desk, and a form then makes a
     second = send(body)
     expect second != first and send(body) == second and status_of(first) == "turned_away"
     expect status_of(second) == "waiting" and reasons_of(second) == []
-    expect status_of(earlier) == "approved" and reasons_of(earlier) == []
+    expect status_of(old_approved) == "approved" and reasons_of(old_approved) == []
   })
 }
 

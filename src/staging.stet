@@ -77,6 +77,7 @@ pub fn reasons_not_to_fly(stages: Stages) -> List<Reason> {
   for upper in 1..stages.size {
     invariant lower < upper and flight[lower]?.burnout_ms == burnout_ms
     invariant are_out_by(flight, upper, burnout_ms)
+
     // The lowest stage that stays unlit is one that lacks a charge, so it has a reason.
     invariant if reasons.is_empty() {
       every done in 0..upper { flight[done] is not none }
