@@ -1,6 +1,6 @@
 # Rocket cluster staging check
 
-An HTTP service for a hobby rocketry club's launch. A flyer enters a rocket's stages and motors, and gets a printable flight card with its class, a timeline of every ignition and burnout, and any reason that it can't fly. The range safety officer approves or turns away each card, and downloads the day's launch log as CSV.
+An HTTP service for a hobby rocketry club's launch. A flyer enters a rocket's stages and motors, and gets a printable flight card with its class, a timeline of every ignition and burnout, and any reason that it can't fly. The range safety officer opens a launch with the field's limits, approves or turns away each card, closes the launch, and downloads its log or the day's as CSV.
 
 It's for the club's own network, whose users are trusted not to flood it. Flyers have no accounts, one of them can use up the tries of everyone at the same address, and nothing caps the memory that cards take.
 
@@ -43,28 +43,48 @@ Put the reply's `id` in `$ID`. The printable card is at `/cards/$ID`.
 | `{"timer_ms": N}` | N ms after liftoff, even if the stage below never lights |
 | `{"after_burnout_ms": N}` | N ms after the stage below burns out |
 
+## Launches
+
+The officer opens and closes a launch on the desk, or like this:
+
+    curl -b tmp/cookies 127.0.0.1:8080/api/launches --json '{"name": "Spring", "max_class": "G", "max_coast_ms": 2000}'
+    curl 127.0.0.1:8080/api/launch
+    curl -b tmp/cookies -X POST 127.0.0.1:8080/api/launches/1/close
+    curl -b tmp/cookies '127.0.0.1:8080/log.csv?launch=1'
+
+- Leave out `max_coast_ms` for no limit. The reply adds `number` and `opened_at`. Opening another gets 409 `launch_open`, and `/api/launch` gets 404 if none is open.
+- While a launch is open, a waiting card that's over its limits can't fly. A card that's decided then has the launch's number as `launch` in its JSON, and its name in the log's last column.
+- Closing turns away every waiting card. The reply adds `closed_at`, and `turned_away`, which counts them. Closing it again gets 409 `launch_closed`.
+- The desk lists the launches, each with a link to its log. A log is for a `launch` or a `date`, and asking for both gets 400.
+
 ## What's proved, and what's tested
 
 Proved, for every rocket:
 - The class is the letter whose range holds the sum of all the motors' impulse, and a sum on a limit takes the lower letter.
 - Each stage lights as the table above says, and burns out with its longest-burning motor.
-- The check finds no reason not to fly exactly when every stage lights, and none does before the burnout of any motor below it.
+- The staging check finds no reason not to fly exactly when every stage lights, and none does before the burnout of any motor below it.
 - Each reason has the right stages and times. There's one for every stage that lights early, and for every stage that needs a charge from plugged motors.
+- A rocket passes a launch's limits exactly when its impulse is within the class, and no stage lights longer after the last burnout below it than the coast allows. Each reason about a limit has the right class, or stage and times, and there's one for everything that's over.
 - For the stages that light, the timeline has every ignition, burnout and ejection charge once, at its true time from liftoff, in order of time, and has nothing else. A lone motor's burnout may be given as just its stage's.
 
-Those proofs are about values, and not the words that show them. Reading the form and the JSON, dropping direction marks, the wording, and what goes where on the pages, in the JSON and in the log are only tested. So is the order of events at one instant.
+Those proofs are about values, and not the words that show them. Reading the form and the JSON, dropping direction marks, the wording, and what goes where on the pages, in the JSON and in the log are only tested. So is the order of events at one instant, and of a card's reasons.
 
 Proved, for every change to the data, including any route that's added later:
-- No card is approved while the check finds a reason.
+- No card is approved while the staging check finds a reason, or while it's over the open launch's limits.
+- A decision keeps the launch that was open, or none, and a decided card is judged by that alone.
 - A card is never removed. It changes only by being decided once, and the decision is dated when it's made.
 - No two waiting cards have the same form's id, flyer and rocket. That a page keeps its id, and that a fresh page has another, is only tested.
-- Only a caller with the officer's role decides a card. Who has that role, which password is theirs, and logging in are only tested.
+- The open launch stays as it is until it closes. The change that closes it saves one record, which is the decision on every waiting card, and which never changes.
+- Only a caller with the officer's role decides a card, or opens or closes a launch. Who has that role, which password is theirs, and logging in are only tested.
 
 These are also checked at run time. They take the store library's word for how it keeps rows, as do these proofs about single functions, whose routes are only tested:
 - Entering a card saves the flyer and the rocket that were given, under a new id that the store makes. That ids look random is only tested.
 - Sending a form leads to a waiting card with that form's id, flyer and rocket. If there was one already, no card changes. If there wasn't, or the form has no id, just one card is added.
-- An undecided card with no reason can be approved, any undecided card can be turned away, and that verdict is what's saved.
+- A waiting card with no reason can be approved, any waiting card can be turned away, and that verdict is what's saved.
+- A launch opens just when none is open, with the name and limits that were given, and only the open one can be closed.
+- Closing turns away every waiting card, in that launch and with the closing note. Neither opening nor closing changes an earlier decision.
+- Looking up a launch's decisions finds all of them and no others. Their order is only tested.
 - Looking up the decisions between two times finds all of them and no others, in order of time. That a log has each just once, and ends at the club's midnight, is only tested.
 - Adding, changing or removing one card makes no difference to the page, the JSON or the refusal at any other address. This says nothing of timing, and a card's number does show how many came before it. That no other route gives a flyer anything from another's card is only tested.
 
-Also only tested: that acknowledged cards and decisions survive crashes, power cuts and a full disk, the cards' numbers, the officer's name on a decision, the desk's queue, which routes need a login, the limit of 600 tries an hour, and the end of a login after 24 hours.
+Also only tested: that acknowledged cards and decisions survive crashes, power cuts and a full disk, that a crash can't leave a launch half closed, that data from before launches opens, the cards' numbers, the officer's name on a decision, the desk's queue and its list of launches, the count of cards that closing turns away, which routes need a login, the limit of 600 tries an hour, and the end of a login after 24 hours.
