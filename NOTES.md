@@ -1,7 +1,7 @@
 # Notes
 
 ## Open questions
-None.
+- May the officer lower the limits below a card that this launch has already approved? The wind ticket lets either limit go down, but that would break rule 10, which it doesn't name, and rules 5 and 15 keep the approval from being taken back. So for now that change is refused, even if the rocket has flown, and the officer has to close the launch and open another. If rule 10 means only the limits at the moment of approval, the refusal can go.
 
 ## Rules that must always hold
 1. My rocket's class comes from the sum of all its motors. A ends at 2,500 mNs, each later letter doubles the limit, and a sum exactly on a limit takes the lower letter.
@@ -13,10 +13,12 @@ None.
 7. Only the officer who was last named can log in, and only with the password last accepted for that name.
 8. One form, sent any number of times unchanged, never has two cards waiting.
 9. Sending a form never leads to a card that another form made, or to one with a different flyer or rocket.
-10. A card that's approved while a launch is open is within that launch's limits.
-11. Opening or closing a launch never changes a decided card or its reasons.
+10. A card that's approved while a launch is open is within that launch's limits, however they're changed afterward.
+11. Opening or closing a launch, or changing its limits, never changes a decided card or its reasons.
 12. Even in a crash, a launch either closes with every waiting card turned away, or stays open and turns none away.
 13. Only the officer opens, closes or lists launches, or downloads their logs. At most one is open, and one that's closed is never reopened.
+14. Only the officer changes a launch's limits, and only while it's open. Its number, name and opening time never change.
+15. Changing the limits never approves a card or turns one away, and a change that's refused changes nothing.
 
 ## Other rules
 - Any sum up to 2,500 mNs is class A. There's no 1/2A or 1/4A.
@@ -24,11 +26,13 @@ None.
 - All of a stage's motors light together.
 - A stage that nothing lights is a reason not to fly. It's left off the timeline, and so is a stage that waits on its burnout or its charge. A timer still lights a stage above it.
 - A charge that fires under thrust is not, in itself, a reason not to fly, and nor is a late ignition or a high class that's over no launch's limit. The officer judges them. A charge that lights the next stage early is still a reason.
-- While a launch is open, every waiting card is checked against its limits, whenever it was entered. Those reasons follow the others: first the class, and then each coast from the bottom up. A class or a coast exactly on its limit passes.
+- While a launch is open, every waiting card is checked against its present limits, whenever it was entered. Those reasons follow the others: first the class, and then each coast from the bottom up. A class or a coast exactly on its limit passes.
 - A stage's coast runs from the last burnout of any motor that lights below it to its own ignition. A stage that lights early, or never, has no coast.
-- A card that's decided while a launch is open belongs to it, and keeps the reasons that it had then. Any other card belongs to no launch.
+- A card that's decided while a launch is open belongs to it, and keeps the reasons that it had then. Its page shows the limits as they were then. Any other card belongs to no launch.
 - Launches are numbered from 1, and may share a name. One stays open through restarts, midnight and a change of officer.
 - A launch's name follows the rules for a rocket's. Its class is one capital letter, and its coast is 0 to an hour. For no limit on the coast, leave it blank on the desk, or out of the JSON, where a null is refused.
+- A change replaces both limits, each given as when opening. Waiting cards keep their places in the queue. The last change wins, even from a desk that showed earlier limits.
+- Limits that a card approved in this launch would be over are refused, and the message names one such card. A card that was turned away, or approved outside this launch, stops no change.
 - Closing a launch turns away every card that's waiting at that moment, even one that came after the desk counted them. They're logged in order of number.
 - A decision is final, so a log that was downloaded stays true. To try again, the flyer enters a new card.
 - A card doesn't expire with the date. An approved card stays approved, and a waiting one stays on the desk until it's decided or a launch closes.
