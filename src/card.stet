@@ -16,8 +16,8 @@ pub type Note = Line where fits(it, 500), "must be one line of 1 to 500 characte
 // A note counts as a reason not to fly, so only a card that's turned away can have one.
 pub type Verdict = approved | turned_away(Note?)
 
-// `launch` is the one that was open. It's a copy, so a decided card's reasons rest on nothing but
-// the card.
+// `launch` is the one that was open, with the limits that it had then. It's a copy, so a decided
+// card's reasons rest on nothing but the card.
 pub data Decision { verdict: Verdict, officer: Text, at: Moment, launch: Launch? = none }
 
 // One opening of the entry form. With the entry, it leads to the card, so no card shows it.

@@ -2,5 +2,5 @@
 import ./field_limits { Limits }
 import ./rocket { Name }
 
-// None of this changes once the launch has opened.
+// Only `limits` can change, and only while the launch is open.
 pub data Launch { number: Int, name: Name, limits: Limits, opened_at: Moment }

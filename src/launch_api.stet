@@ -12,6 +12,7 @@ import ./state { database }
 pub fn add_routes(edit router: http.Router<Text>) {
   router.read("GET /api/launch", show)
   router.write("POST /api/launches", open)
+  router.write("POST /api/launches/:number/limits", change_limits)
   router.write("POST /api/launches/:number/close", close)
 }
 
@@ -46,6 +47,16 @@ fn open(officer: Officer, request: Request, new: NewLaunch) -> Response {
   limits = Limits { max_class: new.max_class, max_coast_ms: new.max_coast_ms }
   database.write(request, officer, (state, tx) => {
     Created(LaunchReply(state.open(tx, new.name, limits))).respond()
+  })
+}
+
+data NewLimits { max_class: Class, max_coast_ms: Delay? = none }
+NewLimits is Json { null_is_none = false }
+
+fn change_limits(officer: Officer, request: Request, number: Int, new: NewLimits) -> Response {
+  limits = Limits { max_class: new.max_class, max_coast_ms: new.max_coast_ms }
+  database.write(request, officer, (state, _) => {
+    http.json_of(200, LaunchReply(state.change_limits(number, limits)))
   })
 }
 

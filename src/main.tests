@@ -1778,6 +1778,112 @@ test "the desk lists the launches, newest first, each with a link to its log" {
   })
 }
 
+const windy = `{"max_class":"F","max_coast_ms":1000}`
+const over_f = "Class G is over this launch's limit of class F."
+
+fn change_limits(number: Int, body: Str) -> Reply {
+  rita().post("/api/launches/{number}/limits", body)
+}
+
+// It's class D, and coasts for 1.5 s.
+fn coasting_rocket() -> Rocket {
+  motors = motors_of([8_800])
+  Rocket {
+    name: "Coaster",
+    stages: [Stage { motors }, Stage { ignition: :timer_ms(2_500), motors }],
+  }
+}
+
+// Opens Spring, and changes its limits with two cards waiting, whose ids this returns.
+fn run_windy_spring() -> (Text, Text) {
+  opened = open_launch(spring)
+  (one, two) = (new_card("Ann", cluster_of([80_001])), new_card("Bo", coasting_rocket()))
+  expect reasons_of(one) == [] and reasons_of(two) == []
+  move_clock(5m)
+  changed = change_limits(1, windy)
+  expect changed.status() == 200 and current_launch().body == changed.body
+  expect changed.body == opened.body.replace(`"G","max_coast_ms":2000`, `"F","max_coast_ms":1000`)
+
+  kill()
+  start([])
+  expect status_of(one) == "waiting" and status_of(two) == "waiting"
+  expect desk_rows() == ["Card 1|Ann|Alpha|G|can't fly", "Card 2|Bo|Coaster|D|can't fly"]
+  expect reasons_of(one) == [over_f]
+  expect reasons_of(two)
+    == ["Stage 2 ignites after a coast of 1.5 s, over this launch's limit of 1 s."]
+  for refusal in [approve(one), approve(two)] {
+    expect refusal.status() == 409 and refusal.text_at("error") == "cannot_fly"
+  }
+
+  expect anonymous().post("/api/launches/1/limits", `{"max_class":"Z"}`).status() == 401
+  expect change_limits(9, `{"max_class":"Z"}`).status() == 404
+  for wrong in [
+    `{"max_class":"GG"}`,
+    `{"max_coast_ms":500}`,
+    `{"max_class":"Z","max_coast_ms":-1}`,
+    `{"max_class":"Z","max_coast_ms":null}`,
+    `{"max_class":"Z","max_coast_ms":3600001}`,
+    `{"max_class":"Z","max_coast":1}`,
+    `{"max_class":"Z","name":"Spring"}`,
+  ] {
+    expect change_limits(1, wrong).status() == 400
+  }
+
+  expect current_launch().body == changed.body
+
+  for _ in 0..2 {
+    lifted = change_limits(1, `{"max_class":"F"}`)
+    expect lifted.status() == 200
+      and lifted.body == changed.body.replace(`"max_coast_ms":1000,`, "")
+  }
+
+  expect reasons_of(one) == [over_f] and reasons_of(two) == []
+  (one, two)
+}
+
+test "waiting cards gain and lose reasons as the limits change" {
+  with_server(() => {
+    (one, _) = run_windy_spring()
+    _ = change_limits(1, `{"max_class":"H","max_coast_ms":0}`)
+    expect desk_rows() == ["Card 1|Ann|Alpha|G|passed", "Card 2|Bo|Coaster|D|can't fly"]
+    expect approve(one).int_at("launch") == 1
+  })
+}
+
+test "limits that an approved card would be over are refused, and change nothing" {
+  with_server(() => {
+    opened = open_launch(spring)
+    for rocket in [cluster_of([1_000]), coasting_rocket()] { _ = approve(new_card("Ann", rocket)) }
+    refusal = change_limits(1, each(`{"max_class":"C"}`, `{"max_class":"Z","max_coast_ms":1499}`))
+    expect refusal.status() == 409 and refusal.text_at("error") == "approved_over_limits"
+    expect refusal.contains("Card 2 is already approved") and current_launch().body == opened.body
+    expect change_limits(1, `{"max_class":"D","max_coast_ms":1500}`).status() == 200
+  })
+}
+
+test "no other decision stops a change, and no decided card or log changes with the limits" {
+  with_server(() => {
+    (ids, officer) = (run_spring(), rita())
+    _ = close_launch(1)
+    _ = open_launch(spring)
+    (small, sound, heavy) = (
+      new_card("Ann", cluster_of([1_000])),
+      new_card("Bo", coasting_rocket()),
+      new_card("Cy", cluster_of([200_000])),
+    )
+
+    _ = approve(small)
+    for id in [sound, heavy] { _ = officer.post("/api/cards/{id}/turn-away", `{}`) }
+    paths = (ids + [small, sound, heavy]).flat_map<Text>(id => ["/cards/{id}", "/api/cards/{id}"])
+      + ["/log.csv", "/log.csv?launch=1", "/log.csv?launch=2"]
+    shown = paths.map(path => officer.get(path).body)
+    for limits in [`{"max_class":"A","max_coast_ms":0}`, `{"max_class":"Z"}`] {
+      expect change_limits(2, limits).status() == 200
+      expect paths.map(path => officer.get(path).body) == shown
+    }
+  })
+}
+
 // Class G ends at 160,000 mNs, and class H at 320,000.
 table Design | impulse_mns: Impulse | coast_ms: Delay | class: Char {
   modest     | 80_000               | 2_000           | 'G'

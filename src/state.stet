@@ -203,6 +203,43 @@ pub fn State.open(edit self, tx: Tx, name: Name, limits: Limits) -> Launch {
   launch
 }
 
+// Returns the launch as it now is.
+pub fn State.change_limits(edit self, number: Int, limits: Limits) -> Launch {
+  launch = Launch { ..@launch_if_open(number), limits }
+
+  // An approval can't be taken back, and has to stay within its launch's limits.
+  if @approved_over(launch) is some(card) {
+    fail error.conflict(
+      "Card {card} is already approved in this launch, and would be over these limits. To use them, close the launch and open another.",
+      code: "approved_over_limits",
+    )
+  }
+
+  @open_launch = launch
+  launch
+}
+
+// Returns the number of a card that was approved in this launch and is over its limits.
+fn State.approved_over(self, launch: Launch) -> Int? {
+  ids = @cards.all_with_key(it => it.decided_by_launch, launch.number).keys()
+  id = try ids.first_where(id => {
+    @cards.read(id, card => {
+      card.status() is :approved
+        and not field_limits.excesses(card.rocket, launch.limits).is_empty()
+    }) == true
+  })
+
+  @cards.read(id, card => card.number)
+}
+
+fn State.launch_if_open(self, number: Int) -> Launch {
+  if @closings.has(number) {
+    fail error.conflict("This launch has already closed.", code: "launch_closed")
+  }
+
+  error.found(if number == @next_to_close() { @open_launch } else { none })
+}
+
 // This saves one row, which turns away every waiting card (see `State.card`). A change that rewrote
 // each of them would outgrow the store's time and memory, and a crash could split several changes.
 pub fn State.close(edit self, tx: Tx, number: Int) -> Closing {
@@ -235,11 +272,7 @@ pub fn State.close(edit self, tx: Tx, number: Int) -> Closing {
   }
 
   officer = tx.members.get(tx.user_id) else fail error.forbidden()
-  if @closings.has(number) {
-    fail error.conflict("This launch has already closed.", code: "launch_closed")
-  }
-
-  launch = error.found(if number == @next_to_close() { @open_launch } else { none })
+  launch = @launch_if_open(number)
   closing = Closing { launch, officer: officer.name, at: tx.now, note: closing_note }
   @closings.insert(number, closing)
   @open_launch = none
@@ -421,11 +454,34 @@ pub State is saved_state.Stored {
     proved require kept_sent_once
 
     run_by_officer = tx.role >= officer_role or open_launch == before.open_launch
-    kept_run_by_officer = tx.keeps_rule("only the officer opens or closes a launch", run_by_officer)
+    kept_run_by_officer =
+      tx.keeps_rule("only the officer opens, changes or closes a launch", run_by_officer)
     proved require kept_run_by_officer
 
+    only_limits = if before.open_launch is some(was) and open_launch is some(now) and now != was {
+      now == Launch { ..was, limits: now.limits }
+        and cards.all_changes(before.cards, (_, _, _) => false)
+    } else {
+      true
+    }
+
+    kept_only_limits = tx.keeps_rule("changing a launch changes only its limits", only_limits)
+    proved require kept_only_limits
+
+    covers_approvals = if before.open_launch is some(was)
+        and open_launch is some(now)
+        and now != was {
+      after.approved_over(now) is none
+    } else {
+      true
+    }
+
+    kept_covers_approvals =
+      tx.keeps_rule("new limits allow each card that the launch approved", covers_approvals)
+    proved require kept_covers_approvals
+
     // A closing covers the cards that were there before it, so no card may change along with it.
-    is_closing = before.open_launch is not none and open_launch != before.open_launch
+    is_closing = before.open_launch is not none and open_launch is none
     desk_cleared = if is_closing {
       after.next_to_close() == before.next_to_close() + 1
         and closings.get(before.next_to_close())?.launch == before.open_launch

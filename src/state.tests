@@ -137,6 +137,52 @@ test "a decision belongs to the open launch" {
   if open is not none { expect not keeps_rules(officer_role, State {}, after) }
 }
 
+fn with_limit(before: State, max_class: field_limits.Class) -> State {
+  var after = copy before
+  after.open_launch = launch_up_to(max_class)
+  after
+}
+
+test "only the officer changes a launch's limits, and only while it's open" {
+  before = with_open_launch()
+  after = with_limit(before, each('A', 'Z'))
+  expect keeps_rules(officer_role, before, after) and not keeps_rules(0, before, after)
+
+  var altered = closed(before)
+  altered.closings.put(1, closing_of(launch_up_to('Z')))
+  expect not keeps_rules(officer_role, closed(before), altered)
+}
+
+test "a launch's number, name and opening time never change" {
+  launch = launch_up_to(each('G', 'Z'))
+  var after = with_open_launch()
+  after.open_launch = each(
+    Launch { ..launch, number: 2 },
+    Launch { ..launch, name: "Summer" },
+    Launch { ..launch, opened_at: launch.opened_at + 1ms },
+  )
+
+  expect not keeps_rules(officer_role, with_open_launch(), after)
+}
+
+test "changing the limits decides no card" {
+  before = with_open_launch()
+  var deciding = with_limit(before, 'Z'), closing = with_limit(before, 'Z')
+  verdict = each<Verdict>(:approved, :turned_away(none))
+  deciding.cards.put("id", decided_in(launch_up_to(each('G', 'Z')), verdict))
+  closing.closings.put(1, closing_of(launch_up_to('G')))
+  expect not keeps_rules(officer_role, before, deciding)
+  expect not keeps_rules(officer_role, before, closing)
+}
+
+test "new limits allow each card that the launch approved" {
+  verdict = each<Verdict>(:approved, :turned_away(none))
+  var before = with_open_launch()
+  before.cards.put("id", decided_in(launch_up_to('G'), verdict))  // It's class D.
+  expect keeps_rules(officer_role, before, with_limit(before, 'D'))
+  expect keeps_rules(officer_role, before, with_limit(before, 'C')) == (verdict != :approved)
+}
+
 test "a card that a closing turned away can't be decided again" {
   before = closed(with_open_launch())
   var after = copy before
@@ -157,7 +203,7 @@ test "closing turns away every waiting card" {
   expect closed(before).card("id")?.decision == closing_of(launch_up_to('G')).decision()
 
   var unrecorded = copy before
-  unrecorded.open_launch = each<Launch?>(none, launch_up_to('Z'))
+  unrecorded.open_launch = each<Launch?>(none, Launch { ..launch_up_to('Z'), number: 2 })
   expect not keeps_rules(officer_role, before, unrecorded)
 
   var approving = closed(before)
