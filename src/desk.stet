@@ -52,7 +52,7 @@ fn page(state: State, cursor: Str, today: Date, club: Zone) -> Response {
       <h2>Waiting, oldest first</h2>
       {queue}
       {more}
-      {launch_forms.open_or_close(state)}
+      {launch_forms.controls(state)}
       <h2>Launch log</h2>
       <form action="/log.csv">
       <label>Day <input type="date" name="date" value="{today.text()}"></label> <button>Download</button>

@@ -1,5 +1,7 @@
-// The parts of the officer's desk that open, close and list launches.
+// The parts of the officer's desk that open, change, close and list launches.
+import error
 import markup
+import url
 import zone { Zone }
 import server/http { Request, Response }
 import server/verbs { Verbs }
@@ -10,9 +12,11 @@ import ./field_limits { Class, Limits }
 import ./layout
 import ./rocket { Delay, Name }
 import ./state { State, database }
+import ./wording
 
 pub fn add_routes(edit router: http.Router<Text>) {
   router.write("POST /launches", open)
+  router.write("POST /launches/:number/limits", change_limits)
   router.write("POST /launches/:number/close", close)
 }
 
@@ -21,6 +25,23 @@ data Posted is http.Form { name: Text, max_class: Text, max_coast: Text = "" }
 fn Posted.finish(self) -> (Name, Limits) {
   name = Name.of(draft.read_name(@name, "The launch's name"))
     else fail Mistake { text: "Give the launch's name, in up to 100 characters." }
+  (name, @limits().finish())
+}
+
+fn Posted.limits(self) -> PostedLimits {
+  PostedLimits { max_class: @max_class, max_coast: @max_coast }
+}
+
+data PostedLimits is http.Form { max_class: Text, max_coast: Text = "" }
+
+fn PostedLimits.new(limits: Limits) -> PostedLimits {
+  PostedLimits {
+    max_class: "{limits.max_class}",
+    max_coast: if limits.max_coast_ms is some(ms) { wording.in_seconds(ms) } else { "" },
+  }
+}
+
+fn PostedLimits.finish(self) -> Limits {
   max_class = read_class(@max_class)
     else fail Mistake { text: "Give the highest class, as one capital letter." }
   max_coast_ms: Delay? = if @max_coast.is_blank() {
@@ -31,7 +52,7 @@ fn Posted.finish(self) -> (Name, Limits) {
     }
   }
 
-  (name, Limits { max_class, max_coast_ms })
+  Limits { max_class, max_coast_ms }
 }
 
 fn read_class(text: Str) -> Class? {
@@ -41,14 +62,40 @@ fn read_class(text: Str) -> Class? {
 
 fn open(officer: Officer, request: Request, posted: Posted) -> Response {
   (name, limits) = posted.finish() catch Mistake(mistake) {
-    page: Html = "<p class='box bad' role='alert'>{mistake.text}</p>{opening_form(posted)}"
-    return layout.respond(400, "Open a launch", page)
+    return send_back("Open a launch", mistake, opening_form(posted))
   }
 
   database.write(request, officer, (state, tx) => {
     _ = state.open(tx, name, limits)
     http.redirect("/desk")
   })
+}
+
+fn change_limits(
+  officer: Officer,
+  request: Request,
+  number: Int,
+  posted: PostedLimits,
+  body: http.Body,
+) -> Response {
+  // `posted` skips any other field, so a misnamed coast would lift the limit.
+  error.check(
+    url.parse_query(body.bytes.utf8_lossy()).all(field => field.name is "max_class" | "max_coast"),
+    "Give only the highest class and the longest coast.",
+  )
+
+  limits = posted.finish() catch Mistake(mistake) {
+    return send_back("Change the limits", mistake, limits_form(number, posted))
+  }
+
+  database.write(request, officer, (state, _) => {
+    _ = state.change_limits(number, limits)
+    http.redirect("/desk")
+  })
+}
+
+fn send_back(title: Str, mistake: Mistake, form: Html) -> Response {
+  layout.respond(400, title, "<p class='box bad' role='alert'>{mistake.text}</p>{form}")
 }
 
 fn close(officer: Officer, request: Request, number: Int) -> Response {
@@ -58,9 +105,10 @@ fn close(officer: Officer, request: Request, number: Int) -> Response {
   })
 }
 
-pub fn open_or_close(state: State) -> Html {
+pub fn controls(state: State) -> Html {
   launch = state.open_launch else return opening_form(Posted { name: "", max_class: "" })
   """
+    {limits_form(launch.number, PostedLimits(launch.limits))}
     <h2>Close the launch</h2>
     <form method="post" action="/launches/{launch.number}/close">
     <p>Closing will turn away {state.waiting_count().with_noun("card", "cards")}. It can't be undone.</p>
@@ -70,20 +118,36 @@ pub fn open_or_close(state: State) -> Html {
 }
 
 fn opening_form(posted: Posted) -> Html {
+  """
+    <h2>Open a launch</h2>
+    <form method="post" action="/launches">
+    <p><label>Name <input name="name" value="{posted.name}" required></label></p>
+    {limit_fields(posted.limits())}
+    <p><button>Open the launch</button></p>
+    </form>
+    """
+}
+
+fn limits_form(number: Int, posted: PostedLimits) -> Html {
+  """
+    <h2>Change the limits</h2>
+    <form method="post" action="/launches/{number}/limits">
+    {limit_fields(posted)}
+    <p><button>Change the limits</button></p>
+    </form>
+    """
+}
+
+fn limit_fields(posted: PostedLimits) -> Html {
   classes = "ABCDEFGHIJKLMNOPQRSTUVWXYZ".char_list().map<Html>(class => {
     "<option value='{class}' selected={read_class(posted.max_class) == class}>{class}</option>"
   })
 
   """
-    <h2>Open a launch</h2>
-    <form method="post" action="/launches">
-    <p><label>Name <input name="name" value="{posted.name}" required></label></p>
     <p><label>Highest class <select name="max_class" required>
     <option value="">Choose one</option>{classes}</select></label></p>
     <p><label>Longest coast (s) <input name="max_coast" size="6" value="{posted.max_coast}"></label>
     Leave it blank for no limit.</p>
-    <p><button>Open the launch</button></p>
-    </form>
     """
 }
 

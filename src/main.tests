@@ -1884,6 +1884,94 @@ test "no other decision stops a change, and no decided card or log changes with 
   })
 }
 
+// Returns what a browser would post from this launch's form on the page.
+fn limits_form(page: Reply, number: Int) -> Text {
+  form = page.body.cut_text("action=\"/launches/{number}/limits\"").1 else ""
+  form_body(form.cut_text("</form>").0)
+}
+
+test "the officer changes the limits on the desk, and it's still one launch with one log" {
+  with_server(() => {
+    (one, two) = run_windy_spring()
+    var browser = anonymous().with_cookies()
+    expect browser.post("/launches/1/limits", "max_class=Z").status() == 401
+    _ = browser.post("/login", "name=rita&password=rita+password")
+    _ = browser.post_cross_site("/launches/1/limits", "max_class=Z")
+    expect limits_form(browser.get("/desk"), 1) == "max_class=F&max_coast="
+
+    desk = browser.post("/launches/1/limits", "max_class=E&max_coast=1.5")
+    expect desk.contains("Waiting, oldest first")
+    expect limits_form(desk, 1) == "max_class=E&max_coast=1.5"
+    for page in [desk, anonymous().get("/"), anonymous().get("/cards/{one}")] {
+      expect launch_lines(page)
+        == ["Launch: Spring", "Limits: up to class E, and a coast of up to 1.5 s"]
+    }
+
+    over_e = "Class G is over this launch's limit of class E."
+    expect reasons_of(one) == [over_e] and reasons_of(two) == []
+    expect approve(two).int_at("launch") == 1
+
+    closed = close_launch(1)
+    expect closed.text_at("max_class") == "E" and closed.int_at("max_coast_ms") == 1_500
+    expect closed.int_at("turned_away") == 1
+    expect csv.rows(rita().get("/log.csv?launch=1").body, ',').map(row => row.join("|")) == [
+      "card|decided_at|flyer|rocket|stages|motors|total_impulse_mns|class|decision|officer|reasons|note|launch",
+      "2|2027-03-01 02:05 MST|Bo|Coaster|2|2|17600|D|approved|rita|||Spring",
+      "1|2027-03-01 02:05 MST|Ann|Alpha|1|1|80001|G|turned away|rita|{over_e}|{closing_note}|Spring",
+    ]
+
+    expect not browser.get("/desk").contains("/limits")
+    expect open_launch(summer).int_at("number") == 2
+    refusal = change_limits(1, `{"max_class":"Z"}`)
+    expect refusal.status() == 409 and refusal.text_at("error") == "launch_closed"
+    old_page = browser.post("/launches/1/limits", limits_form(desk, 1))
+    expect old_page.status() == 409 and old_page.contains("This launch has already closed.")
+    expect browser.post("/launches/3/limits", "max_class=Z").status() == 404
+    expect limits_form(browser.get("/desk"), 2) == "max_class=A&max_coast="
+    expect current_launch().text_at("max_class") == "A"
+  })
+}
+
+test "the desk's form, sent as it comes, keeps the limits exactly" {
+  with_server(() => {
+    opened = open_launch(spring.replace("2000", each("0", "1", "1899", "10000", "3600000")))
+    body = limits_form(rita().get("/desk"), 1)
+    expect rita().post("/launches/1/limits", body, :form).header("location") == "/desk"
+    expect current_launch().body == opened.body
+  })
+}
+
+test "limits that are refused on the desk are explained, and change nothing" {
+  with_server(() => {
+    opened = open_launch(spring)
+    _ = approve(new_card("Ann", coasting_rocket()))
+    for (body, status, explanation) in [
+      ("max_class=GG&max_coast=2", 400, "one capital letter"),
+      ("max_class=&max_coast=2", 400, "one capital letter"),
+      ("max_coast=2", 400, "max_class"),
+      ("max_class=Z&max_coast=-1", 400, "0 to 3600 seconds"),
+      ("max_class=Z&max_coast_ms=2000", 400, "Give only"),
+      ("max_class=Z&max_coast=2&name=Park", 400, "Give only"),
+      ("max_class=C&max_coast=2", 409, "Card 1 is already approved"),
+    ] {
+      refusal = rita().post("/launches/1/limits", body, :form)
+      expect refusal.status() == status and refusal.contains(explanation)
+    }
+
+    mistyped = "max_class=E&max_coast=soon"
+    expect limits_form(rita().post("/launches/1/limits", mistyped, :form), 1) == mistyped
+    expect current_launch().body == opened.body
+  })
+}
+
+test "the first launch's limits can change on data from before there were launches" {
+  with_old_data(() => {
+    _ = open_launch(spring)
+    expect change_limits(1, `{"max_class":"H"}`).status() == 200 and reasons_of(old_waiting) == []
+    expect change_limits(1, windy).status() == 200 and reasons_of(old_approved) == []
+  })
+}
+
 // Class G ends at 160,000 mNs, and class H at 320,000.
 table Design | impulse_mns: Impulse | coast_ms: Delay | class: Char {
   modest     | 80_000               | 2_000           | 'G'
@@ -2028,11 +2116,17 @@ fn set_up_launch(name: Str) -> Customer {
   _ = officer.post("/api/cards/{new_card(name, unsafe_rocket())}/turn-away", `{"note":"No."}`)
   _ = officer.post("/cards/{new_card(name, safe_rocket())}/approve", "", :form)
   _ = officer.post("/cards/{new_card(name, unsafe_rocket())}/turn-away", "note=No.", :form)
+  _ = officer.post("/api/launches/{current_launch().int_at("number")}/limits", windy)
   _ = officer.post("/api/launches/{current_launch().int_at("number")}/close", "")
   _ = officer.post("/draft", "{typed_booster}&{typed_sustainer}", :form)
   _ = officer.post("/cards", "{typed_booster}&{typed_sustainer}", :form)
   _ = officer.post("/cards", filled_in(open_form()), :form)
   _ = officer.post("/launches", typed_park, :form)
+  _ = officer.post(
+    "/launches/{current_launch().int_at("number")}/limits",
+    "max_class=E&max_coast=1",
+    :form,
+  )
   _ = officer.post("/launches/{current_launch().int_at("number")}/close", "", :form)
   _ = officer.get("/log.csv?launch=1")
   Customer { people: [officer] }

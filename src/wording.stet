@@ -8,7 +8,10 @@ import ./timeline { Event }
 pub type Seconds = Decimal(3)
 
 // As in "1.9 s". It's exact, so two times that differ never look the same.
-pub fn seconds(ms: Int) -> Text { "{Seconds.units(ms).text().without_trailing_zeros()} s" }
+pub fn seconds(ms: Int) -> Text { "{in_seconds(ms)} s" }
+
+// As it's typed into a form, with no unit.
+pub fn in_seconds(ms: Int) -> Text { Seconds.units(ms).text().without_trailing_zeros() }
 
 // This follows the word "lit".
 pub fn ignition(how: Ignition) -> Text {
