@@ -1972,6 +1972,50 @@ test "the first launch's limits can change on data from before there were launch
   })
 }
 
+test "whatever fails, both limits change or neither does, and the cards still wait" {
+  set_time_limit(120s)
+  with_server(() => {
+    (id, officer) = (new_card("Ann", cluster_of([80_001])), rita())
+    opened = open_launch(spring)
+    reply = simulate(() => officer.post("/api/launches/1/limits", windy))
+    power_loss()
+    start([])
+    is_changed = current_launch().body != opened.body
+    if reply.end is :status(200) { expect is_changed }
+    if is_changed { expect current_launch().contains(`"F","max_coast_ms":1000,`) }
+    expect status_of(id) == "waiting" and reasons_of(id) == if is_changed { [over_f] } else { [] }
+  })
+}
+
+test "when lower limits race with an approval that's over them, just one goes through" {
+  with_server(() => {
+    (id, officer) = (new_card("Ann", cluster_of([80_001])), rita())
+    _ = open_launch(spring)
+    calls: List<(Text, Text)> = [("/api/launches/1/limits", windy), ("/api/cards/{id}/approve", "")]
+    codes = simulate(
+      only: [],
+      () => tasks.map_index(2, i => officer.post(calls[i].0, calls[i].1).status()),
+    )
+    is_approved = status_of(id) == "approved"
+    expect codes == if is_approved { [409, 200] } else { [200, 409] }
+    expect current_launch().text_at("max_class") == if is_approved { "G" } else { "F" }
+  })
+}
+
+test "limits that change as the launch closes are wholly before or after that" {
+  with_server(() => {
+    (id, officer) = (new_card("Ann", cluster_of([80_001])), rita())
+    _ = open_launch(spring)
+    calls: List<(Text, Text)> = [("/api/launches/1/limits", windy), ("/api/launches/1/close", "")]
+    replies =
+      simulate(only: [], () => tasks.map_index(2, i => officer.post(calls[i].0, calls[i].1)))
+    is_changed = replies[1].text_at("max_class") == "F"
+    expect replies[0].status() == if is_changed { 200 } else { 409 }
+    expect reasons_of(id) == if is_changed { [over_f] } else { [] }
+    expect current_launch().status() == 404
+  })
+}
+
 // Class G ends at 160,000 mNs, and class H at 320,000.
 table Design | impulse_mns: Impulse | coast_ms: Delay | class: Char {
   modest     | 80_000               | 2_000           | 'G'
@@ -1984,12 +2028,24 @@ table Field | max_class: Char | max_coast: Str {
   small     | 'G'             | "2"
   narrow    | 'G'             | ""
   low       | 'H'             | "2"
+  wide      | 'H'             | ""
+}
+
+fn Field.reasons(self, design: Design) -> List<Text> {
+  var reasons = List<Text>()
+  if design.class > @max_class { reasons.push(over_g) }
+  if design.coast_ms > 2_000 and @max_coast == "2" {
+    reasons.push("Stage 2 ignites after a coast of 3 s, over this launch's limit of 2 s.")
+  }
+
+  reasons
 }
 
 type LaunchStep =
   | enter(Design)
   | decide(Pick, approves: Bool)
   | open(Field)
+  | change(Field, launches_ago: Tab)
   | close(launches_ago: Tab)
   | power_cut
 
@@ -2014,12 +2070,7 @@ type PlainClub {
 fn PlainClub.recheck_waiting(edit self) {
   for edit card in @cards {
     if card.status != "waiting" { continue }
-    card.reasons = []
-    field = @open else continue
-    if card.design.class > field.max_class { card.reasons.push(over_g) }
-    if card.design.coast_ms > 2_000 and field.max_coast == "2" {
-      card.reasons.push("Stage 2 ignites after a coast of 3 s, over this launch's limit of 2 s.")
-    }
+    card.reasons = if @open is some(field) { field.reasons(card.design) } else { [] }
   }
 }
 
@@ -2054,6 +2105,17 @@ fn PlainClub.take_step(edit self, step: LaunchStep, officer: TestClient) {
       expect officer.post("/launches", body, :form).status()
         == if @open is none { 303 } else { 409 }
       if @open is none { (@open, @opened) = (field, @opened + 1) }
+    }
+    :change(field, launches_ago) => {
+      number = @opened - launches_ago
+      is_allowed = @open is not none and launches_ago == 0 and @cards.all(card => {
+        card.status != "approved" or card.launch != number or field.reasons(card.design).is_empty()
+      })
+
+      body = "max_class={field.max_class}&max_coast={field.max_coast}"
+      expect officer.post("/launches/{number}/limits", body, :form).status()
+        == if is_allowed { 303 } else if number >= 1 { 409 } else { 404 }
+      if is_allowed { @open = field }
     }
     :close(launches_ago) => {
       number = @opened - launches_ago
@@ -2090,10 +2152,7 @@ fn PlainClub.check(self, officer: TestClient) {
   }
 }
 
-test "through any launches, the cards, the desk and the logs agree with a plain list" (
-  steps: LaunchSteps,
-) {
-  set_time_limit(120s)
+fn check_launches(steps: List<LaunchStep>) {
   with_server(() => {
     var club = PlainClub {}
     officer = rita()
@@ -2106,6 +2165,24 @@ test "through any launches, the cards, the desk and the logs agree with a plain 
       move_clock(1s)
     }
   })
+}
+
+test "through any launches, the cards, the desk and the logs agree with a plain list" (
+  steps: LaunchSteps,
+) {
+  set_time_limit(120s)
+  check_launches(steps)
+}
+
+// Drawn steps seldom approve a card in a launch and then change its limits.
+test "any change after an approval agrees with the plain list" {
+  set_time_limit(120s)
+  check_launches([
+    :open(:wide),
+    :enter(each(Design.all)),
+    :decide(0, true),
+    :change(each(Field.all), 0),
+  ])
 }
 
 // Takes cards through each route, for the search below to start from.
