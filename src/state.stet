@@ -72,7 +72,29 @@ spec fn State.is_valid(self) -> Bool {
     }
 }
 
-pub proof fn new_state_is_valid() { claim State {}.is_valid() }
+// Each card that was approved in a launch is within that launch's limits as they are now, or as
+// they were when it closed. Every change is proved to keep this, and it's true of data from before
+// limits could change.
+spec fn State.keeps_to_limits(self) -> Bool {
+  every id: Text {
+    if @cards.row(id) is some(row)
+        and row.decision is some(decision)
+        and decision.verdict is :approved
+        and decision.launch is some(then) {
+      if @open_launch is some(open) and open.number == then.number {
+        is_within(row.rocket, open.limits)
+      } else {
+        @closings.row(then.number) is some(closing) and is_within(row.rocket, closing.launch.limits)
+      }
+    }
+  }
+}
+
+spec fn is_within(rocket: Rocket, limits: Limits) -> Bool {
+  if field_limits.excesses(rocket, limits) returns found { found.is_empty() }
+}
+
+pub proof fn new_state_is_valid() { claim State {}.is_valid() and State {}.keeps_to_limits() }
 
 // Returns the card with its decision, which is a closing's if it was waiting at one.
 pub fn State.card(self, id: Str) -> Card? {
@@ -205,12 +227,29 @@ pub fn State.open(edit self, tx: Tx, name: Name, limits: Limits) -> Launch {
 
 // Returns the launch as it now is.
 pub fn State.change_limits(edit self, number: Int, limits: Limits) -> Launch {
+  claim if (old self).is_valid() {
+    succeeds
+      == ((old @open_launch)?.number == number
+        and every id: Text { not (old self).is_approved_over(id, number, limits) })
+  }
+
+  claim if succeeds {
+    @open_launch == result and old @open_launch is some(was) and result == Launch { ..was, limits }
+  } else {
+    @open_launch == old @open_launch
+  }
+
+  // No card is decided, or loses its place in the queue.
+  claim @cards.contents() == (old @cards).contents()
+    and @next_to_close() == (old self).next_to_close()
+  claim every id: Text { @decision_of(id) == (old self).decision_of(id) }
+
   launch = Launch { ..@launch_if_open(number), limits }
 
   // An approval can't be taken back, and has to stay within its launch's limits.
-  if @approved_over(launch) is some(card) {
+  if @approved_over(launch) is some(id) {
     fail error.conflict(
-      "Card {card} is already approved in this launch, and would be over these limits. To use them, close the launch and open another.",
+      "Card {@listed_card(id).number} is already approved in this launch, and would be over these limits. To use them, close the launch and open another.",
       code: "approved_over_limits",
     )
   }
@@ -219,17 +258,26 @@ pub fn State.change_limits(edit self, number: Int, limits: Limits) -> Launch {
   launch
 }
 
-// Returns the number of a card that was approved in this launch and is over its limits.
-fn State.approved_over(self, launch: Launch) -> Int? {
-  ids = @cards.all_with_key(it => it.decided_by_launch, launch.number).keys()
-  id = try ids.first_where(id => {
+// Returns the id of a card that was approved in this launch and is over its limits.
+fn State.approved_over(self, launch: Launch) -> Text? {
+  claim match result {
+    some(id) => @is_approved_over(id, launch.number, launch.limits)
+    none => every id: Text { not @is_approved_over(id, launch.number, launch.limits) }
+  }
+
+  @ids_decided_singly_in(launch.number).first_where(id => {
     @cards.read(id, card => {
       card.status() is :approved
         and not field_limits.excesses(card.rocket, launch.limits).is_empty()
     }) == true
   })
+}
 
-  @cards.read(id, card => card.number)
+spec fn State.is_approved_over(self, id: Text, launch: Int, limits: Limits) -> Bool {
+  @cards.row(id) is some(row)
+    and row.decision?.verdict is some(:approved)
+    and row.decision?.launch?.number == launch
+    and not field_limits.excesses(row.rocket, limits).is_empty()
 }
 
 fn State.launch_if_open(self, number: Int) -> Launch {
@@ -354,9 +402,17 @@ pub fn State.ids_decided_in(self, launch: Int) -> List<Text>? {
     every id: Text { ids.has(id) == (@decision_of(id)?.launch?.number == launch) }
   }
 
-  one_by_one = @cards.all_with_key(it => it.decided_by_launch, launch).keys()
+  one_by_one = @ids_decided_singly_in(launch)
   if @closings.has(launch) { return @in_log_order(one_by_one + @undecided_ids(launch)) }
   if @open_launch?.number == launch { @in_log_order(one_by_one) } else { none }
+}
+
+fn State.ids_decided_singly_in(self, launch: Int) -> List<Text> {
+  claim every id: Text {
+    result.has(id) == (@cards.row(id)?.decision?.launch?.number == launch)
+  }
+
+  @cards.all_with_key(it => it.decided_by_launch, launch).keys()
 }
 
 // In order of number.
@@ -502,6 +558,7 @@ pub State is saved_state.Stored {
 
     if not tx.skips_proof {
       proved require if before.is_valid() { after.is_valid() }
+      proved require if before.is_valid() and before.keeps_to_limits() { after.keeps_to_limits() }
     }
   }
 }
