@@ -1,6 +1,6 @@
 # Rocket cluster staging check
 
-An HTTP service for a hobby rocketry club's launch. A flyer enters a rocket's stages and motors, and gets a printable flight card with its class, a timeline of every ignition and burnout, and any reason that it can't fly. The range safety officer opens a launch with the field's limits, approves or turns away each card, closes the launch, and downloads its log or the day's as CSV.
+An HTTP service for a hobby rocketry club's launch. A flyer enters a rocket's stages and motors, and gets a printable flight card with its class, a timeline of every ignition and burnout, and any reason that it can't fly. The range safety officer opens a launch with the field's limits, changes them as the wind does, approves or turns away each card, closes the launch, and downloads its log or the day's as CSV.
 
 It's for the club's own network, whose users are trusted not to flood it. Flyers have no accounts, one of them can use up the tries of everyone at the same address, and nothing caps the memory that cards take.
 
@@ -45,15 +45,18 @@ Put the reply's `id` in `$ID`. The printable card is at `/cards/$ID`.
 
 ## Launches
 
-The officer opens and closes a launch on the desk, or like this:
+The officer opens a launch, changes its limits and closes it on the desk, or like this:
 
     curl -b tmp/cookies 127.0.0.1:8080/api/launches --json '{"name": "Spring", "max_class": "G", "max_coast_ms": 2000}'
     curl 127.0.0.1:8080/api/launch
+    curl -b tmp/cookies 127.0.0.1:8080/api/launches/1/limits --json '{"max_class": "F", "max_coast_ms": 1000}'
     curl -b tmp/cookies -X POST 127.0.0.1:8080/api/launches/1/close
     curl -b tmp/cookies '127.0.0.1:8080/log.csv?launch=1'
 
 - Leave out `max_coast_ms` for no limit. The reply adds `number` and `opened_at`. Opening another gets 409 `launch_open`, and `/api/launch` gets 404 if none is open.
 - While a launch is open, a waiting card that's over its limits can't fly. A card that's decided then has the launch's number as `launch` in its JSON, and its name in the log's last column.
+- A change replaces both limits, so leaving out `max_coast_ms` lifts that one. The reply is the launch as it now is. Waiting cards are checked against the new limits, and decided cards stay as they were. A closed launch gets 409 `launch_closed`.
+- Limits can't go below a card that the launch has already approved. That gets 409 `approved_over_limits`, and to use them the officer closes the launch and opens another.
 - Closing turns away every waiting card. The reply adds `closed_at`, and `turned_away`, which counts them. Closing it again gets 409 `launch_closed`.
 - The desk lists the launches, each with a link to its log. A log is for a `launch` or a `date`, and asking for both gets 400.
 
@@ -71,20 +74,22 @@ Those proofs are about values, and not the words that show them. Reading the for
 
 Proved, for every change to the data, including any route that's added later:
 - No card is approved while the staging check finds a reason, or while it's over the open launch's limits.
-- A decision keeps the launch that was open, or none, and a decided card is judged by that alone.
+- A card that was approved in a launch stays within that launch's limits, however they change.
+- A decision keeps the launch that was open, with its limits then, or none, and a decided card is judged by that alone.
 - A card is never removed. It changes only by being decided once, and the decision is dated when it's made.
 - No two waiting cards have the same form's id, flyer and rocket. That a page keeps its id, and that a fresh page has another, is only tested.
-- The open launch stays as it is until it closes. The change that closes it saves one record, which is the decision on every waiting card, and which never changes.
-- Only a caller with the officer's role decides a card, or opens or closes a launch. Who has that role, which password is theirs, and logging in are only tested.
+- Only the open launch's limits can change, and that changes no card. The change that closes the launch saves one record, which is the decision on every waiting card, and which never changes.
+- Only a caller with the officer's role decides a card, or opens, changes or closes a launch. Who has that role, which password is theirs, and logging in are only tested.
 
-These are also checked at run time. They take the store library's word for how it keeps rows, as do these proofs about single functions, whose routes are only tested:
+Each change is also checked for these at run time. The proofs take the store library's word for how it keeps rows, as do these about single functions, whose routes are only tested:
 - Entering a card saves the flyer and the rocket that were given, under a new id that the store makes. That ids look random is only tested.
 - Sending a form leads to a waiting card with that form's id, flyer and rocket. If there was one already, no card changes. If there wasn't, or the form has no id, just one card is added.
 - A waiting card with no reason can be approved, any waiting card can be turned away, and that verdict is what's saved.
 - A launch opens just when none is open, with the name and limits that were given, and only the open one can be closed.
+- A change of limits succeeds just when that launch is open and no card that it approved would be over them. It saves the limits that were given, and changes no card or decision. One that's refused leaves the launch as it was.
 - Closing turns away every waiting card, in that launch and with the closing note. Neither opening nor closing changes an earlier decision.
 - Looking up a launch's decisions finds all of them and no others. Their order is only tested.
 - Looking up the decisions between two times finds all of them and no others, in order of time. That a log has each just once, and ends at the club's midnight, is only tested.
 - Adding, changing or removing one card makes no difference to the page, the JSON or the refusal at any other address. This says nothing of timing, and a card's number does show how many came before it. That no other route gives a flyer anything from another's card is only tested.
 
-Also only tested: that acknowledged cards and decisions survive crashes, power cuts and a full disk, that a crash can't leave a launch half closed, that data from before launches opens, the cards' numbers, the officer's name on a decision, the desk's queue and its list of launches, the count of cards that closing turns away, which routes need a login, the limit of 600 tries an hour, and the end of a login after 24 hours.
+Also only tested: that acknowledged cards and decisions survive crashes, power cuts and a full disk, that a crash can't leave a launch half closed or its limits half changed, that the desk's form has the present limits, that data from before launches opens, the cards' numbers, the officer's name on a decision, the desk's queue and its list of launches, the count of cards that closing turns away, which routes need a login, the limit of 600 tries an hour, and the end of a login after 24 hours.
