@@ -67,29 +67,35 @@ Proved, for every rocket:
 - Each stage lights as the table above says, and burns out with its longest-burning motor.
 - The staging check finds no reason not to fly exactly when every stage lights, and none does before the burnout of any motor below it.
 - Each reason has the right stages and times. There's one for every stage that lights early, and for every stage that needs a charge from plugged motors.
-- A rocket passes a launch's limits exactly when its impulse is within the class, and no stage lights longer after the last burnout below it than the coast allows. Each reason about a limit has the right class, or stage and times, and there's one for everything that's over.
+- A rocket passes a launch's limits exactly when neither its class nor any coast is over them. A coast runs from the last burnout below a stage to its ignition. Everything that's over gets a reason, with the right class, or stage and times.
 - For the stages that light, the timeline has every ignition, burnout and ejection charge once, at its true time from liftoff, in order of time, and has nothing else. A lone motor's burnout may be given as just its stage's.
 
-Those proofs are about values, and not the words that show them. Reading the form and the JSON, dropping direction marks, the wording, and what goes where on the pages, in the JSON and in the log are only tested. So is the order of events at one instant, and of a card's reasons.
+Proved for every change to the data, even by a route that's added later, and also checked as each change is made:
+- A card can't be approved if it fails the staging check, or is over the open launch's limits.
+- A card that was approved in a launch stays within that launch's limits, however they change. This doesn't hold it to a later launch's limits.
+- A decision records when it was made, and any launch that was open, with its limits then. Later limits never change a decided card's reasons.
+- A card is never removed, and its flyer and rocket never change. It's decided at most once, and that's final.
+- One form never has two waiting cards with the same flyer and rocket.
+- A launch's limits can change only while it's open, and changing them decides no card.
+- Closing a launch decides every waiting card at once.
+- Only someone with the officer's role decides a card, or opens, changes or closes a launch.
 
-Proved, for every change to the data, including any route that's added later:
-- No card is approved while the staging check finds a reason, or while it's over the open launch's limits.
-- A card that was approved in a launch stays within that launch's limits, however they change.
-- A decision keeps the launch that was open, with its limits then, or none, and a decided card is judged by that alone.
-- A card is never removed. It changes only by being decided once, and the decision is dated when it's made.
-- No two waiting cards have the same form's id, flyer and rocket. That a page keeps its id, and that a fresh page has another, is only tested.
-- Only the open launch's limits can change, and that changes no card. The change that closes the launch saves one record, which is the decision on every waiting card, and which never changes.
-- Only a caller with the officer's role decides a card, or opens, changes or closes a launch. Who has that role, which password is theirs, and logging in are only tested.
-
-Each change is also checked for these at run time. The proofs take the store library's word for how it keeps rows, as do these about single functions, whose routes are only tested:
-- Entering a card saves the flyer and the rocket that were given, under a new id that the store makes. That ids look random is only tested.
-- Sending a form leads to a waiting card with that form's id, flyer and rocket. If there was one already, no card changes. If there wasn't, or the form has no id, just one card is added.
-- A waiting card with no reason can be approved, any waiting card can be turned away, and that verdict is what's saved.
-- A launch opens just when none is open, with the name and limits that were given, and only the open one can be closed.
-- A change of limits succeeds just when that launch is open and no card that it approved would be over them. It saves the limits that were given, and changes no card or decision. One that's refused leaves the launch as it was.
+Proved of the code behind each action, though the routes that call it are only tested:
+- Entering a card saves the flyer and the rocket that were given, under a new id.
+- Sending a form leads to a waiting card from that form, with that flyer and rocket. If there was one already, no card changes. Otherwise, or if the form has no id, just one card is added.
+- A waiting card with no reason can be approved, any waiting card can be turned away, and the officer's choice is what's saved.
+- A launch opens exactly when none is open, with the name and limits that were given. Only the open one can be closed.
+- A change of limits succeeds exactly when that launch is open and no card that it approved would be over them. It saves the limits that were given, and one that's refused leaves the launch as it was.
 - Closing turns away every waiting card, in that launch and with the closing note. Neither opening nor closing changes an earlier decision.
-- Looking up a launch's decisions finds all of them and no others. Their order is only tested.
-- Looking up the decisions between two times finds all of them and no others, in order of time. That a log has each just once, and ends at the club's midnight, is only tested.
-- Adding, changing or removing one card makes no difference to the page, the JSON or the refusal at any other address. This says nothing of timing, and a card's number does show how many came before it. That no other route gives a flyer anything from another's card is only tested.
+- When a launch's log is found, it has all of that launch's decisions and no others. That every launch's log is found, and is in order, is only tested.
+- A day's log has all the decisions between the day's start and its end and no others, in order of time. That those are the club's midnights is only tested.
+- Adding, changing or removing one card makes no difference to what anyone reads at another card's address, as a page or as JSON. This says nothing of timing, and a card's number does show how many came before it.
 
-Also only tested: that acknowledged cards and decisions survive crashes, power cuts and a full disk, that a crash can't leave a launch half closed or its limits half changed, that the desk's form has the present limits, that data from before launches opens, the cards' numbers, the officer's name on a decision, the desk's queue and its list of launches, the count of cards that closing turns away, which routes need a login, the limit of 600 tries an hour, and the end of a login after 24 hours.
+The proofs take the store library's word for how it keeps the data. These are only tested:
+- **Reading and showing:** reading the forms and the JSON, dropping direction marks, the wording, and what goes where on the pages, in the JSON and in the log. So is the order of a card's reasons, and of events at one instant.
+- **Crashes:** that acknowledged cards and decisions survive crashes, power cuts and a full disk, and that a crash can't leave a launch half closed or its limits half changed.
+- **Logins:** who has the officer's role, which password is theirs, logging in, the end of a login after 24 hours, and which routes need one.
+- **Privacy:** that cards' ids look random, and that no other route gives a flyer anything from another's card.
+- **Entering:** that a form keeps its id and a fresh one has another, the cards' numbers, and the limit of 600 tries an hour.
+- **The desk and the logs:** the queue, the list of launches, that the form has the present limits, the count of cards that closing turns away, the officer's name on a decision, and that a log has each card just once.
+- **Old data:** that data from before launches still opens.
