@@ -36,3 +36,34 @@ All of this was on the built server. There was no browser or spreadsheet, so I r
 - A stranger at the officer's routes, posts from other sites, odd officers' names and passwords, a change of officer, and logging out.
 - A second server on the same data, data reached through a link, data from before launches, and a misspelled time zone.
 - 600 of the largest rockets. The desk, closing, each log and a restart took under half a second.
+
+## 2027-01-07, a second review, of abdc2cf
+
+The code is the same as above, and both of those bugs are still there. I found one more, and it's small.
+
+### Bugs
+
+**1. An officer who has been replaced is told only "shut_out".**
+- Input: start with `OFFICER_NAME=rita` and her password. Stop, and start on the same data with `OFFICER_NAME=sam` and his. On the login page, give rita's name and her right password.
+- Right answer: a refusal in words, such as that she's no longer the officer. Any club whose officers take turns can meet this. The project holds that "each refusal that a person can meet is explained in words" (src/main.tests), and mended a bare "too_many" as a bug.
+- What it did: 403, and a page that says "Sorry, that didn't work" and then `shut_out`, with no login form. She is rightly kept out.
+
+### For the owner to decide
+- **The log marks some text that it needn't, and leaves some that it might.** The note `Ask Sam,@pad 3` is logged as `Ask Sam,'@pad 3`, with the ' inside it, where NOTES.md speaks only of one before it. Rockets named `July 4`, `MAR12` and `£5` get no ', though `$5` does. The CSV library's page says that a spreadsheet reads `MAR12` as a date, but I had none to try.
+- **A card can have no name that anyone can see.** A flyer and a rocket that are each one zero-width space (U+200B) get a card, which can be approved, and both look blank on it and in the log. A plain space is refused.
+- **Setting the machine's clock back changes a finished day's log.** With a simulated clock, I downloaded yesterday's log at 02:00, set the clock back 3 hours, approved a card and closed the launch. Yesterday's log gained two rows, and the launch closed before it opened. NOTES.md says that a downloaded log stays true.
+- **A decided card can't be found again without its address.** The desk lists only waiting cards, and the log has no addresses. So the officer can't reprint a card for a flyer who has lost theirs.
+- **A script's misnamed field can pass unnoticed.** Posting the desk's opening form with `max_coast_ms=1000`, the JSON's name for it, opens a launch with no limit on the coast. The form that changes limits refuses other fields. And `/log.csv?day=2027-01-01` gives today's log, under today's file name.
+- **`/healthz` says ok while nothing can be saved.** With the data folder replaced under the running server, each new card got 503 and `/healthz` still got 200.
+
+### What I tried, and found right
+This was on the built server, but for the clock, which was simulated. There's still no browser or spreadsheet, so nobody has seen how a card prints, or what Back does to a form.
+- The ticket's cases, and misshapen ignitions, ejections and limits in the JSON and the forms.
+- 400 random rockets, built row by row from the form's own HTML, with markup and quotes in their names. Each was saved as typed, and its timeline, on the page and in the JSON, agreed with a separate model.
+- 30 kills and stops while six flyers entered 9,239 cards, with unanswered forms sent again. No card was lost or doubled, and each approval that anyone had seen was in the log once.
+- The log's day and time in 598 time zones, and with clock changes at midnight.
+- Data written by the builds from before limits could change and from before passwords could, and going back to those builds. The older one refuses to start, and loses nothing.
+- The data folder moved or replaced while in use, a data file that can't grow, a port in use, and a form cut off as it's sent.
+- The settings for a TLS proxy, with forged addresses, hosts and origins. Damaged and expired logins, and logging in after 40 wrong guesses.
+- A small rocket's `idempotency-key` sent 8 at once, after a kill, and after 23 h 55 min, and the officer's key sent by a stranger.
+- One launch of 40,000 small cards, and one of 6,000 with 1,000 motors each. Changing limits, closing and each log took about 0.2 s at most, and a restart under 3 s.
