@@ -1861,6 +1861,34 @@ test "limits that an approved card would be over are refused, and change nothing
   })
 }
 
+// Opens Spring, approves a big rocket and a long coast, and then lowers both limits below them.
+fn lower_limits_after_flights() {
+  opened = open_launch(spring)
+  (one, two) = (new_card("Ann", cluster_of([110_000])), new_card("Bo", cluster_of([110_000])))
+  three = new_card("Cy", coasting_rocket())
+  expect approve(one).status() == 200 and approve(three).status() == 200
+  log = rita().get("/log.csv?launch=1").body
+
+  changed = change_limits(1, `{"max_class":"F","max_coast_ms":500}`)
+  expect changed.status() == 200
+  expect changed.body == opened.body.replace(`"G","max_coast_ms":2000`, `"F","max_coast_ms":500`)
+  expect status_of(two) == "waiting" and reasons_of(two) == [over_f]
+  refusal = approve(two)
+  expect refusal.status() == 409 and refusal.text_at("error") == "cannot_fly"
+
+  kill()
+  start([])
+  expect current_launch().body == changed.body and rita().get("/log.csv?launch=1").body == log
+  for id in [one, three] {
+    expect status_of(id) == "approved" and reasons_of(id) == []
+    expect launch_lines(anonymous().get("/cards/{id}")) == spring_lines
+  }
+}
+
+test "the limits can go below approved cards, which stay as they were" {
+  with_server(lower_limits_after_flights)
+}
+
 test "no other decision stops a change, and no decided card or log changes with the limits" {
   with_server(() => {
     (ids, officer) = (run_spring(), rita())
