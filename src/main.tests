@@ -2136,10 +2136,7 @@ fn PlainClub.take_step(edit self, step: LaunchStep, officer: TestClient) {
     }
     :change(field, launches_ago) => {
       number = @opened - launches_ago
-      is_allowed = @open is not none and launches_ago == 0 and @cards.all(card => {
-        card.status != "approved" or card.launch != number or field.reasons(card.design).is_empty()
-      })
-
+      is_allowed = @open is not none and launches_ago == 0
       body = "max_class={field.max_class}&max_coast={field.max_coast}"
       expect officer.post("/launches/{number}/limits", body, :form).status()
         == if is_allowed { 303 } else if number >= 1 { 409 } else { 404 }

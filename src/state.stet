@@ -227,11 +227,8 @@ pub fn State.open(edit self, tx: Tx, name: Name, limits: Limits) -> Launch {
 
 // Returns the launch as it now is.
 pub fn State.change_limits(edit self, number: Int, limits: Limits) -> Launch {
-  claim if (old self).is_valid() {
-    succeeds
-      == ((old @open_launch)?.number == number
-        and every id: Text { not (old self).is_approved_over(id, number, limits) })
-  }
+  // No card stands in the way. An approval is held only to the limits at the moment that it's made.
+  claim if (old self).is_valid() { succeeds == ((old @open_launch)?.number == number) }
 
   claim if succeeds {
     @open_launch == result and old @open_launch is some(was) and result == Launch { ..was, limits }
