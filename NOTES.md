@@ -1,8 +1,5 @@
 # Notes
 
-## Open questions
-- May the officer lower the limits below a card that this launch has already approved? The wind ticket lets either limit go down, but that would break rule 10, which it doesn't name, and rules 5 and 15 keep the approval from being taken back. So for now that change is refused, even if the rocket has flown, and the officer has to close the launch and open another. If rule 10 means only the limits at the moment of approval, the refusal can go.
-
 ## Rules that must always hold
 1. My rocket's class comes from the sum of all its motors. A ends at 2,500 mNs, each later letter doubles the limit, and a sum exactly on a limit takes the lower letter.
 2. A cluster burns out when its longest-burning motor does.
@@ -13,7 +10,7 @@
 7. Only the officer who was last named can log in, and only with the password last accepted for that name.
 8. One form, sent any number of times unchanged, never has two cards waiting.
 9. Sending a form never leads to a card that another form made, or to one with a different flyer or rocket.
-10. A card that's approved while a launch is open is within that launch's limits, however they're changed afterward.
+10. While a launch is open, a card is approved only if it's within that launch's limits at that moment.
 11. Opening or closing a launch, or changing its limits, never changes a decided card or its reasons.
 12. Even in a crash, a launch either closes with every waiting card turned away, or stays open and turns none away.
 13. Only the officer opens, closes or lists launches, or downloads their logs. At most one is open, and one that's closed is never reopened.
@@ -32,7 +29,6 @@
 - Launches are numbered from 1, and may share a name. One stays open through restarts, midnight and a change of officer.
 - A launch's name follows the rules for a rocket's. Its class is one capital letter, and its coast is 0 to an hour. For no limit on the coast, leave it blank on the desk, or out of the JSON, where a null is refused.
 - A change replaces both limits, each given as when opening. Waiting cards keep their places in the queue. The last change wins, even from a desk that showed earlier limits.
-- Limits that a card approved in this launch would be over are refused, and the message names one such card. A card that was turned away, or approved outside this launch, stops no change.
 - Closing a launch turns away every card that's waiting at that moment, even one that came after the desk counted them. They're logged in order of number.
 - A decision is final, so a log that was downloaded stays true. To try again, the flyer enters a new card.
 - A card doesn't expire with the date. An approved card stays approved, and a waiting one stays on the desk until it's decided or a launch closes.

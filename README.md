@@ -56,7 +56,7 @@ The officer opens a launch, changes its limits and closes it on the desk, or lik
 - Leave out `max_coast_ms` for no limit. The reply adds `number` and `opened_at`. Opening another gets 409 `launch_open`, and `/api/launch` gets 404 if none is open.
 - While a launch is open, a waiting card that's over its limits can't fly. A card that's decided then has the launch's number as `launch` in its JSON, and its name in the log's last column.
 - A change replaces both limits, so leaving out `max_coast_ms` lifts that one. The reply is the launch as it now is. Waiting cards are checked against the new limits, and decided cards stay as they were. A closed launch gets 409 `launch_closed`.
-- Limits can't go below a card that the launch has already approved. That gets 409 `approved_over_limits`, and to use them the officer closes the launch and opens another.
+- Either limit may go below a card that's already approved. That card stays approved, and shows the limits that it was approved under.
 - Closing turns away every waiting card. The reply adds `closed_at`, and `turned_away`, which counts them. Closing it again gets 409 `launch_closed`.
 - The desk lists the launches, each with a link to its log. A log is for a `launch` or a `date`, and asking for both gets 400.
 
@@ -71,8 +71,7 @@ Proved, for every rocket:
 - For the stages that light, the timeline has every ignition, burnout and ejection charge once, at its true time from liftoff, in order of time, and has nothing else. A lone motor's burnout may be given as just its stage's.
 
 Proved for every change to the data, even by a route that's added later, and also checked as each change is made:
-- A card can't be approved if it fails the staging check, or is over the open launch's limits.
-- A card that was approved in a launch stays within that launch's limits, however they change. This doesn't hold it to a later launch's limits.
+- A card can't be approved if it fails the staging check, or is over the open launch's limits at that moment.
 - A decision records when it was made, and any launch that was open, with its limits then. Later limits never change a decided card's reasons.
 - A card is never removed, and its flyer and rocket never change. It's decided at most once, and that's final.
 - One form never has two waiting cards with the same flyer and rocket.
@@ -85,7 +84,7 @@ Proved of the code behind each action, though the routes that call it are only t
 - Sending a form leads to a waiting card from that form, with that flyer and rocket. If there was one already, no card changes. Otherwise, or if the form has no id, just one card is added.
 - A waiting card with no reason can be approved, any waiting card can be turned away, and the officer's choice is what's saved.
 - A launch opens exactly when none is open, with the name and limits that were given. Only the open one can be closed.
-- A change of limits succeeds exactly when that launch is open and no card that it approved would be over them. It saves the limits that were given, and one that's refused leaves the launch as it was.
+- A change of limits succeeds exactly when that launch is open, whatever it has approved. It saves the limits that were given, and one that's refused leaves the launch as it was.
 - Closing turns away every waiting card, in that launch and with the closing note. Neither opening nor closing changes an earlier decision.
 - When a launch's log is found, it has all of that launch's decisions and no others. That every launch's log is found, and is in order, is only tested.
 - A day's log has all the decisions between the day's start and its end and no others, in order of time. That those are the club's midnights is only tested.

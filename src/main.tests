@@ -1850,17 +1850,6 @@ test "waiting cards gain and lose reasons as the limits change" {
   })
 }
 
-test "limits that an approved card would be over are refused, and change nothing" {
-  with_server(() => {
-    opened = open_launch(spring)
-    for rocket in [cluster_of([1_000]), coasting_rocket()] { _ = approve(new_card("Ann", rocket)) }
-    refusal = change_limits(1, each(`{"max_class":"C"}`, `{"max_class":"Z","max_coast_ms":1499}`))
-    expect refusal.status() == 409 and refusal.text_at("error") == "approved_over_limits"
-    expect refusal.contains("Card 2 is already approved") and current_launch().body == opened.body
-    expect change_limits(1, `{"max_class":"D","max_coast_ms":1500}`).status() == 200
-  })
-}
-
 // Opens Spring, approves a big rocket and a long coast, and then lowers both limits below them.
 fn lower_limits_after_flights() {
   opened = open_launch(spring)
@@ -1889,20 +1878,20 @@ test "the limits can go below approved cards, which stay as they were" {
   with_server(lower_limits_after_flights)
 }
 
-test "no other decision stops a change, and no decided card or log changes with the limits" {
+test "no decision stops a change, and no decided card or log changes with the limits" {
   with_server(() => {
     (ids, officer) = (run_spring(), rita())
     _ = close_launch(1)
     _ = open_launch(spring)
-    (small, sound, heavy) = (
-      new_card("Ann", cluster_of([1_000])),
+    (flown, sound, heavy) = (
+      new_card("Ann", coasting_rocket()),
       new_card("Bo", coasting_rocket()),
       new_card("Cy", cluster_of([200_000])),
     )
 
-    _ = approve(small)
+    expect approve(flown).status() == 200
     for id in [sound, heavy] { _ = officer.post("/api/cards/{id}/turn-away", `{}`) }
-    paths = (ids + [small, sound, heavy]).flat_map<Text>(id => ["/cards/{id}", "/api/cards/{id}"])
+    paths = (ids + [flown, sound, heavy]).flat_map<Text>(id => ["/cards/{id}", "/api/cards/{id}"])
       + ["/log.csv", "/log.csv?launch=1", "/log.csv?launch=2"]
     shown = paths.map(path => officer.get(path).body)
     for limits in [`{"max_class":"A","max_coast_ms":0}`, `{"max_class":"Z"}`] {
@@ -1972,18 +1961,16 @@ test "the desk's form, sent as it comes, keeps the limits exactly" {
 test "limits that are refused on the desk are explained, and change nothing" {
   with_server(() => {
     opened = open_launch(spring)
-    _ = approve(new_card("Ann", coasting_rocket()))
-    for (body, status, explanation) in [
-      ("max_class=GG&max_coast=2", 400, "one capital letter"),
-      ("max_class=&max_coast=2", 400, "one capital letter"),
-      ("max_coast=2", 400, "max_class"),
-      ("max_class=Z&max_coast=-1", 400, "0 to 3600 seconds"),
-      ("max_class=Z&max_coast_ms=2000", 400, "Give only"),
-      ("max_class=Z&max_coast=2&name=Park", 400, "Give only"),
-      ("max_class=C&max_coast=2", 409, "Card 1 is already approved"),
+    for (body, explanation) in [
+      ("max_class=GG&max_coast=2", "one capital letter"),
+      ("max_class=&max_coast=2", "one capital letter"),
+      ("max_coast=2", "max_class"),
+      ("max_class=Z&max_coast=-1", "0 to 3600 seconds"),
+      ("max_class=Z&max_coast_ms=2000", "Give only"),
+      ("max_class=Z&max_coast=2&name=Park", "Give only"),
     ] {
       refusal = rita().post("/launches/1/limits", body, :form)
-      expect refusal.status() == status and refusal.contains(explanation)
+      expect refusal.status() == 400 and refusal.contains(explanation)
     }
 
     mistyped = "max_class=E&max_coast=soon"
@@ -2015,7 +2002,7 @@ test "whatever fails, both limits change or neither does, and the cards still wa
   })
 }
 
-test "when lower limits race with an approval that's over them, just one goes through" {
+test "when lower limits race with an approval that's over them, it's before them or refused" {
   with_server(() => {
     (id, officer) = (new_card("Ann", cluster_of([80_001])), rita())
     _ = open_launch(spring)
@@ -2025,8 +2012,10 @@ test "when lower limits race with an approval that's over them, just one goes th
       () => tasks.map_index(2, i => officer.post(calls[i].0, calls[i].1).status()),
     )
     is_approved = status_of(id) == "approved"
-    expect codes == if is_approved { [409, 200] } else { [200, 409] }
-    expect current_launch().text_at("max_class") == if is_approved { "G" } else { "F" }
+    expect codes == [200, if is_approved { 200 } else { 409 }]
+    expect current_launch().text_at("max_class") == "F"
+    expect reasons_of(id) == if is_approved { [] } else { [over_f] }
+    expect (launch_lines(anonymous().get("/cards/{id}")) == spring_lines) == is_approved
   })
 }
 

@@ -72,29 +72,7 @@ spec fn State.is_valid(self) -> Bool {
     }
 }
 
-// Each card that was approved in a launch is within that launch's limits as they are now, or as
-// they were when it closed. Every change is proved to keep this, and it's true of data from before
-// limits could change.
-spec fn State.keeps_to_limits(self) -> Bool {
-  every id: Text {
-    if @cards.row(id) is some(row)
-        and row.decision is some(decision)
-        and decision.verdict is :approved
-        and decision.launch is some(then) {
-      if @open_launch is some(open) and open.number == then.number {
-        is_within(row.rocket, open.limits)
-      } else {
-        @closings.row(then.number) is some(closing) and is_within(row.rocket, closing.launch.limits)
-      }
-    }
-  }
-}
-
-spec fn is_within(rocket: Rocket, limits: Limits) -> Bool {
-  if field_limits.excesses(rocket, limits) returns found { found.is_empty() }
-}
-
-pub proof fn new_state_is_valid() { claim State {}.is_valid() and State {}.keeps_to_limits() }
+pub proof fn new_state_is_valid() { claim State {}.is_valid() }
 
 // Returns the card with its decision, which is a closing's if it was waiting at one.
 pub fn State.card(self, id: Str) -> Card? {
@@ -242,39 +220,8 @@ pub fn State.change_limits(edit self, number: Int, limits: Limits) -> Launch {
   claim every id: Text { @decision_of(id) == (old self).decision_of(id) }
 
   launch = Launch { ..@launch_if_open(number), limits }
-
-  // An approval can't be taken back, and has to stay within its launch's limits.
-  if @approved_over(launch) is some(id) {
-    fail error.conflict(
-      "Card {@listed_card(id).number} is already approved in this launch, and would be over these limits. To use them, close the launch and open another.",
-      code: "approved_over_limits",
-    )
-  }
-
   @open_launch = launch
   launch
-}
-
-// Returns the id of a card that was approved in this launch and is over its limits.
-fn State.approved_over(self, launch: Launch) -> Text? {
-  claim match result {
-    some(id) => @is_approved_over(id, launch.number, launch.limits)
-    none => every id: Text { not @is_approved_over(id, launch.number, launch.limits) }
-  }
-
-  @ids_decided_singly_in(launch.number).first_where(id => {
-    @cards.read(id, card => {
-      card.status() is :approved
-        and not field_limits.excesses(card.rocket, launch.limits).is_empty()
-    }) == true
-  })
-}
-
-spec fn State.is_approved_over(self, id: Text, launch: Int, limits: Limits) -> Bool {
-  @cards.row(id) is some(row)
-    and row.decision?.verdict is some(:approved)
-    and row.decision?.launch?.number == launch
-    and not field_limits.excesses(row.rocket, limits).is_empty()
 }
 
 fn State.launch_if_open(self, number: Int) -> Launch {
@@ -486,7 +433,7 @@ pub State is saved_state.Stored {
     kept_dated_now = tx.keeps_rule("a decision is dated when it's made", dated_now)
     proved require kept_dated_now
 
-    // Card's `where` then keeps an approved card within that launch's limits.
+    // Card's `where` then keeps an approved card within the limits that it was approved under.
     in_open_launch = cards.all_changes(before.cards, (_, _, new_card) => {
       decision = new_card?.decision else return true
       decision.launch == before.open_launch
@@ -521,18 +468,6 @@ pub State is saved_state.Stored {
     kept_only_limits = tx.keeps_rule("changing a launch changes only its limits", only_limits)
     proved require kept_only_limits
 
-    covers_approvals = if before.open_launch is some(was)
-        and open_launch is some(now)
-        and now != was {
-      after.approved_over(now) is none
-    } else {
-      true
-    }
-
-    kept_covers_approvals =
-      tx.keeps_rule("new limits allow each card that the launch approved", covers_approvals)
-    proved require kept_covers_approvals
-
     // A closing covers the cards that were there before it, so no card may change along with it.
     is_closing = before.open_launch is not none and open_launch is none
     desk_cleared = if is_closing {
@@ -555,7 +490,6 @@ pub State is saved_state.Stored {
 
     if not tx.skips_proof {
       proved require if before.is_valid() { after.is_valid() }
-      proved require if before.is_valid() and before.keeps_to_limits() { after.keeps_to_limits() }
     }
   }
 }

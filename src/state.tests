@@ -175,12 +175,15 @@ test "changing the limits decides no card" {
   expect not keeps_rules(officer_role, before, closing)
 }
 
-test "new limits allow each card that the launch approved" {
+test "the limits may go below a decided card, which keeps those that it was decided under" {
   verdict = each<Verdict>(:approved, :turned_away(none))
   var before = with_open_launch()
   before.cards.put("id", decided_in(launch_up_to('G'), verdict))  // It's class D.
-  expect keeps_rules(officer_role, before, with_limit(before, 'D'))
-  expect keeps_rules(officer_role, before, with_limit(before, 'C')) == (verdict != :approved)
+  expect keeps_rules(officer_role, before, with_limit(before, each('C', 'D')))
+
+  var rewritten = with_limit(before, 'D')
+  rewritten.cards.put("id", decided_in(launch_up_to('D'), verdict))
+  expect not keeps_rules(officer_role, before, rewritten)
 }
 
 test "a card that a closing turned away can't be decided again" {

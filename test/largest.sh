@@ -100,13 +100,12 @@ restart
 call /desk | has 'No cards are waiting' 1
 call '/log.csv?launch=1' | has 'limit of class A' 602
 
-# New limits are checked against every card that the launch has approved.
+# The limits go below every card that the launch has approved.
 call /api/launches --json '{"name":"Windy","max_class":"Z"}' | has '"number":2,' 1
 call '/api/cards?n=[1-100]' $at_once --json @rocket.json -o 'approved-#1.json'
 sed -s 's|^{"id":"\([0-9a-f]*\)".*|url='"$URL"'/cards/\1/approve\n|' approved-*.json >urls
 curl -sS --fail --fail-early $at_once -m 60 -b cookies -d '' --config urls
-call /api/launches/2/limits --json '{"max_class":"Z","max_coast_ms":3600000}' | has ':3600000,' 1
-call /api/launches/2/limits --json '{"max_class":"Y"}' 2>/dev/null | has approved_over_limits 1
+call /api/launches/2/limits --json '{"max_class":"Y","max_coast_ms":3600000}' | has '"Y","max_coast_ms":3600000,' 1
 restart
 call /desk | has 'a coast of up to 3600 s' 1
 call /launches/2/limits -L -d 'max_class=Z&max_coast=' | has 'any coast' 1
