@@ -1949,6 +1949,48 @@ test "the officer changes the limits on the desk, and it's still one launch with
   })
 }
 
+// Returns the form's body with `typed` in this field.
+fn retyped(body: Str, field: Str, typed: Str) -> Text {
+  expect body.split('&').any(pair => pair.starts_with("{field}="))
+  body.split('&').map<Text>(pair => if pair.cut('=').0 == field { "{field}={typed}" } else { pair })
+    .join("&")
+}
+
+fn desk_form() -> Text { limits_form(rita().get("/desk"), 1) }
+
+fn send_limits(body: Str) -> Reply { rita().post("/launches/1/limits", body, :form) }
+
+fn current_limits() -> (Text, Int?) {
+  launch = current_launch()
+  (launch.text_at("max_class"), json.parse(launch.body).at("max_coast_ms").opt_int())
+}
+
+const limits_changed = "The limits have changed"
+
+test "an old desk doesn't put a limit back up, even after a mistake" {
+  with_server(() => {
+    lower_limits_after_flights()
+    (first, second) = (desk_form(), desk_form())
+    for _ in 0..2 {
+      expect send_limits(retyped(first, "max_class", "E")).header("location") == "/desk"
+    }
+
+    refusal = send_limits(retyped(second, "max_coast", "1"))
+    expect refusal.status() == 409 and refusal.contains(limits_changed)
+    expect current_limits() == ("E", 500)
+    refilled = limits_form(refusal, 1)
+    expect refilled.ends_with("max_class=E&max_coast=0.5")
+    expect send_limits(retyped(refilled, "max_coast", "1")).header("location") == "/desk"
+    expect current_limits() == ("E", 1_000)
+
+    sent_back = send_limits(retyped(desk_form(), "max_coast", "x"))
+    expect sent_back.status() == 400
+    expect change_limits(1, `{"max_class":"D","max_coast_ms":1000}`).status() == 200
+    expect send_limits(retyped(limits_form(sent_back, 1), "max_coast", "2")).status() == 409
+    expect current_limits() == ("D", 1_000)
+  })
+}
+
 test "the desk's form, sent as it comes, keeps the limits exactly" {
   with_server(() => {
     opened = open_launch(spring.replace("2000", each("0", "1", "1899", "10000", "3600000")))
