@@ -2241,6 +2241,105 @@ test "any change after an approval agrees with the plain list" {
   ])
 }
 
+fn Field.limits(self) -> (Text, Int?) {
+  ("{@max_class}", if @max_coast.is_empty() { none } else { 2_000 })
+}
+
+fn Field.typed(self) -> Text { "max_class={@max_class}&max_coast={@max_coast}" }
+
+fn Field.typed_into(self, form: Str) -> Text {
+  retyped(retyped(form, "max_class", "{@max_class}"), "max_coast", @max_coast)
+}
+
+type DeskStep =
+  | load(Tab)
+  | send(Tab, Field)
+  | make_mistake(Tab)
+  | replace(Field, by_json: Bool)
+  | power_cut
+
+type DeskSteps = List<DeskStep> where it.size <= 12
+
+data OpenDesk { showed: Field, form: Text }
+
+fn check_desks(steps: List<DeskStep>) {
+  with_server(() => {
+    _ = open_launch(spring)
+    var present = Field.small
+    var desks = List.filled(2, OpenDesk { showed: present, form: desk_form() })
+    for step in steps {
+      match step {
+        :load(tab) => desks[tab] = OpenDesk { showed: present, form: desk_form() }
+        :send(tab, wanted) => {
+          reply = send_limits(wanted.typed_into(desks[tab].form))
+          if desks[tab].showed == present or wanted == present {
+            expect reply.status() == 303
+            present = wanted
+          } else {
+            expect reply.status() == 409 and reply.contains(limits_changed)
+            desks[tab] = OpenDesk { showed: present, form: limits_form(reply, 1) }
+            expect desks[tab].form.ends_with(present.typed())
+          }
+        }
+        :make_mistake(tab) => {
+          reply = send_limits(retyped(desks[tab].form, "max_coast", "x"))
+          expect reply.status() == 400
+          desks[tab].form = limits_form(reply, 1)
+        }
+        :replace(wanted, by_json) => {
+          coast = if wanted.max_coast.is_empty() { "" } else { `,"max_coast_ms":2000` }
+          if by_json {
+            expect change_limits(1, "\{\"max_class\":\"{wanted.max_class}\"{coast}}").status()
+              == 200
+          } else {
+            expect send_limits(wanted.typed()).status() == 303
+          }
+
+          present = wanted
+        }
+        :power_cut => {
+          power_loss()
+          start([])
+        }
+      }
+
+      expect current_limits() == present.limits()
+    }
+  })
+}
+
+test "through any changes, a desk replaces only the limits that its page showed" (
+  steps: DeskSteps,
+) {
+  set_time_limit(120s)
+  check_desks(steps)
+}
+
+test "whichever limits a desk showed, finds and asks for, it replaces only those that it showed" {
+  set_time_limit(120s)
+  check_desks([
+    :replace(each(Field.all), true),
+    :load(0),
+    :replace(each(Field.all), false),
+    :make_mistake(0),
+    :send(0, each(Field.all)),
+  ])
+}
+
+test "when two desks that show the same limits change them at once, just one goes through" {
+  with_server(() => {
+    _ = open_launch(spring)
+    (officer, form, wanted) = (rita(), desk_form(), [Field.narrow, Field.low])
+    bodies = wanted.map(field => field.typed_into(form))
+    codes = simulate(
+      only: [],
+      () => tasks.map_index(2, i => officer.post("/launches/1/limits", bodies[i], :form).status()),
+    )
+    expect codes.sorted() == [303, 409]
+    expect current_limits() == wanted[if codes[0] == 303 { 0 } else { 1 }].limits()
+  })
+}
+
 // Takes cards through each route, for the search below to start from.
 fn set_up_launch(name: Str) -> Customer {
   officer = rita()
