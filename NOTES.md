@@ -16,6 +16,7 @@
 13. Only the officer opens, closes or lists launches, or downloads their logs. At most one is open, and one that's closed is never reopened.
 14. Only the officer changes a launch's limits, and only while it's open. Its number, name and opening time never change.
 15. Changing the limits never approves a card or turns one away, and a change that's refused changes nothing.
+16. A change from the desk's form never replaces limits other than those that its page showed.
 
 ## Other rules
 - Any sum up to 2,500 mNs is class A. There's no 1/2A or 1/4A.
@@ -28,7 +29,10 @@
 - A card that's decided while a launch is open belongs to it, and keeps the reasons that it had then. Its page shows the limits as they were then. Any other card belongs to no launch.
 - Launches are numbered from 1, and may share a name. One stays open through restarts, midnight and a change of officer.
 - A launch's name follows the rules for a rocket's. Its class is one capital letter, and its coast is 0 to an hour. For no limit on the coast, leave it blank on the desk, or out of the JSON, where a null is refused.
-- A change replaces both limits, each given as when opening. Waiting cards keep their places in the queue. The last change wins, even from a desk that showed earlier limits.
+- A change replaces both limits, each given as when opening. Waiting cards keep their places in the queue.
+- Only the limits themselves are compared with what a desk showed, so its change goes through if they were changed and then put back.
+- A form that's sent back for a mistake counts as the page that it came from. The mistake is explained first, even if the limits have changed too.
+- A post with only the class and the coast, as from a desk that was loaded before its form recorded what it showed, replaces the limits whatever they are. So does the form that's sent back for a mistake in one.
 - Closing a launch turns away every card that's waiting at that moment, even one that came after the desk counted them. They're logged in order of number.
 - A decision is final, so a log that was downloaded stays true. To try again, the flyer enters a new card.
 - A card doesn't expire with the date. An approved card stays approved, and a waiting one stays on the desk until it's decided or a launch closes.

@@ -56,6 +56,7 @@ The officer opens a launch, changes its limits and closes it on the desk, or lik
 - Leave out `max_coast_ms` for no limit. The reply adds `number` and `opened_at`. Opening another gets 409 `launch_open`, and `/api/launch` gets 404 if none is open.
 - While a launch is open, a waiting card that's over its limits can't fly. A card that's decided then has the launch's number as `launch` in its JSON, and its name in the log's last column.
 - A change replaces both limits, so leaving out `max_coast_ms` lifts that one. The reply is the launch as it now is. Waiting cards are checked against the new limits, and decided cards stay as they were. A closed launch gets 409 `launch_closed`.
+- The JSON replaces the limits whatever they are. On the desk, a change gets 409 if they're no longer those that its page showed, and the form comes back with the present ones. Asking for exactly the present limits is always fine.
 - Either limit may go below a card that's already approved. That card stays approved, and shows the limits that it was approved under.
 - Closing turns away every waiting card. The reply adds `closed_at`, and `turned_away`, which counts them. Closing it again gets 409 `launch_closed`.
 - The desk lists the launches, each with a link to its log. A log is for a `launch` or a `date`, and asking for both gets 400.
@@ -84,7 +85,7 @@ Proved of the code behind each action, though the routes that call it are only t
 - Sending a form leads to a waiting card from that form, with that flyer and rocket. If there was one already, no card changes. Otherwise, or if the form has no id, just one card is added.
 - A waiting card with no reason can be approved, any waiting card can be turned away, and the officer's choice is what's saved.
 - A launch opens exactly when none is open, with the name and limits that were given. Only the open one can be closed.
-- A change of limits succeeds exactly when that launch is open, whatever it has approved. It saves the limits that were given, and one that's refused leaves the launch as it was.
+- A change of limits succeeds exactly when that launch is open, whatever it has approved. One that says which limits were shown also needs the present limits to be those, or the ones that it asks for. Either saves the limits that were given, and one that's refused leaves the launch as it was.
 - Closing turns away every waiting card, in that launch and with the closing note. Neither opening nor closing changes an earlier decision.
 - When a launch's log is found, it has all of that launch's decisions and no others. That every launch's log is found, and is in order, is only tested.
 - A day's log has all the decisions between the day's start and its end and no others, in order of time. That those are the club's midnights is only tested.
@@ -96,5 +97,5 @@ The proofs take the store library's word for how it keeps the data. These are on
 - **Logins:** who has the officer's role, which password is theirs, logging in, the end of a login after 24 hours, and which routes need one.
 - **Privacy:** that cards' ids look random, and that no other route gives a flyer anything from another's card.
 - **Entering:** that a form keeps its id and a fresh one has another, the cards' numbers, and the limit of 600 tries an hour.
-- **The desk and the logs:** the queue, the list of launches, that the form has the present limits, the count of cards that closing turns away, the officer's name on a decision, and that a log has each card just once.
+- **The desk and the logs:** the queue, the list of launches, that the form has the present limits and sends back those that its page showed, the count of cards that closing turns away, the officer's name on a decision, and that a log has each card just once.
 - **Old data:** that data from before launches still opens.

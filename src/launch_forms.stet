@@ -11,7 +11,7 @@ import ./draft { Mistake }
 import ./field_limits { Class, Limits }
 import ./layout
 import ./rocket { Delay, Name }
-import ./state { State, database }
+import ./state { LimitsChanged, State, database }
 import ./wording
 
 pub fn add_routes(edit router: http.Router<Text>) {
@@ -32,7 +32,26 @@ fn Posted.limits(self) -> PostedLimits {
   PostedLimits { max_class: @max_class, max_coast: @max_coast }
 }
 
-data PostedLimits is http.Form { max_class: Text, max_coast: Text = "" }
+// The last two are hidden, and are the limits that the form's page showed. A script needn't send
+// them.
+data PostedChange {
+  max_class: Text,
+  max_coast: Text = "",
+  shown_class: Class? = none,
+  shown_coast_ms: Delay? = none,
+}
+
+// A blank `shown_class` mustn't pass for a post that has none.
+PostedChange is http.Form { null_is_none = false }
+
+const only_limits = "Give only the highest class and the longest coast."
+
+fn PostedChange.shown(self) -> Limits? {
+  error.check(@shown_class is not none or @shown_coast_ms is none, only_limits)
+  Limits { max_class: try @shown_class, max_coast_ms: @shown_coast_ms }
+}
+
+data PostedLimits { max_class: Text, max_coast: Text }
 
 fn PostedLimits.new(limits: Limits) -> PostedLimits {
   PostedLimits {
@@ -62,7 +81,7 @@ fn read_class(text: Str) -> Class? {
 
 fn open(officer: Officer, request: Request, posted: Posted) -> Response {
   (name, limits) = posted.finish() catch Mistake(mistake) {
-    return send_back("Open a launch", mistake, opening_form(posted))
+    return send_back(400, "Open a launch", mistake.text, opening_form(posted))
   }
 
   database.write(request, officer, (state, tx) => {
@@ -75,27 +94,39 @@ fn change_limits(
   officer: Officer,
   request: Request,
   number: Int,
-  posted: PostedLimits,
+  posted: PostedChange,
   body: http.Body,
 ) -> Response {
   // `posted` skips any other field, so a misnamed coast would lift the limit.
   error.check(
-    url.parse_query(body.bytes.utf8_lossy()).all(field => field.name is "max_class" | "max_coast"),
-    "Give only the highest class and the longest coast.",
+    url.parse_query(body.bytes.utf8_lossy())
+      .all(field => field.name is "max_class" | "max_coast" | "shown_class" | "shown_coast_ms"),
+    only_limits,
   )
 
-  limits = posted.finish() catch Mistake(mistake) {
-    return send_back("Change the limits", mistake, limits_form(number, posted))
+  (title, shown) = ("Change the limits", posted.shown())
+  typed = PostedLimits { max_class: posted.max_class, max_coast: posted.max_coast }
+  limits = typed.finish() catch Mistake(mistake) {
+    return send_back(400, title, mistake.text, limits_form(number, shown, typed))
   }
 
   database.write(request, officer, (state, _) => {
-    _ = state.change_limits(number, limits)
+    if shown is some(seen) {
+      state.change_shown_limits(number, seen, limits) catch LimitsChanged(changed) {
+        return send_back(409, title, limits_changed, fresh_limits_form(number, changed.present))
+      }
+    } else {
+      _ = state.change_limits(number, limits)
+    }
+
     http.redirect("/desk")
   })
 }
 
-fn send_back(title: Str, mistake: Mistake, form: Html) -> Response {
-  layout.respond(400, title, "<p class='box bad' role='alert'>{mistake.text}</p>{form}")
+const limits_changed = "The limits have changed since your page loaded, so nothing was saved. These are the present ones."
+
+fn send_back(status: u16, title: Str, problem: Str, form: Html) -> Response {
+  layout.respond(status, title, "<p class='box bad' role='alert'>{problem}</p>{form}")
 }
 
 fn close(officer: Officer, request: Request, number: Int) -> Response {
@@ -108,7 +139,7 @@ fn close(officer: Officer, request: Request, number: Int) -> Response {
 pub fn controls(state: State) -> Html {
   launch = state.open_launch else return opening_form(Posted { name: "", max_class: "" })
   """
-    {limits_form(launch.number, PostedLimits(launch.limits))}
+    {fresh_limits_form(launch.number, launch.limits)}
     <h2>Close the launch</h2>
     <form method="post" action="/launches/{launch.number}/close">
     <p>Closing will turn away {state.waiting_count().with_noun("card", "cards")}. It can't be undone.</p>
@@ -128,13 +159,29 @@ fn opening_form(posted: Posted) -> Html {
     """
 }
 
-fn limits_form(number: Int, posted: PostedLimits) -> Html {
+fn fresh_limits_form(number: Int, present: Limits) -> Html {
+  limits_form(number, present, PostedLimits(present))
+}
+
+fn limits_form(number: Int, shown: Limits?, posted: PostedLimits) -> Html {
   """
     <h2>Change the limits</h2>
     <form method="post" action="/launches/{number}/limits">
+    {shown_fields(shown)}
     {limit_fields(posted)}
     <p><button>Change the limits</button></p>
     </form>
+    """
+}
+
+fn shown_fields(shown: Limits?) -> Html {
+  limits = shown else return ""
+  class: Html = """
+    <input type="hidden" name="shown_class" value="{limits.max_class}">
+    """
+  ms = limits.max_coast_ms else return class
+  """
+    {class}<input type="hidden" name="shown_coast_ms" value="{ms}">
     """
 }
 

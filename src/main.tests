@@ -1914,11 +1914,11 @@ test "the officer changes the limits on the desk, and it's still one launch with
     expect browser.post("/launches/1/limits", "max_class=Z").status() == 401
     _ = browser.post("/login", "name=rita&password=rita+password")
     _ = browser.post_cross_site("/launches/1/limits", "max_class=Z")
-    expect limits_form(browser.get("/desk"), 1) == "max_class=F&max_coast="
+    expect limits_form(browser.get("/desk"), 1) == "shown_class=F&max_class=F&max_coast="
 
     desk = browser.post("/launches/1/limits", "max_class=E&max_coast=1.5")
     expect desk.contains("Waiting, oldest first")
-    expect limits_form(desk, 1) == "max_class=E&max_coast=1.5"
+    expect limits_form(desk, 1) == "shown_class=E&shown_coast_ms=1500&max_class=E&max_coast=1.5"
     for page in [desk, anonymous().get("/"), anonymous().get("/cards/{one}")] {
       expect launch_lines(page)
         == ["Launch: Spring", "Limits: up to class E, and a coast of up to 1.5 s"]
@@ -1941,10 +1941,13 @@ test "the officer changes the limits on the desk, and it's still one launch with
     expect open_launch(summer).int_at("number") == 2
     refusal = change_limits(1, `{"max_class":"Z"}`)
     expect refusal.status() == 409 and refusal.text_at("error") == "launch_closed"
-    old_page = browser.post("/launches/1/limits", limits_form(desk, 1))
-    expect old_page.status() == 409 and old_page.contains("This launch has already closed.")
+    for body in [limits_form(desk, 1), "shown_class=G&max_class=Z"] {
+      old_page = browser.post("/launches/1/limits", body)
+      expect old_page.status() == 409 and old_page.contains("This launch has already closed.")
+    }
+
     expect browser.post("/launches/3/limits", "max_class=Z").status() == 404
-    expect limits_form(browser.get("/desk"), 2) == "max_class=A&max_coast="
+    expect limits_form(browser.get("/desk"), 2) == "shown_class=A&max_class=A&max_coast="
     expect current_launch().text_at("max_class") == "A"
   })
 }
@@ -2010,6 +2013,10 @@ test "limits that are refused on the desk are explained, and change nothing" {
       ("max_class=Z&max_coast=-1", "0 to 3600 seconds"),
       ("max_class=Z&max_coast_ms=2000", "Give only"),
       ("max_class=Z&max_coast=2&name=Park", "Give only"),
+      ("shown_coast_ms=2000&max_class=Z", "Give only"),
+      ("shown_class=&max_class=Z", "shown_class"),
+      ("shown_class=GG&shown_coast_ms=2000&max_class=Z", "shown_class"),
+      ("shown_class=G&shown_coast_ms=soon&max_class=Z", "shown_coast_ms"),
     ] {
       refusal = rita().post("/launches/1/limits", body, :form)
       expect refusal.status() == 400 and refusal.contains(explanation)
@@ -2168,8 +2175,7 @@ fn PlainClub.take_step(edit self, step: LaunchStep, officer: TestClient) {
     :change(field, launches_ago) => {
       number = @opened - launches_ago
       is_allowed = @open is not none and launches_ago == 0
-      body = "max_class={field.max_class}&max_coast={field.max_coast}"
-      expect officer.post("/launches/{number}/limits", body, :form).status()
+      expect officer.post("/launches/{number}/limits", field.typed(), :form).status()
         == if is_allowed { 303 } else if number >= 1 { 409 } else { 404 }
       if is_allowed { @open = field }
     }
@@ -2354,6 +2360,11 @@ fn set_up_launch(name: Str) -> Customer {
   _ = officer.post("/cards", "{typed_booster}&{typed_sustainer}", :form)
   _ = officer.post("/cards", filled_in(open_form()), :form)
   _ = officer.post("/launches", typed_park, :form)
+  _ = officer.post(
+    "/launches/{current_launch().int_at("number")}/limits",
+    "shown_class=D&shown_coast_ms=1500&max_class=E&max_coast=1",
+    :form,
+  )
   _ = officer.post(
     "/launches/{current_launch().int_at("number")}/limits",
     "max_class=E&max_coast=1",

@@ -224,6 +224,30 @@ pub fn State.change_limits(edit self, number: Int, limits: Limits) -> Launch {
   launch
 }
 
+pub data LimitsChanged { present: Limits }
+
+// Like `change_limits`, for someone who was `shown` the limits, and chose new ones by them.
+pub fn State.change_shown_limits(edit self, number: Int, shown: Limits, limits: Limits) {
+  // It replaces no limits but those that were shown, and asking for the present ones is always
+  // fine.
+  claim if (old self).is_valid() {
+    succeeds
+      == (old @open_launch is some(was)
+        and was.number == number
+        and (was.limits == shown or was.limits == limits))
+  }
+
+  claim if succeeds {
+    old @open_launch is some(was) and @open_launch == Launch { ..was, limits }
+  } else {
+    @open_launch == old @open_launch
+  }
+
+  present = @launch_if_open(number).limits
+  if present != shown and present != limits { fail LimitsChanged { present } }
+  _ = @change_limits(number, limits)
+}
+
 fn State.launch_if_open(self, number: Int) -> Launch {
   if @closings.has(number) {
     fail error.conflict("This launch has already closed.", code: "launch_closed")
