@@ -2346,6 +2346,45 @@ test "when two desks that show the same limits change them at once, just one goe
   })
 }
 
+fn c6_rocket(height: Size, width: Size) -> Rocket {
+  motor = Motor { name: "C6-5", impulse_mns: 8_800, burn_ms: 1_900, ejection: :delay_ms(5_000) }
+  Rocket {
+    name: "Stack",
+    stages: List.filled_by(height, index => Stage {
+      ignition: if index == 0 { :launch_pad } else { :ejection_charge },
+      motors: List.filled(width, motor),
+    }),
+  }
+}
+
+fn enter_under(key: Str, body: Str) -> Reply {
+  anonymous().with_header("idempotency-key", key).post("/api/cards", body)
+}
+
+test "a retry gets the first card, for a large rocket and after a restart" {
+  with_server(() => {
+    lower_limits_after_flights()
+    body = entry("Di", c6_rocket(2, 4))
+    first = enter_under("first", body)
+    expect first.status() == 201 and first.int_at("number") == 4
+    expect first.int_at("total_impulse_mns") == 70_400 and first.text_at("class") == "F"
+    second = enter_under("first", body)
+    kill()
+    start([])
+    for repeat in [second, enter_under("first", body)] {
+      expect repeat.status() == 201 and repeat.body == first.body
+    }
+
+    other = enter_under("first", entry("Ed", c6_rocket(2, 4)))
+    expect other.status() == 409 and other.text_at("error") == "key_reused"
+
+    largest = List.filled_by(2, _ => enter_under("second", entry("Di", c6_rocket(10, 100))))
+    expect largest.all(reply => reply.status() == 201 and reply.int_at("number") == 5)
+    expect largest[0].body == largest[1].body
+    expect desk_rows().map(row => row.cut('|').0) == ["Card 2", "Card 4", "Card 5"]
+  })
+}
+
 // Takes cards through each route, for the search below to start from.
 fn set_up_launch(name: Str) -> Customer {
   officer = rita()
