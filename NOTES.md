@@ -17,6 +17,7 @@
 14. Only the officer changes a launch's limits, and only while it's open. Its number, name and opening time never change.
 15. Changing the limits never approves a card or turns one away, and a change that's refused changes nothing.
 16. A change from the desk's form never replaces limits other than those that its page showed.
+17. For a day, repeating an entry under its `idempotency-key`, from its address, gets the first card, whatever the rocket's size.
 
 ## Other rules
 - Any sum up to 2,500 mNs is class A. There's no 1/2A or 1/4A.
@@ -45,12 +46,12 @@
 - While a card is waiting, sending its form again with the same flyer and rocket leads to that card, even after a restart. Once it's decided, the same form makes a new card.
 - It's the same form after a row is added or a mistake is corrected, and another one when it's opened afresh. What's compared is the flyer and the rocket as they're read, so a blank row, or 1.90 for 1.9, is no change.
 - A post with no `form_id`, as from a page that was opened before forms had one, always makes a new card.
-- For a day, sending the very same entry again with the same `idempotency-key`, from the same network address, gets the first card and not a new one. Flyers on one field may share an address, so keys should be random.
+- A repeat under an `idempotency-key` shows the card as it now is, with any decision or new reasons, whatever its size. It has to be the very same entry. Flyers on one field may share an address, so keys should be random.
 - Cards are numbered from 1, and the numbers carry on from one launch to the next.
 - A card is in the log of the day that it was decided, and in its launch's log if it has one. A waiting card is in no log.
 - In the log, text that a spreadsheet would run or turn into a number has a ' before it.
 - The service is for the club's own network, whose users are trusted not to flood it.
-- One network address may try to enter 600 cards in any hour, by the form and the JSON together. A try that's refused for a mistake counts too, and so does a repeat of a form. A restart clears that count.
+- One network address may try to enter 600 cards in any hour, by the form and the JSON together. A try that's refused for a mistake counts too, and so does a repeat, of a form or under a key. A restart clears that count.
 - The officer's login lasts 24 hours, however much or little it's used.
 - A password is too weak if it's under 8 characters, is a very common one, or is only spaces. One with a control character, or over 4,096 bytes, is refused too.
 - Officers' names that differ only in case are the same name.

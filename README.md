@@ -33,6 +33,7 @@ Put the reply's `id` in `$ID`. The printable card is at `/cards/$ID`.
     curl -b tmp/cookies -X POST 127.0.0.1:8080/api/cards/$ID/approve
     curl -b tmp/cookies 127.0.0.1:8080/log.csv
 
+- To retry an entry safely, send it with a random `idempotency-key` header. For a day, a repeat from the same address gets 201 and the first card, as it now is.
 - `POST /api/cards/$ID/turn-away` takes `{}` or `{"note": "A fin is loose."}`. A decision gets 409 with the error `cannot_fly` or `already_decided` if it isn't allowed.
 - `/log.csv?date=2027-03-01` is another day's log.
 - Stages go from the bottom up. A motor's `ejection` is `{"delay_ms": N}`, from its own burnout, or `"plugged"`.
@@ -96,6 +97,6 @@ The proofs take the store library's word for how it keeps the data. These are on
 - **Crashes:** that acknowledged cards and decisions survive crashes, power cuts and a full disk, and that a crash can't leave a launch half closed or its limits half changed.
 - **Logins:** who has the officer's role, which password is theirs, logging in, the end of a login after 24 hours, and which routes need one.
 - **Privacy:** that cards' ids look random, and that no other route gives a flyer anything from another's card.
-- **Entering:** that a form keeps its id and a fresh one has another, the cards' numbers, and the limit of 600 tries an hour.
+- **Entering:** that a form keeps its id and a fresh one has another, that a repeat under a key gets the first card, the cards' numbers, and the limit of 600 tries an hour.
 - **The desk and the logs:** the queue, the list of launches, that the form has the present limits and sends back those that its page showed, the count of cards that closing turns away, the officer's name on a decision, and that a log has each card just once.
 - **Old data:** that data from before launches still opens.

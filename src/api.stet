@@ -1,7 +1,7 @@
 // The JSON routes.
 import error
 import json { Json }
-import server/http { Anyone, Created, Reply, Request, Response }
+import server/http { Anyone, Request, Response }
 import server/rules
 import server/verbs { Verbs }
 import ./access { Flyer, Officer }
@@ -61,18 +61,28 @@ fn CardReply.new(id: Str, card: Card, open: Launch?) -> CardReply {
 
 data NewCard is Json { flyer: Name, rocket: Rocket }
 
+// What the store keeps for a repeat under an idempotency key. It won't keep over 2,000 bytes for a
+// flyer, which few cards fit in. Earlier builds kept the whole card, whose `id` this also reads.
+data Entered is Json { id: Text }
+
 fn enter(_: Flyer, request: Request, new: NewCard) -> Response {
-  database.write(request, rules.no_caller(), (state, tx) => {
-    (id, card) = state.enter(edit tx, new.flyer, new.rocket)
-    Created(CardReply(id, card, state.open_launch)).respond()
+  kept = database.write(request, rules.no_caller(), (state, tx) => {
+    http.json_of(201, Entered { id: state.enter(edit tx, new.flyer, new.rocket) })
   })
+
+  entered = json.decode<Entered>(kept.bytes() else panic("the kept reply has no secret")) catch _ {
+    panic("the kept reply has the card's id")
+  }
+
+  reply = card_reply(database.state(), entered.id, 201)
+  if kept.is_repeat { reply.as_repeat() } else { reply }
 }
 
-fn show(_: Anyone, id: Str) -> Response { card_reply(database.state(), id) }
+fn show(_: Anyone, id: Str) -> Response { card_reply(database.state(), id, 200) }
 
-// privacy.stet's proof covers this and not `show`, so put any new logic here.
-pub fn card_reply(state: State, id: Str) -> Response {
-  http.json_of(200, CardReply(id, error.found(state.card(id)), state.open_launch))
+// privacy.stet's proof covers this and not `enter` or `show`, so put any new logic here.
+pub fn card_reply(state: State, id: Str, status: http.Success) -> Response {
+  http.json_of(status, CardReply(id, error.found(state.card(id)), state.open_launch))
 }
 
 fn approve(officer: Officer, request: Request, id: Str) -> Response {

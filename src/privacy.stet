@@ -2,20 +2,20 @@
 // this code, and main imports it so that it's proved.
 import error
 import zone { Zone }
-import server/http { Response }
+import server/http { Response, Success }
 import ./api
 import ./card { Card }
 import ./card_page
 import ./state { State }
 
 // Every route that reads cards for someone who hasn't logged in. Add a case for each new one.
-pub type Get = json | page(is_officer: Bool, club: Zone)
+pub type Get = json(status: Success) | page(is_officer: Bool, club: Zone)
 
 type Outcome = replied(Response) | refused(error.Error)
 
 fn outcome_of(state: State, id: Str, get: Get) -> Outcome {
   response = match get {
-    :json => api.card_reply(state, id)
+    :json(status) => api.card_reply(state, id, status)
     :page(is_officer, club) => card_page.card_reply(state, id, is_officer, club)
   } catch refusal {
     return :refused(refusal)

@@ -90,26 +90,25 @@ pub fn State.card(self, id: Str) -> Card? {
   card
 }
 
-// Returns the new card and its id. No card is ever removed, so counting them gives a fresh number.
+// Returns the new card's id. No card is ever removed, so counting them gives a fresh number.
 pub fn State.enter(
   edit self,
   edit tx: Tx,
   flyer: Name,
   rocket: Rocket,
   form: FormId? = none,
-) -> (Text, Card) {
+) -> Text {
   // What's saved is what was entered, under an id that no other card has.
-  claim (old @cards).row(result.0) is none and @cards.row(result.0) == result.1
-  claim result.1.flyer == flyer and result.1.rocket == rocket and @is_waiting(result.1)
-  claim result.1.form == form and @cards.differs_only_at(old @cards, result.0)
+  claim (old @cards).row(result) is none and @cards.differs_only_at(old @cards, result)
+  claim @is_waiting_as(result, form, flyer, rocket)
 
   // The id is the card's only protection, so it comes from the store and not from a counter.
-  claim last Tx.new_id returned made and made == result.0
+  claim last Tx.new_id returned made and made == result
 
   id = tx.new_id()
   card = Card(@cards.size() + 1, tx.now, flyer, rocket, form, @next_to_close())
   @cards.insert(id, card)
-  (id, card)
+  id
 }
 
 // Returns the id of the card that this form leads to, which is new unless it's a repeat.
@@ -129,7 +128,7 @@ pub fn State.send_form(edit self, edit tx: Tx, form: FormId?, flyer: Name, rocke
     return id
   }
 
-  @enter(edit tx, flyer, rocket, form).0
+  @enter(edit tx, flyer, rocket, form)
 }
 
 spec fn State.is_waiting_as(self, id: Text, form: FormId?, flyer: Name, rocket: Rocket) -> Bool {

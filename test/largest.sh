@@ -55,8 +55,8 @@ for _ in 1 2; do call /cards -L -d "form_id=$form_id" --data-binary @rocket.form
 
 call /login -d name=rita --data-urlencode "password=$OFFICER_PASSWORD"
 
-for _ in $(seq 50); do
-  call /api/cards --json @rocket.json >card.json
+for key in $(seq 50); do
+  call /api/cards -H "idempotency-key: $key" --json @rocket.json >card.json
   sed 's/^{"id":"\([0-9a-f]*\)".*/\1\n/' card.json >>ids
 done
 has '"class":"Z"' 1 <card.json
@@ -72,7 +72,8 @@ has '/cards/' 52 <desk.html
 for id in $(cat ids); do call "/api/cards/$id/approve" -X POST | has '"status":"approved"' 1; done
 
 restart
-call "/api/cards/$id" | has '"at_ms"' 2020
+call "/api/cards/$id" | tee card.json | has '"at_ms"' 2020
+call /api/cards -H "idempotency-key: $key" --json @rocket.json | cmp - card.json
 call "/cards/$id" | has 'burns out' 1010
 
 # A name that's known needs no password, and its login lasts.
