@@ -99,4 +99,4 @@ The proofs take the store library's word for how it keeps the data. These are on
 - **Privacy:** that cards' ids look random, and that no other route gives a flyer anything from another's card.
 - **Entering:** that a form keeps its id and a fresh one has another, that a repeat under a key gets the first card, the cards' numbers, and the limit of 600 tries an hour.
 - **The desk and the logs:** the queue, the list of launches, that the form has the present limits and sends back those that its page showed, the count of cards that closing turns away, the officer's name on a decision, and that a log has each card just once.
-- **Old data:** that data from before launches still opens.
+- **Old data:** that data from before launches still opens, and that a repeat gets its card when an earlier build kept the whole reply.

@@ -992,13 +992,16 @@ test "no direction mark is counted or keeps a space, in any name or note" {
   })
 }
 
+// With these settings, a client's address is the one that `from_address` gives.
+const proxied: List<Text> = ["STET_BEHIND_PROXY=http", "HOSTS=127.0.0.1"]
+
 fn from_address(address: Str) -> TestClient { anonymous().with_header("x-forwarded-for", address) }
 
 test "one address may enter 600 cards in any hour, by the form and the JSON together" {
   set_time_limit(120s)
   with_server(() => {
     kill()
-    start(["STET_BEHIND_PROXY=http", "HOSTS=127.0.0.1"])
+    start(proxied)
     (field, body) = (from_address("203.0.113.1"), entry("Ann", safe_rocket()))
     id = field.post("/api/cards", body).text_at("id")
     wait(30m)
@@ -1647,12 +1650,14 @@ const old_data = embed "before_launches/"
 const old_approved = "06647c0acf93103cf92e8783940cb578"
 const old_waiting = "06647c0acfc1f0254ab5a154f1c24357"
 
-fn with_old_data(scene: fn()) {
-  paths = old_data.map(((name, _)) => "data/{name}")
+fn with_data(saved: [(Str, [u8])], autostart: Bool, scene: fn()) {
+  paths = saved.map(((name, _)) => "data/{name}")
   var files = List<(Str, [u8])>()
-  for at, (_, bytes) in old_data { files.push((paths[at], bytes)) }
-  scenarios.run(main, settings: club_settings, files: files, scene)
+  for at, (_, bytes) in saved { files.push((paths[at], bytes)) }
+  scenarios.run(main, autostart, settings: club_settings, files: files, scene)
 }
+
+fn with_old_data(scene: fn()) { with_data(old_data, true, scene) }
 
 test "a card that was waiting before there were launches is checked and closed by the first" {
   with_old_data(() => {
@@ -2395,7 +2400,6 @@ type Meanwhile = approve | turn_away | open_launch | close_launch | hours_pass |
 type Meanwhiles = List<Meanwhile> where it.size <= 4
 
 fn check_repeats(rocket: Rocket, events: List<Meanwhile>) {
-  proxied: List<Text> = ["STET_BEHIND_PROXY=http", "HOSTS=127.0.0.1"]
   with_server(() => {
     start(proxied)
     (flyer, stranger) = (from_address("203.0.113.1"), from_address("203.0.113.2"))
@@ -2468,6 +2472,22 @@ test "a large entry's twin, sent at the same time, gets the same card" {
     replies =
       simulate(only: [], () => tasks.map_index(2, _ => enter_under(anonymous(), "key", body)))
     expect replies.all(reply => reply.status() == 201) and replies[0].body == replies[1].body
+  })
+}
+
+// The last build that kept a whole card for a repeat wrote these files, late on 2027-01-07.
+const kept_whole_card = embed "kept_whole_card/"
+
+test "a key from before an upgrade still gets its card" {
+  with_data(kept_whole_card, false, () => {
+    move_clock(-52 * 24h)
+    start(proxied)
+    id = "06647e557c342011eb11c0d7f91c4568"
+    expect approve(id).status() == 200
+    body = `{"flyer":"Ann","rocket":{"name":"Alpha","stages":[{"ignition":"launch_pad",`
+      + `"motors":[{"impulse_mns":8800,"burn_ms":1000,"ejection":"plugged"}]}]}}`
+    repeat = enter_under(from_address("203.0.113.1"), "old", body)
+    expect repeat.status() == 201 and repeat.body == card_json(id).body
   })
 }
 

@@ -1,0 +1,1 @@
+’–E*pÈŸ¶Ñq×€Å{ëŸ(n1JsªQß~ŠëD_
