@@ -439,6 +439,33 @@ test "the desk lists every waiting card, 50 to a page" {
   })
 }
 
+fn card_numbers(desk: Reply) -> List<Int> {
+  lines_of(desk.body).filter_map(line => (try line.strip_prefix("Card ")).cut('|').0.to_int())
+}
+
+// Returns the address of the desk's "More cards" link.
+fn more_cards(desk: Reply) -> Text? {
+  cursor = (try desk.body.cut_text("/desk?from=").1).cut('\'').0
+  "/desk?from={cursor}"
+}
+
+const none_waiting = "No cards are waiting."
+
+test "a later page of the desk that has run out of cards shows the oldest ones" {
+  with_server(() => {
+    (ids, officer) = (List.filled_by(51, _ => new_card("Ann", safe_rocket())), rita())
+    later = more_cards(officer.get("/desk")) else panic("there's a second page")
+    expect card_numbers(officer.get(later)) == [51]
+    _ = officer.post("/api/cards/{ids[50]}/approve", "")
+    again = officer.get(later)
+    expect card_numbers(again) == List.filled_by(50, at => at + 1)
+    expect not again.contains(none_waiting) and more_cards(again) is none
+
+    for id in ids[..50] { _ = officer.post("/api/cards/{id}/turn-away", `{}`) }
+    expect officer.get(later).contains(none_waiting)
+  })
+}
+
 fn status_of(id: Str) -> Text { anonymous().get("/api/cards/{id}").text_at("status") }
 
 test "the officer approves a sound card, and can only turn an unsound one away" {
