@@ -302,3 +302,33 @@ test "a page of the queue has 50 cards, whatever the size of their rockets" {
   for index in 0..51 { state.cards.put("{index}", card) }
   expect state.waiting_ids("").items.size == 50
 }
+
+// Each is for 25 cards in a row, so that a page is often left with none, some or all of its cards.
+type StillWaiting = List<Bool> where it.size <= 7
+
+test "whatever is decided, a page of the queue has the next cards, or else the oldest" (
+  runs: StillWaiting,
+) {
+  var state = State {}
+  numbers = List.filled_by(25 * runs.size, at => at + 1)
+  for number in numbers {
+    state.cards.put("{number}", Card(number, Moment.epoch(), "Ann", safe_rocket()))
+  }
+
+  var cursors: List<Text> = [""]
+  while state.waiting_ids(cursors[cursors.size - 1]).next is some(next) { cursors.push(next) }
+
+  queue = numbers.filter(number => runs[(number - 1) / 25])
+  for number in numbers.filter(number => not queue.has(number)) {
+    state.cards.put("{number}", with_decision(state.listed_card("{number}"), :approved))
+  }
+
+  for at, cursor in cursors {
+    later = queue.filter(number => number > 50 * at)
+    due = if later.is_empty() { queue } else { later }
+    page = state.waiting_ids(cursor)
+    expect page.items.is_empty() == queue.is_empty()
+    expect page.items.map(id => state.listed_card(id).number) == due.first_items(50)
+    expect (page.next is not none) == (due.size > 50)
+  }
+}
