@@ -37,6 +37,7 @@
 - Closing a launch turns away every card that's waiting at that moment, even one that came after the desk counted them. They're logged in order of number.
 - A decision is final, so a log that was downloaded stays true. To try again, the flyer enters a new card.
 - A card doesn't expire with the date. An approved card stays approved, and a waiting one stays on the desk until it's decided or a launch closes.
+- The desk says that no cards are waiting only when none are. A later page that has run out of cards shows the oldest ones, as the first page does.
 - A rocket that can't fly still gets a card, which waits until the officer turns it away.
 - A design is refused, with no card, if its sum is past class Z, or it has over 10 stages, over 100 motors in a stage, or a time of over an hour.
 - Names are one line of up to 100 characters, or 24 for a motor. The officer's note may have 500. The pages drop direction marks from these (U+061C, U+200E, U+200F, U+202A to U+202E and U+2066 to U+2069), and then the spaces around them, before counting. A note or a motor's name with nothing left is left out.

@@ -431,10 +431,9 @@ test "the desk lists every waiting card, 50 to a page" {
   with_server(() => {
     ids = List.filled_by(51, _ => new_card("Ann", safe_rocket()))
     officer = rita()
-    first = officer.get("/desk").body
+    first = officer.get("/desk")
     expect ids.filter(id => first.contains("/cards/{id}")) == ids[..50]
-    cursor = (first.cut_text("/desk?from=").1 else "").cut('\'').0
-    second = officer.get("/desk?from={cursor}").body
+    second = officer.get(more_cards(first) else panic("there's a second page"))
     expect ids.filter(id => second.contains("/cards/{id}")) == ids[50..]
   })
 }
@@ -1782,10 +1781,10 @@ test "the desk counts the waiting cards on all of its pages, and closing logs th
     expect closing_warning() == "Closing will turn away 0 cards. It can't be undone."
     for _ in 0..51 { _ = new_card("Ann", safe_rocket()) }
     expect closing_warning() == "Closing will turn away 51 cards. It can't be undone."
-    cursor = (rita().get("/desk").body.cut_text("/desk?from=").1 else "").cut('\'').0
+    later = more_cards(rita().get("/desk")) else panic("there's a second page")
     expect close_launch(1).int_at("turned_away") == 51
     expect logged(each("", "?launch=1")) == List.filled_by(51, at => "{at + 1} Spring")
-    expect rita().get("/desk?from={cursor}").contains("No cards are waiting")
+    expect rita().get(later).contains("No cards are waiting")
   })
 }
 
