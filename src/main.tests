@@ -327,6 +327,27 @@ test "naming a new officer shuts out the last one, until they're named again" {
   })
 }
 
+test "a replaced officer is told so on the login form, and only if her password is right" {
+  with_server(() => {
+    expect starts_as("sam", "sam password")
+    var browser = anonymous().with_cookies()
+    refusal = browser.post("/login", "name=rita&password=rita+password")
+    expect refusal.status() == 403 and refusal.contains(`action="/login"`)
+    expect lines_of(refusal.body)[..2] == ["Officer's login", "You are no longer the officer."]
+    expect not refusal.contains("set-cookie") and browser.get("/desk").status() == 401
+
+    wrong = log_in_with("rita", "a wrong guess")
+    expect wrong.status() == 401 and wrong.contains("The name or the password is wrong.")
+    for name in ["sam", "nobody"] {
+      other = log_in_with(name, "a wrong guess")
+      expect other.status() == 401 and other.body == wrong.body
+    }
+
+    expect browser.post("/login", "name=sam&password=sam+password")
+      .contains("Waiting, oldest first")
+  })
+}
+
 // Restarts the server with these settings, and returns whether it came up.
 fn starts_as(name: Str, password: Str) -> Bool {
   if scenarios.program_is_running() { kill() }
