@@ -46,6 +46,10 @@ pub fn login_page(status: u16, problem: Str = "") -> Response {
 // A failure is JSON for a program, and a page for a person.
 pub fn errors(request: Request, failure: error.Error) -> Response {
   if request.path.starts_with("/api/") { return http.coded_errors(request, failure) }
+  error_page(failure)
+}
+
+fn error_page(failure: error.Error) -> Response {
   if failure.server_kind() is :bad_password {
     return login_page(401, "The name or the password is wrong.")
   }

@@ -1084,6 +1084,7 @@ test "each refusal that a person can meet is explained in words" {
       flyer.post("/draft", "flyer={"x".repeat(600_000)}", :form),
       officer.get("/log.csv?date=today"),
       officer.post("/cards/{id}/approve", "", :form),
+      flyer.post("/login", "password=a+guess", :form),
     ]
 
     set_disk_fault(:full)
@@ -1094,7 +1095,7 @@ test "each refusal that a person can meet is explained in words" {
     for _ in 0..600 { _ = flyer.post("/cards", "flyer=&rocket=", :form) }
     refusals.push(flyer.post("/cards", typed_booster, :form))
 
-    expect refusals.map(reply => reply.status()) == [404, 405, 413, 400, 409, 507, 429]
+    expect refusals.map(reply => reply.status()) == [404, 405, 413, 400, 409, 400, 507, 429]
     for reply in refusals {
       message = lines_of(reply.body)[1]
       expect message.has(' ') and not message.has('_')
