@@ -53,6 +53,8 @@
 - In the log, text that a spreadsheet would run or turn into a number has a ' before it.
 - The service is for the club's own network, whose users are trusted not to flood it.
 - One network address may try to enter 600 cards in any hour, by the form and the JSON together. A try that's refused for a mistake counts too, and so does a repeat, of a form or under a key. A restart clears that count.
+- No refusal on a page is a bare code.
+- A replaced officer who gives their right password gets 403, and the login form with "You are no longer the officer." A wrong password gets the same answer whoever's name is given.
 - The officer's login lasts 24 hours, however much or little it's used.
 - A password is too weak if it's under 8 characters, is a very common one, or is only spaces. One with a control character, or over 4,096 bytes, is refused too.
 - Officers' names that differ only in case are the same name.

@@ -93,10 +93,10 @@ Proved of the code behind each action, though the routes that call it are only t
 - Adding, changing or removing one card makes no difference to what anyone reads at another card's address, as a page or as JSON. This says nothing of timing, and a card's number does show how many came before it.
 
 The proofs take the store library's word for how it keeps the data. These are only tested:
-- **Reading and showing:** reading the forms and the JSON, dropping direction marks, the wording, and what goes where on the pages, in the JSON and in the log. So is the order of a card's reasons, and of events at one instant.
+- **Reading and showing:** reading the forms and the JSON, dropping direction marks, the wording, that no refusal on a page is a bare code, and what goes where on the pages, in the JSON and in the log. So is the order of a card's reasons, and of events at one instant.
 - **Crashes:** that acknowledged cards and decisions survive crashes, power cuts and a full disk, and that a crash can't leave a launch half closed or its limits half changed.
 - **Logins:** who has the officer's role, which password is theirs, logging in, the end of a login after 24 hours, and which routes need one.
 - **Privacy:** that cards' ids look random, and that no other route gives a flyer anything from another's card.
 - **Entering:** that a form keeps its id and a fresh one has another, that a repeat under a key gets the first card, the cards' numbers, and the limit of 600 tries an hour.
-- **The desk and the logs:** the queue, the list of launches, that the form has the present limits and sends back those that its page showed, the count of cards that closing turns away, the officer's name on a decision, and that a log has each card just once.
+- **The desk and the logs:** the queue and its pages, the list of launches, that the form has the present limits and sends back those that its page showed, the count of cards that closing turns away, the officer's name on a decision, and that a log has each card just once.
 - **Old data:** that data from before launches still opens, and that a repeat gets its card when an earlier build kept the whole reply.

@@ -54,14 +54,18 @@ fn error_page(failure: error.Error) -> Response {
     return login_page(401, "The name or the password is wrong.")
   }
 
+  if failure.server_kind() is :shut_out { return login_page(403, "You are no longer the officer.") }
   if failure.status == 401 { return login_page(401) }
+  respond(failure.status, "Sorry", "<h1>Sorry, that didn't work</h1><p>{in_words(failure)}</p>")
+}
 
-  // The library's message for a rate limit is only its code.
-  message: Text = if failure.status == 429 {
-    "There have been too many tries from your network. Wait a while, and try again."
-  } else {
-    failure.public_message()
+// Some of the library's messages are only a code, such as "too_many" or "name: bad_name".
+fn in_words(failure: error.Error) -> Text {
+  if failure.status == 429 {
+    return "There have been too many tries from your network. Wait a while, and try again."
   }
 
-  respond(failure.status, "Sorry", "<h1>Sorry, that didn't work</h1><p>{message}</p>")
+  message = failure.public_message()
+  if message.trim_prefix("{error.field_of(failure)}: ").has(' ') { return message }
+  "The server couldn't accept that request. Go back and check it, or try again later."
 }

@@ -18,7 +18,11 @@ test "no refusal on a page is a bare code, whatever its status or field" {
       for failure in [bare, error.with_field(bare, "name")] {
         lines = shown(failure)
         expect not lines.any(line => line.has('_') or line.contains("taken"))
-        expect lines[1].trim_prefix("name: ").has(' ')
+        if status == 401 {
+          expect lines == ["Officer's login", "Name", "Password", "Log in"]
+        } else {
+          expect lines[1].trim_prefix("name: ").has(' ')
+        }
       }
     }
   }
