@@ -1,5 +1,8 @@
 # Notes
 
+## Open questions
+- Should a repeat under an `idempotency-key` be let past the limit of 600 tries an hour? Rule 17 has no exception, but the limit counts every try, and no ticket has changed it. So for now a repeat from an address that's over the limit gets 429, and gets its card once the address may try again.
+
 ## Rules that must always hold
 1. My rocket's class comes from the sum of all its motors. A ends at 2,500 mNs, each later letter doubles the limit, and a sum exactly on a limit takes the lower letter.
 2. A cluster burns out when its longest-burning motor does.

@@ -2523,6 +2523,20 @@ test "a large entry's twin, sent at the same time, gets the same card" {
   })
 }
 
+test "a repeat under a key counts as a try, and gets its card once the hour is up" {
+  set_time_limit(120s)
+  with_server(() => {
+    body = entry("Ann", safe_rocket())
+    for _ in 0..600 {
+      expect enter_under(anonymous(), "key", body).int_at("number") == 1
+    }
+
+    expect enter_under(anonymous(), "key", body).status() == 429
+    wait(1h)
+    expect enter_under(anonymous(), "key", body).int_at("number") == 1
+  })
+}
+
 // The last build that kept a whole card for a repeat wrote these files, late on 2027-01-07.
 const kept_whole_card = embed "kept_whole_card/"
 

@@ -81,6 +81,7 @@ unset OFFICER_PASSWORD
 
 # Together these cards are larger than one request's memory. A restart clears the hourly limit.
 at_once='--parallel --parallel-immediate --parallel-max 8 --no-progress-meter'
+restart
 for _ in 1 2 3; do
   call '/cards?n=[1-600]' $at_once --data-binary @rocket.form -w 'url=%{redirect_url}/turn-away\n' >urls
   curl -sS --fail --fail-early $at_once -m 60 -b cookies -d note= --config urls
