@@ -62,7 +62,8 @@ fn CardReply.new(id: Str, card: Card, open: Launch?) -> CardReply {
 data NewCard is Json { flyer: Name, rocket: Rocket }
 
 // What the store keeps for a repeat under an idempotency key. It won't keep over 2,000 bytes for a
-// flyer, which few cards fit in. Earlier builds kept the whole card, whose `id` this also reads.
+// flyer, and a card can be far larger. Earlier builds kept the whole card, whose `id` this reads
+// too.
 data Entered is Json { id: Text }
 
 fn enter(_: Flyer, request: Request, new: NewCard) -> Response {
