@@ -12,10 +12,10 @@ import server/scenarios {
 }
 import server/two_worlds
 import ./pages { form_body, lines_of }
-import ./rocket { Delay, Impulse, Motor, Rocket, Stage, Stages }
+import ./rocket { Delay, Impulse, Rocket }
 import ./samples {
-  cluster_of, entry, faulty_rocket, four_stage, motors_of, plugged, safe_rocket, sized_rocket,
-  unsafe_rocket,
+  c6, cluster_of, coaster, coasting_rocket, entry, faulty_rocket, four_stage, gapped_rocket,
+  safe_rocket, sized_rocket, skipping_rocket, timed_rocket, unsafe_rocket,
 }
 
 with scenarios
@@ -97,14 +97,7 @@ test "a card has the flight's timeline" {
 
 test "a timer still lights its stage when the stage below never lights" {
   with_server(() => {
-    stages: Stages = [
-      Stage { motors: [plugged(2_000)] },
-      Stage { ignition: :ejection_charge, motors: [plugged(1_000)] },
-      Stage { ignition: :timer_ms(500), motors: [plugged(1_200)] },
-    ]
-
-    lines =
-      lines_of(anonymous().get("/cards/{new_card("Ann", Rocket { name: "Gap", stages })}").body)
+    lines = lines_of(anonymous().get("/cards/{new_card("Ann", skipping_rocket())}").body)
     expect lines[5..9] == [
       "This rocket can't fly.",
       "Stage 2 never ignites: it needs an ejection charge, and every motor in stage 1 is plugged.",
@@ -1387,30 +1380,6 @@ fn launch_of(id: Str) -> Int? { json.parse(card_json(id).body).at("launch").opt_
 
 fn approve(id: Str) -> Reply { rita().post("/api/cards/{id}/approve", "") }
 
-// Its first stage burns out at 1.9 s.
-fn timed_rocket(timer_ms: Delay) -> Rocket {
-  motor = motors_of([8_800])[0]
-  Rocket {
-    name: "Timed",
-    stages: [
-      Stage { motors: [motor, Motor { ..motor, burn_ms: 1_900 }] },
-      Stage { ignition: :timer_ms(timer_ms), motors: [motor] },
-    ],
-  }
-}
-
-fn gapped_rocket() -> Rocket {
-  motors = motors_of([60_000])
-  Rocket {
-    name: "Gap",
-    stages: [
-      Stage { motors },
-      Stage { ignition: :ejection_charge, motors },
-      Stage { ignition: :timer_ms(5_000), motors },
-    ],
-  }
-}
-
 const gapped_reasons: List<Text> = [
   "Stage 2 never ignites: it needs an ejection charge, and every motor in stage 1 is plugged.",
   over_g,
@@ -1589,9 +1558,7 @@ test "a launch's log has just its decisions, and a day's log names each one's la
     _ = close_launch(1)
     _ = open_launch(summer)
     expect logged("?launch=2") == []
-    motors = motors_of([1_000])
-    stages: Stages = [Stage { motors }, Stage { ignition: :timer_ms(60_000), motors }]
-    eight = new_card("Hal", Rocket { name: "Patient", stages })
+    eight = new_card("Hal", coaster(1_000, :timer_ms(60_000)))
     expect reasons_of(eight) == [] and approve(eight).status() == 200
 
     in_spring = [3, 5, 2, 4, 6, 7].map(number => "{number} Spring")
@@ -1837,15 +1804,6 @@ const over_f = "Class G is over this launch's limit of class F."
 
 fn change_limits(number: Int, body: Str) -> Reply {
   rita().post("/api/launches/{number}/limits", body)
-}
-
-// It's class D, and coasts for 1.5 s.
-fn coasting_rocket() -> Rocket {
-  motors = motors_of([8_800])
-  Rocket {
-    name: "Coaster",
-    stages: [Stage { motors }, Stage { ignition: :timer_ms(2_500), motors }],
-  }
 }
 
 // Opens Spring, and changes its limits with two cards waiting, whose ids this returns.
@@ -2203,12 +2161,8 @@ fn PlainClub.decide(edit self, at: Int, status: Str) {
 fn PlainClub.take_step(edit self, step: LaunchStep, officer: TestClient) {
   match step {
     :enter(design) => {
-      motors = motors_of([design.impulse_mns])
-      stages: Stages = [
-        Stage { motors },
-        Stage { ignition: :after_burnout_ms(design.coast_ms), motors },
-      ]
-      @cards.push(PlainCard { id: new_card("Ann", Rocket { name: "Any", stages }), design })
+      rocket = coaster(design.impulse_mns, :after_burnout_ms(design.coast_ms))
+      @cards.push(PlainCard { id: new_card("Ann", rocket), design })
     }
     :decide(pick, approves) => {
       at = max(@cards.size - 1 - pick, 0)
@@ -2400,17 +2354,6 @@ test "when two desks that show the same limits change them at once, just one goe
   })
 }
 
-fn c6_rocket(height: Size, width: Size) -> Rocket {
-  motor = Motor { name: "C6-5", impulse_mns: 8_800, burn_ms: 1_900, ejection: :delay_ms(5_000) }
-  Rocket {
-    name: "Stack",
-    stages: List.filled_by(height, index => Stage {
-      ignition: if index == 0 { :launch_pad } else { :ejection_charge },
-      motors: List.filled(width, motor),
-    }),
-  }
-}
-
 fn enter_under(client: TestClient, key: Str, body: Str) -> Reply {
   client.with_header("idempotency-key", key).post("/api/cards", body)
 }
@@ -2418,7 +2361,7 @@ fn enter_under(client: TestClient, key: Str, body: Str) -> Reply {
 test "a retry gets the first card, for a large rocket and after a restart" {
   with_server(() => {
     lower_limits_after_flights()
-    body = entry("Di", c6_rocket(2, 4))
+    body = entry("Di", sized_rocket(2, 4, c6))
     first = enter_under(anonymous(), "first", body)
     expect first.status() == 201 and first.int_at("number") == 4
     expect first.int_at("total_impulse_mns") == 70_400 and first.text_at("class") == "F"
@@ -2429,11 +2372,13 @@ test "a retry gets the first card, for a large rocket and after a restart" {
       expect repeat.status() == 201 and repeat.body == first.body
     }
 
-    other = enter_under(anonymous(), "first", entry("Ed", c6_rocket(2, 4)))
+    other = enter_under(anonymous(), "first", entry("Ed", sized_rocket(2, 4, c6)))
     expect other.status() == 409 and other.text_at("error") == "key_reused"
 
-    largest =
-      List.filled_by(2, _ => enter_under(anonymous(), "second", entry("Di", c6_rocket(10, 100))))
+    largest = List.filled_by(
+      2,
+      _ => enter_under(anonymous(), "second", entry("Di", sized_rocket(10, 100, c6))),
+    )
     expect largest.all(reply => reply.status() == 201 and reply.int_at("number") == 5)
     expect largest[0].body == largest[1].body
     expect desk_rows().map(row => row.cut('|').0) == ["Card 2", "Card 4", "Card 5"]
@@ -2504,7 +2449,7 @@ test "the smallest and the largest rockets' keys last a day" {
 test "whatever fails, a large entry that's sent several times at once gets its one card" {
   set_time_limit(120s)
   with_server(() => {
-    body = entry("Ann", c6_rocket(2, 4))
+    body = entry("Ann", sized_rocket(2, 4, c6))
     replies = simulate(() => tasks.map_index(2, _ => enter_under(anonymous(), "key", body)))
     last = enter_under(anonymous(), "key", body)
     expect last.status() == 201 and desk_rows().size == 1
@@ -2516,7 +2461,7 @@ test "whatever fails, a large entry that's sent several times at once gets its o
 
 test "a large entry's twin, sent at the same time, gets the same card" {
   with_server(() => {
-    body = entry("Ann", c6_rocket(2, 4))
+    body = entry("Ann", sized_rocket(2, 4, c6))
     replies =
       simulate(only: [], () => tasks.map_index(2, _ => enter_under(anonymous(), "key", body)))
     expect replies.all(reply => reply.status() == 201) and replies[0].body == replies[1].body

@@ -1,15 +1,9 @@
 import ./card { Note }
-import ./samples { plugged }
-
-fn stack(height: Size) -> List<Stage> {
-  List.filled_by(height, index => Stage {
-    ignition: if index == 0 { :launch_pad } else { :after_burnout_ms(0) },
-    motors: [plugged(800)],
-  })
-}
+import ./samples { plugged, stack }
 
 test "a rocket has up to 10 stages, of up to 100 motors" {
-  expect Stages.of(stack(10)) is not none and Stages.of(stack(11)) is none
+  expect Stages.of(stack(10, 1, plugged(800))) is not none
+    and Stages.of(stack(11, 1, plugged(800))) is none
   expect Cluster.of(List.filled(100, plugged(800))) is not none
   expect Cluster.of(List.filled(101, plugged(800))) is none
 }

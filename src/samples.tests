@@ -1,4 +1,4 @@
-// Rockets for the other tests.
+// Motors, rockets and launches for the other tests.
 import json
 import ./field_limits { Class, Limits }
 import ./launch { Launch }
@@ -11,6 +11,15 @@ pub fn motor(burn_ms: BurnTime, delay_ms: Delay) -> Motor {
 pub fn plugged(burn_ms: BurnTime) -> Motor {
   Motor { impulse_mns: 5_000, burn_ms, ejection: :plugged }
 }
+
+pub const c6: Motor = Motor {
+  name: "C6-5",
+  impulse_mns: 8_800,
+  burn_ms: 1_900,
+  ejection: :delay_ms(5_000),
+}
+
+const longest_named: Motor = Motor { ..plugged(800), name: "🚀".repeat(24) }
 
 // Each motor is plugged, and burns for 1 s.
 pub fn motors_of(impulses: [Impulse]) -> List<Motor> {
@@ -80,16 +89,69 @@ pub fn faulty_rocket() -> Rocket {
   }
 }
 
-// A sound rocket of this size, with the longest name on each motor.
-pub fn sized_rocket(height: Size, width: Size) -> Rocket {
-  motors = List.filled(width, Motor { ..plugged(800), name: "🚀".repeat(24) })
+// Its second stage never lights, and a timer lights its third while the first still burns.
+pub fn skipping_rocket() -> Rocket {
   Rocket {
-    name: "Big",
-    stages: List.filled_by(height, index => Stage {
-      ignition: if index == 0 { :launch_pad } else { :after_burnout_ms(0) },
-      motors,
-    }),
+    name: "Skipper",
+    stages: [
+      Stage { motors: [plugged(2_000)] },
+      Stage { ignition: :ejection_charge, motors: [plugged(1_000)] },
+      Stage { ignition: :timer_ms(500), motors: [plugged(1_200)] },
+    ],
   }
+}
+
+// It's class H. Its second stage never lights, and its third does after a coast of 4 s.
+pub fn gapped_rocket() -> Rocket {
+  motors = motors_of([60_000])
+  Rocket {
+    name: "Gap",
+    stages: [
+      Stage { motors },
+      Stage { ignition: :ejection_charge, motors },
+      Stage { ignition: :timer_ms(5_000), motors },
+    ],
+  }
+}
+
+// Its first stage burns out at 1.9 s.
+pub fn timed_rocket(timer_ms: Delay) -> Rocket {
+  motor = motors_of([8_800])[0]
+  Rocket {
+    name: "Timed",
+    stages: [
+      Stage { motors: [motor, Motor { ..motor, burn_ms: 1_900 }] },
+      Stage { ignition: :timer_ms(timer_ms), motors: [motor] },
+    ],
+  }
+}
+
+// Each of its two stages has one motor of this impulse, which burns for 1 s.
+pub fn coaster(impulse_mns: Impulse, ignition: Ignition) -> Rocket {
+  motors = motors_of([impulse_mns])
+  Rocket { name: "Coaster", stages: [Stage { motors }, Stage { ignition, motors }] }
+}
+
+// It's class D, and coasts for 1.5 s.
+pub fn coasting_rocket() -> Rocket { coaster(8_800, :timer_ms(2_500)) }
+
+// Each stage has `width` of this motor, and is lit by the charge below it, or else at the burnout.
+pub fn stack(height: Size, width: Size, each_motor: Motor) -> List<Stage> {
+  upper: Ignition = if each_motor.ejection is :plugged {
+    :after_burnout_ms(0)
+  } else {
+    :ejection_charge
+  }
+
+  List.filled_by(height, index => Stage {
+    ignition: if index == 0 { :launch_pad } else { upper },
+    motors: List.filled(width, each_motor),
+  })
+}
+
+// A sound rocket of this size.
+pub fn sized_rocket(height: Size, width: Size, each_motor: Motor = longest_named) -> Rocket {
+  Rocket { name: "Big", stages: stack(height, width, each_motor) }
 }
 
 pub fn launch_up_to(max_class: Class) -> Launch {

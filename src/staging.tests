@@ -106,7 +106,7 @@ fn cluster(small: SmallCluster) -> Cluster {
   })
 }
 
-fn stack(first: SmallCluster, upper_stages: UpperStages) -> Stages {
+fn drawn_stages(first: SmallCluster, upper_stages: UpperStages) -> Stages {
   var stages: List<Stage> = [Stage { motors: cluster(first) }]
   for (lighter, time, motors) in upper_stages {
     ignition: Ignition = match lighter {
@@ -125,7 +125,7 @@ test "the timeline and the reasons match a simulated flight" (
   first: SmallCluster,
   upper_stages: UpperStages,
 ) {
-  stages = stack(first, upper_stages)
+  stages = drawn_stages(first, upper_stages)
   (lit_at, reasons, events) = (fly(stages), reasons_not_to_fly(stages), timeline.events(stages))
   for stage, time in lit_at {
     ignition = events.first_where(event => event.stage == stage and event.happening is :ignition)
@@ -157,7 +157,7 @@ test "the coasts that are over a limit match a simulated flight" (
   upper_stages: UpperStages,
   limit_ms: Tick,
 ) {
-  stages = stack(first, upper_stages)
+  stages = drawn_stages(first, upper_stages)
   lit_at = fly(stages)
   var expected = List<Excess>()
   for stage in 1..stages.size {
