@@ -4,11 +4,10 @@ import json
 import tasks
 import unicode
 import server/access_test { Customer }
-import server/fakes
 import server/request_search
 import server/scenarios {
-  Reply, TestClient, anonymous, as_user, checkpoint, kill, move_clock, power_loss, served_routes,
-  set_disk_fault, start, wait,
+  Reply, TestClient, anonymous, as_user, move_clock, power_loss, served_routes, set_disk_fault,
+  start, wait,
 }
 import server/two_worlds
 import ./pages { form_body, lines_of }
@@ -17,21 +16,12 @@ import ./samples {
   c6, cluster_of, coaster, coasting_rocket, entry, faulty_rocket, four_stage, gapped_rocket,
   safe_rocket, sized_rocket, skipping_rocket, timed_rocket, unsafe_rocket,
 }
-
-with scenarios
-
-// A scene starts on 2027-03-01 at 09:00 UTC, which is 02:00 for this club.
-const club_settings: [Str] = ["TZ=MST7", "OFFICER_NAME=rita", "OFFICER_PASSWORD=rita password"]
-
-fn with_server(scene: fn()) { scenarios.run(main, settings: club_settings, scene) }
-
-fn log_in_with(name: Str, password: Str) -> Reply {
-  anonymous().post("/login", "name={name}&password={password.percent_encode()}", :form)
+import ./scenes/helpers/server {
+  cut_power, from_address, log_in, log_in_with, post_raw, proxied, race, restart, rita, starts_as,
+  with_data, with_server,
 }
 
-fn log_in(name: Str) -> Reply { log_in_with(name, "{name} password") }
-
-fn rita() -> TestClient { as_user("rita").with_login(log_in("rita")) }
+with scenarios
 
 fn enter(body: Str) -> Reply { anonymous().post("/api/cards", body) }
 
@@ -41,8 +31,7 @@ fn new_card(flyer: Str, rocket: Rocket) -> Text { enter(entry(flyer, rocket)).te
 test "cards are numbered in order, across a crash" {
   with_server(() => {
     expect enter(entry("Ann", safe_rocket())).int_at("number") == 1
-    kill()
-    start([])
+    restart()
     expect enter(entry("Bo", safe_rocket())).int_at("number") == 2
   })
 }
@@ -260,8 +249,7 @@ test "a login ends after 24 hours, however much it's used, and a restart doesn't
     (id, officer) = (new_card("Ann", safe_rocket()), rita())
     move_clock(12h)
     expect officer.get("/desk").status() == 200
-    kill()
-    start([])
+    restart()
     move_clock(11h + 59m)
     expect officer.get("/desk").status() == 200
 
@@ -309,13 +297,11 @@ test "every route needs a login, but for these" {
 test "naming a new officer shuts out the last one, until they're named again" {
   with_server(() => {
     earlier = rita()
-    kill()
-    start(["OFFICER_NAME=sam", "OFFICER_PASSWORD=sam password"])
+    restart(["OFFICER_NAME=sam", "OFFICER_PASSWORD=sam password"])
     expect earlier.get("/desk").status() == 401
     expect log_in("rita").status() == 403 and log_in("sam").status() == 303
 
-    kill()
-    start(["OFFICER_NAME=rita", "OFFICER_PASSWORD="])
+    restart(["OFFICER_NAME=rita", "OFFICER_PASSWORD="])
     expect log_in("rita").status() == 303 and log_in("sam").status() == 403
   })
 }
@@ -339,16 +325,6 @@ test "a replaced officer is told so on the login form, and only if her password 
     expect browser.post("/login", "name=sam&password=sam+password")
       .contains("Waiting, oldest first")
   })
-}
-
-// Restarts the server with these settings, and returns whether it came up.
-fn starts_as(name: Str, password: Str) -> Bool {
-  if scenarios.program_is_running() { kill() }
-  since = checkpoint()
-  start(["OFFICER_NAME={name}", "OFFICER_PASSWORD={password}"])
-  if since.exit_codes().is_empty() { return true }
-  expect since.exit_codes() == [2] and since.was_logged("error: OFFICER_PASSWORD")
-  false
 }
 
 test "the password that's given at the start becomes the officer's only one" {
@@ -510,11 +486,11 @@ test "a flyer can't decide a card" {
 test "when an approval races with a refusal, the one that was acknowledged stands" {
   with_server(() => {
     (id, officer) = (new_card("Ann", safe_rocket()), rita())
-    actions = ["approve", "turn-away"]
-    codes = simulate(
-      only: [],
-      () => tasks.map_index(2, i => officer.post("/api/cards/{id}/{actions[i]}", `{}`).status()),
-    )
+    calls: List<(Text, Text)> = [
+      ("/api/cards/{id}/approve", `{}`),
+      ("/api/cards/{id}/turn-away", `{}`),
+    ]
+    codes = race(officer, calls).map(reply => reply.status())
     expect codes == if status_of(id) == "approved" { [200, 409] } else { [409, 200] }
   })
 }
@@ -611,8 +587,7 @@ test "a day's log ends at the club's midnight" {
 
 test "when the clocks go forward, a decision is still in just one day's log" {
   with_server(() => {
-    kill()
-    start(["TZ=MST7MDT,M3.2.0,M11.1.0"])
+    restart(["TZ=MST7MDT,M3.2.0,M11.1.0"])
     move_clock(13 * 24h + 21h + 30m)  // March 14 had 23 hours, and ended half an hour ago.
     officer = rita()
     _ = officer.post("/api/cards/{new_card("Ann", safe_rocket())}/approve", "")
@@ -717,8 +692,7 @@ test "a form that's sent again leads to its waiting card, and any other makes a 
     alpha = filled_in(add_motor(open_form()))
     ids = simulate(only: [], () => tasks.map_index(2, _ => send(alpha)))
     expect ids[0] == ids[1]
-    kill()
-    start([])
+    restart()
     expect send(alpha) == ids[0] and desk_rows() == ["Card 1|Ann|Alpha|D|passed"]
 
     changed = send(alpha.trim_suffix("5") + "3")
@@ -826,10 +800,7 @@ test "a form leads to its own waiting card for the same entry, or else a new one
           )
           card.is_waiting = false
         }
-        :power_cut => {
-          power_loss()
-          start([])
-        }
+        :power_cut => cut_power()
       }
     }
 
@@ -1032,16 +1003,10 @@ test "no direction mark is counted or keeps a space, in any name or note" {
   })
 }
 
-// With these settings, a client's address is the one that `from_address` gives.
-const proxied: List<Text> = ["STET_BEHIND_PROXY=http", "HOSTS=127.0.0.1"]
-
-fn from_address(address: Str) -> TestClient { anonymous().with_header("x-forwarded-for", address) }
-
 test "one address may enter 600 cards in any hour, by the form and the JSON together" {
   set_time_limit(120s)
   with_server(() => {
-    kill()
-    start(proxied)
+    restart(proxied)
     (field, body) = (from_address("203.0.113.1"), entry("Ann", safe_rocket()))
     id = field.post("/api/cards", body).text_at("id")
     wait(30m)
@@ -1096,19 +1061,11 @@ test "each refusal that a person can meet is explained in words" {
   })
 }
 
-fn post_head(path: Str, body: Str, cookie: Str = "") -> Text {
-  "POST {path} HTTP/1.1\r\nhost: localhost\r\nconnection: close\r\ncookie: {cookie}\r\n"
-    + "content-type: application/json\r\ncontent-length: {body.size}\r\n\r\n"
-}
-
 test "flyers who enter cards at once each get their own, and one who hangs up gets none" {
   with_server(() => {
     replies = simulate(only: [], () => tasks.map_index(4, i => {
       body = entry("Flyer {i}", if i == 1 { unsafe_rocket() } else { safe_rocket() })
-      head = post_head("/api/cards", body)
-      hangs_up = i == 3
-      sent = if hangs_up { body.first_bytes(40) } else { body }
-      fakes.send_request(8090, head + sent, half_close: hangs_up, read_delay_ms: 0).0
+      post_raw("/api/cards", body, hangs_up: i == 3)
     }))
 
     for i, reply in replies[..3] {
@@ -1126,8 +1083,7 @@ test "flyers who enter cards at once each get their own, and one who hangs up ge
 // `two_worlds` gives outsiders each id that a test client has seen, and a card's id is all that it
 // takes to read it. It doesn't see this request or its reply, whose body this returns.
 fn post_unseen(path: Str, body: Str, cookie: Str = "") -> Text {
-  request = post_head(path, body, cookie) + body
-  (reply, _) = fakes.send_request(8090, request, half_close: false, read_delay_ms: 0)
+  reply = post_raw(path, body, cookie)
   expect reply.starts_with("HTTP/1.1 20")
   reply.cut_text("\r\n\r\n").1 else ""
 }
@@ -1221,8 +1177,7 @@ test "whatever fails, an acknowledged decision is kept, and is in the log once" 
 
     expect officer.post("/api/cards/{id}/approve", "").status()
       == if is_approved { 409 } else { 200 }
-    power_loss()
-    start([])
+    cut_power()
     expect log_rows(officer) == [LogRow { card: 1, flyer: "Ann", decision: "approved" }]
   })
 }
@@ -1289,10 +1244,7 @@ test "the cards, the desk and each day's log agree with a plain list" (actions: 
           logs.push([])
           officer = rita()
         }
-        :power_cut => {
-          power_loss()
-          start([])
-        }
+        :power_cut => cut_power()
       }
 
       desk = officer.get("/desk")
@@ -1450,8 +1402,7 @@ test "closing turns away the waiting cards, and no card's reasons change then or
   with_server(() => {
     ids = run_spring()
     (reasons, opened) = (ids.map(reasons_of), current_launch())
-    kill()
-    start([])
+    restart()
     move_clock(5m)
     expect anonymous().post("/api/launches/1/close", "").status() == 401
     expect close_launch(2).status() == 404
@@ -1494,8 +1445,7 @@ test "whatever fails, a launch closes with every waiting card turned away, or tu
     (ids, officer) = (List.filled_by(3, _ => new_card("Ann", safe_rocket())), rita())
     _ = open_launch(spring)
     reply = simulate(() => officer.post("/api/launches/1/close", ""))
-    power_loss()
-    start([])
+    cut_power()
     is_closed = current_launch().status() == 404
     if reply.end is :status(200) { expect is_closed }
     for id in ids {
@@ -1517,8 +1467,7 @@ test "a card that's entered or approved as a launch closes is wholly before or a
       ("/api/cards", entry("Bo", cluster_of([200_000]))),
     ]
 
-    replies =
-      simulate(only: [], () => tasks.map_index(3, i => officer.post(calls[i].0, calls[i].1)))
+    replies = race(officer, calls)
     second = replies[2].text_at("id")
     expect replies[1].status() == if status_of(first) == "approved" { 200 } else { 409 }
     expect launch_of(first) == 1
@@ -1536,10 +1485,7 @@ test "when openings race with an approval, one launch opens, and has no approval
       ("/api/launches", summer),
       ("/api/cards/{id}/approve", ""),
     ]
-    codes = simulate(
-      only: [],
-      () => tasks.map_index(3, i => officer.post(calls[i].0, calls[i].1).status()),
-    )
+    codes = race(officer, calls).map(reply => reply.status())
     expect codes[..2] == if current_launch().contains("Spring") { [201, 409] } else { [409, 201] }
     expect codes[2] == if status_of(id) == "approved" { 200 } else { 409 }
     expect launch_of(id) is none
@@ -1664,13 +1610,6 @@ fn closing_warning() -> Text? {
 const old_data = embed "before_launches/"
 const old_approved = "06647c0acf93103cf92e8783940cb578"
 const old_waiting = "06647c0acfc1f0254ab5a154f1c24357"
-
-fn with_data(saved: [(Str, [u8])], autostart: Bool, scene: fn()) {
-  paths = saved.map(((name, _)) => "data/{name}")
-  var files = List<(Str, [u8])>()
-  for at, (_, bytes) in saved { files.push((paths[at], bytes)) }
-  scenarios.run(main, autostart, settings: club_settings, files: files, scene)
-}
 
 fn with_old_data(scene: fn()) { with_data(old_data, true, scene) }
 
@@ -1816,8 +1755,7 @@ fn run_windy_spring() -> (Text, Text) {
   expect changed.status() == 200 and current_launch().body == changed.body
   expect changed.body == opened.body.replace(`"G","max_coast_ms":2000`, `"F","max_coast_ms":1000`)
 
-  kill()
-  start([])
+  restart()
   expect status_of(one) == "waiting" and status_of(two) == "waiting"
   expect desk_rows() == ["Card 1|Ann|Alpha|G|can't fly", "Card 2|Bo|Coaster|D|can't fly"]
   expect reasons_of(one) == [over_f]
@@ -1877,8 +1815,7 @@ fn lower_limits_after_flights() {
   refusal = approve(two)
   expect refusal.status() == 409 and refusal.text_at("error") == "cannot_fly"
 
-  kill()
-  start([])
+  restart()
   expect current_launch().body == changed.body and rita().get("/log.csv?launch=1").body == log
   for id in [one, three] {
     expect status_of(id) == "approved" and reasons_of(id) == []
@@ -2054,8 +1991,7 @@ test "whatever fails, both limits change or neither does, and the cards still wa
     (id, officer) = (new_card("Ann", cluster_of([80_001])), rita())
     opened = open_launch(spring)
     reply = simulate(() => officer.post("/api/launches/1/limits", windy))
-    power_loss()
-    start([])
+    cut_power()
     is_changed = current_launch().body != opened.body
     if reply.end is :status(200) { expect is_changed }
     if is_changed { expect current_launch().contains(`"F","max_coast_ms":1000,`) }
@@ -2068,10 +2004,7 @@ test "when lower limits race with an approval that's over them, it's before them
     (id, officer) = (new_card("Ann", cluster_of([80_001])), rita())
     _ = open_launch(spring)
     calls: List<(Text, Text)> = [("/api/launches/1/limits", windy), ("/api/cards/{id}/approve", "")]
-    codes = simulate(
-      only: [],
-      () => tasks.map_index(2, i => officer.post(calls[i].0, calls[i].1).status()),
-    )
+    codes = race(officer, calls).map(reply => reply.status())
     is_approved = status_of(id) == "approved"
     expect codes == [200, if is_approved { 200 } else { 409 }]
     expect current_launch().text_at("max_class") == "F"
@@ -2085,8 +2018,7 @@ test "limits that change as the launch closes are wholly before or after that" {
     (id, officer) = (new_card("Ann", cluster_of([80_001])), rita())
     _ = open_launch(spring)
     calls: List<(Text, Text)> = [("/api/launches/1/limits", windy), ("/api/launches/1/close", "")]
-    replies =
-      simulate(only: [], () => tasks.map_index(2, i => officer.post(calls[i].0, calls[i].1)))
+    replies = race(officer, calls)
     is_changed = replies[1].text_at("max_class") == "F"
     expect replies[0].status() == if is_changed { 200 } else { 409 }
     expect reasons_of(id) == if is_changed { [over_f] } else { [] }
@@ -2200,10 +2132,7 @@ fn PlainClub.take_step(edit self, step: LaunchStep, officer: TestClient) {
       for at in waiting { @decide(at, "turned_away") }
       @open = none
     }
-    :power_cut => {
-      power_loss()
-      start([])
-    }
+    :power_cut => cut_power()
   }
 }
 
@@ -2311,10 +2240,7 @@ fn check_desks(steps: List<DeskStep>) {
 
           present = wanted
         }
-        :power_cut => {
-          power_loss()
-          start([])
-        }
+        :power_cut => cut_power()
       }
 
       expect current_limits() == present.limits()
@@ -2366,8 +2292,7 @@ test "a retry gets the first card, for a large rocket and after a restart" {
     expect first.status() == 201 and first.int_at("number") == 4
     expect first.int_at("total_impulse_mns") == 70_400 and first.text_at("class") == "F"
     second = enter_under(anonymous(), "first", body)
-    kill()
-    start([])
+    restart()
     for repeat in [second, enter_under(anonymous(), "first", body)] {
       expect repeat.status() == 201 and repeat.body == first.body
     }
@@ -2394,7 +2319,7 @@ type Meanwhiles = List<Meanwhile> where it.size <= 4
 
 fn check_repeats(rocket: Rocket, events: List<Meanwhile>) {
   with_server(() => {
-    start(proxied)
+    restart(proxied)
     (flyer, stranger) = (from_address("203.0.113.1"), from_address("203.0.113.2"))
     body = entry("Ann", rocket)
     first = enter_under(flyer, "key", body)
@@ -2408,10 +2333,7 @@ fn check_repeats(rocket: Rocket, events: List<Meanwhile>) {
         :open_launch => _ = open_launch(summer)
         :close_launch => _ = close_launch(1)
         :hours_pass => move_clock(5h + 59m)
-        :power_cut => {
-          power_loss()
-          start(proxied)
-        }
+        :power_cut => cut_power(proxied)
       }
 
       repeat = enter_under(flyer, "key", body)
@@ -2485,9 +2407,12 @@ test "a repeat under a key counts as a try, and gets its card once the hour is u
 // The last build that kept a whole card for a repeat wrote these files, late on 2027-01-07.
 const kept_whole_card = embed "kept_whole_card/"
 
+// A key lasts a day, so this takes a scene from its usual 2027-03-01 back to 2027-01-08.
+const back_to_next_morning = -52 * 24h
+
 test "a key from before an upgrade still gets its card" {
   with_data(kept_whole_card, false, () => {
-    move_clock(-52 * 24h)
+    move_clock(back_to_next_morning)
     start(proxied)
     id = "06647e557c342011eb11c0d7f91c4568"
     expect approve(id).status() == 200
