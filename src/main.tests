@@ -1,5 +1,4 @@
 // These tests run the real server on a simulated network, disk and clock.
-import csv
 import json
 import tasks
 import unicode
@@ -16,17 +15,17 @@ import ./samples {
   c6, cluster_of, coaster, coasting_rocket, entry, faulty_rocket, four_stage, gapped_rocket,
   safe_rocket, sized_rocket, skipping_rocket, timed_rocket, unsafe_rocket,
 }
+import ./scenes/helpers/cards {
+  CardsAgo, LogRow, approve, card_and_launch, card_json, card_lines, card_page, decide, desk_rows,
+  enter, enter_under, first_logged, launch_of, log_columns, log_lines, log_rows, more_cards,
+  new_card, none_waiting, number_of, reasons_of, status_of, turn_away,
+}
 import ./scenes/helpers/server {
   cut_power, from_address, log_in, log_in_with, post_raw, proxied, race, restart, rita, starts_as,
   with_data, with_server,
 }
 
 with scenarios
-
-fn enter(body: Str) -> Reply { anonymous().post("/api/cards", body) }
-
-// Returns the new card's id.
-fn new_card(flyer: Str, rocket: Rocket) -> Text { enter(entry(flyer, rocket)).text_at("id") }
 
 test "cards are numbered in order, across a crash" {
   with_server(() => {
@@ -86,7 +85,7 @@ test "a card has the flight's timeline" {
 
 test "a timer still lights its stage when the stage below never lights" {
   with_server(() => {
-    lines = lines_of(anonymous().get("/cards/{new_card("Ann", skipping_rocket())}").body)
+    lines = card_lines(new_card("Ann", skipping_rocket()))
     expect lines[5..9] == [
       "This rocket can't fly.",
       "Stage 2 never ignites: it needs an ejection charge, and every motor in stage 1 is plugged.",
@@ -106,7 +105,7 @@ test "a timer still lights its stage when the stage below never lights" {
 
 test "the printed card shows the class, the motors, the timeline and the reasons" {
   with_server(() => {
-    card = anonymous().get("/cards/{new_card("<b>Ann</b>", unsafe_rocket())}")
+    card = card_page(new_card("<b>Ann</b>", unsafe_rocket()))
     for text in [
       "Class <b>D</b> 15,000 mNs",
       "Entered 2027-03-01 02:00 MST",
@@ -118,7 +117,7 @@ test "the printed card shows the class, the motors, the timeline and the reasons
       expect card.body.contains(text)
     }
 
-    safe = anonymous().get("/cards/{new_card("Bo", safe_rocket())}")
+    safe = card_page(new_card("Bo", safe_rocket()))
     expect safe.contains("found no reason not to fly") and not safe.contains("can't fly")
   })
 }
@@ -129,8 +128,8 @@ test "every line of a printed card is right, with each number under its own head
   with_server(() => {
     id = new_card("Ann", four_stage())
     move_clock(5m)
-    _ = rita().post("/api/cards/{id}/approve", "")
-    expect lines_of(anonymous().get("/cards/{id}").body) == [
+    _ = approve(rita(), id)
+    expect card_lines(id) == [
       "Class F 62,000 mNs",
       "Flight card 1: Ladder",
       "Flyer: Ann",
@@ -181,13 +180,12 @@ test "the page, the JSON and the log each give all of a rocket's reasons" {
     ]
 
     (id, officer) = (new_card("Ann", faulty_rocket()), rita())
-    expect lines_of(anonymous().get("/cards/{id}").body)[4..10]
+    expect card_lines(id)[4..10]
       == ["Waiting for the range safety officer.", "This rocket can't fly."]
         + reasons
         + ["Stage 1, lit on the launch pad"]
-    expect officer.post("/api/cards/{id}/turn-away", `{}`).json_at("reasons")
-      == json.encode(reasons)
-    expect csv.rows(officer.get("/log.csv").body, ',')[1].has(reasons.join(" "))
+    expect turn_away(officer, id).json_at("reasons") == json.encode(reasons)
+    expect first_logged(officer).has(reasons.join(" "))
   })
 }
 
@@ -195,8 +193,8 @@ test "a card's JSON has the design as it was entered, and who decided it when" {
   with_server(() => {
     id = new_card("Ann", four_stage())
     move_clock(5m)
-    _ = rita().post("/api/cards/{id}/approve", "")
-    card = anonymous().get("/api/cards/{id}")
+    _ = approve(rita(), id)
+    card = card_json(id)
     expect json.decode<Rocket>(card.json_at("rocket")) == four_stage()
     expect card.text_at("id") == id and card.text_at("officer") == "rita"
     expect card.text_at("entered_at").starts_with("2027-03-01T09:00:")
@@ -222,7 +220,7 @@ test "the desk says which of the waiting rockets can't fly" {
 
 test "a card is found only by its id" {
   with_server(() => {
-    expect anonymous().get("/api/cards/{new_card("Ann", safe_rocket())}").text_at("flyer") == "Ann"
+    expect card_json(new_card("Ann", safe_rocket())).text_at("flyer") == "Ann"
     expect anonymous().get("/api/cards/1").text_at("error") == "not_found"
     missing = anonymous().get("/cards/1")
     expect missing.status() == 404 and missing.header("content-type").starts_with("text/html")
@@ -255,9 +253,9 @@ test "a login ends after 24 hours, however much it's used, and a restart doesn't
 
     move_clock(1m)
     expect officer.get("/desk").status() == 401 and officer.get("/log.csv").status() == 401
-    expect officer.post("/api/cards/{id}/approve", "").status() == 401
+    expect approve(officer, id).status() == 401
     expect not officer.get("/cards/{id}").contains("<form")
-    expect rita().post("/api/cards/{id}/approve", "").status() == 200
+    expect approve(rita(), id).status() == 200
   })
 }
 
@@ -331,7 +329,7 @@ test "the password that's given at the start becomes the officer's only one" {
   scenarios.run(main, settings: ["OFFICER_NAME=rita", "OFFICER_PASSWORD=first password"], () => {
     first = as_user("rita").with_login(log_in_with("rita", "first password"))
     id = new_card("Ann", safe_rocket())
-    expect first.post("/api/cards/{id}/approve", "").status() == 200
+    expect approve(first, id).status() == 200
     expect starts_as("rita", "first password") and first.get("/desk").status() == 200
 
     expect starts_as("rita", "second password") and first.get("/desk").status() == 401
@@ -343,7 +341,7 @@ test "the password that's given at the start becomes the officer's only one" {
     expect log_in_with("rita", "first password").status() == 401
     expect log_in_with("rita", "second password").status() == 401
     expect log_in_with("sam", "sam's password").status() == 403
-    card = anonymous().get("/api/cards/{id}")
+    card = card_json(id)
     expect card.text_at("status") == "approved" and card.text_at("officer") == "rita"
 
     expect not starts_as("sam", "abc")
@@ -432,44 +430,33 @@ fn card_numbers(desk: Reply) -> List<Int> {
   lines_of(desk.body).filter_map(line => (try line.strip_prefix("Card ")).cut('|').0.to_int())
 }
 
-// Returns the address of the desk's "More cards" link.
-fn more_cards(desk: Reply) -> Text? {
-  cursor = (try desk.body.cut_text("/desk?from=").1).cut('\'').0
-  "/desk?from={cursor}"
-}
-
-const none_waiting = "No cards are waiting."
-
 test "a later page of the desk that has run out of cards shows the oldest ones" {
   with_server(() => {
     (ids, officer) = (List.filled_by(51, _ => new_card("Ann", safe_rocket())), rita())
     later = more_cards(officer.get("/desk")) else panic("there's a second page")
     expect card_numbers(officer.get(later)) == [51]
-    _ = officer.post("/api/cards/{ids[50]}/approve", "")
+    _ = approve(officer, ids[50])
     again = officer.get(later)
     expect card_numbers(again) == List.filled_by(50, at => at + 1)
     expect not again.contains(none_waiting) and more_cards(again) is none
 
-    for id in ids[..50] { _ = officer.post("/api/cards/{id}/turn-away", `{}`) }
+    for id in ids[..50] { _ = turn_away(officer, id) }
     expect officer.get(later).contains(none_waiting)
   })
 }
-
-fn status_of(id: Str) -> Text { anonymous().get("/api/cards/{id}").text_at("status") }
 
 test "the officer approves a sound card, and can only turn an unsound one away" {
   with_server(() => {
     (sound, unsound, officer) =
       (new_card("Ann", safe_rocket()), new_card("Bo", unsafe_rocket()), rita())
-    expect officer.post("/api/cards/{sound}/approve", "").text_at("officer") == "rita"
-    expect officer.post("/api/cards/{sound}/turn-away", `{}`).text_at("error") == "already_decided"
-    expect officer.post("/api/cards/{unsound}/approve", "").text_at("error") == "cannot_fly"
+    expect approve(officer, sound).text_at("officer") == "rita"
+    expect turn_away(officer, sound).text_at("error") == "already_decided"
+    expect approve(officer, unsound).text_at("error") == "cannot_fly"
     expect status_of(sound) == "approved" and status_of(unsound) == "waiting"
 
-    expect officer.post("/api/cards/{unsound}/turn-away", `{"note":"Plug it."}`).text_at("note")
-      == "Plug it."
+    expect turn_away(officer, unsound, "Plug it.").text_at("note") == "Plug it."
     expect status_of(unsound) == "turned_away"
-    expect officer.get("/desk").contains("No cards are waiting")
+    expect officer.get("/desk").contains(none_waiting)
     expect officer.post("/api/cards/nothing/approve", "").status() == 404
   })
 }
@@ -477,8 +464,8 @@ test "the officer approves a sound card, and can only turn an unsound one away" 
 test "a flyer can't decide a card" {
   with_server(() => {
     id = new_card("Ann", safe_rocket())
-    expect anonymous().post("/api/cards/{id}/approve", "").status() == 401
-    expect anonymous().post("/api/cards/{id}/turn-away", `{}`).status() == 401
+    expect approve(anonymous(), id).status() == 401
+    expect turn_away(anonymous(), id).status() == 401
     expect status_of(id) == "waiting"
   })
 }
@@ -525,7 +512,7 @@ test "a note that's only spaces is no note, and spaces around one are dropped" {
     (space, note) = (each(" ", "\t", "\u{a0}", "\u{3000} "), each("", "A fin is loose."))
     typed = (space + note + space).percent_encode()
     expect officer.post("/cards/{id}/turn-away", "note={typed}", :form).status() == 303
-    expect csv.rows(officer.get("/log.csv").body, ',')[1].last_items(2) == [note, ""]
+    expect first_logged(officer).last_items(2) == [note, ""]
   })
 }
 
@@ -538,26 +525,19 @@ test "a note that's too long is refused, and the card still waits" {
   })
 }
 
-data LogRow { card: Int, flyer: Text, decision: Text }
-LogRow is csv.Csv
-
-fn log_rows(officer: TestClient, query: Str = "") -> List<LogRow> {
-  csv.decode<LogRow>(officer.get("/log.csv{query}").body, ',')
-}
-
 test "the log has the decided cards, in the order that they were decided" {
   with_server(() => {
     (ann, bo) = (new_card("Ann", safe_rocket()), new_card("=1+1", unsafe_rocket()))
     _ = new_card("Cy", safe_rocket())
     officer = rita()
-    _ = officer.post("/api/cards/{bo}/turn-away", `{"note":"Plug it, then \"ask\"."}`)
+    _ = turn_away(officer, bo, "Plug it, then \"ask\".")
     move_clock(1m)
-    _ = officer.post("/api/cards/{ann}/approve", "")
+    _ = approve(officer, ann)
 
     log = officer.get("/log.csv")
     expect log.header("content-disposition").contains("launch-log-2027-03-01.csv")
-    expect csv.rows(log.body, ',').map(row => row.join("|")) == [
-      "card|decided_at|flyer|rocket|stages|motors|total_impulse_mns|class|decision|officer|reasons|note|launch",
+    expect log_lines(log) == [
+      log_columns,
       "2|2027-03-01 02:00 MST|'=1+1|Comanche|2|3|15000|D|turned away|rita|"
         + `Stage 2 ignites at 0.8 s, before stage 1 burns out at 1.9 s.|Plug it, then "ask".|`,
       "1|2027-03-01 02:01 MST|Ann|Comanche|2|3|15000|D|approved|rita|||",
@@ -571,11 +551,11 @@ test "a day's log ends at the club's midnight" {
   with_server(() => {
     (ann, bo) = (new_card("Ann", safe_rocket()), new_card("Bo", safe_rocket()))
     move_clock(21h + 58m)
-    _ = rita().post("/api/cards/{ann}/approve", "")
+    _ = approve(rita(), ann)
     expect log_rows(rita()).map(row => row.flyer) == ["Ann"]  // It's already March 2 in UTC.
     move_clock(2m)
     officer = rita()
-    _ = officer.post("/api/cards/{bo}/approve", "")
+    _ = approve(officer, bo)
 
     expect log_rows(officer).map(row => row.flyer) == ["Bo"]
     expect log_rows(officer, "?date=2027-03-01").map(row => row.flyer) == ["Ann"]
@@ -590,7 +570,7 @@ test "when the clocks go forward, a decision is still in just one day's log" {
     restart(["TZ=MST7MDT,M3.2.0,M11.1.0"])
     move_clock(13 * 24h + 21h + 30m)  // March 14 had 23 hours, and ended half an hour ago.
     officer = rita()
-    _ = officer.post("/api/cards/{new_card("Ann", safe_rocket())}/approve", "")
+    _ = approve(officer, new_card("Ann", safe_rocket()))
     expect log_rows(officer, "?date=2027-03-14") == []
     expect log_rows(officer, "?date=2027-03-15").map(row => row.flyer) == ["Ann"]
   })
@@ -656,7 +636,7 @@ test "a mistake on the form keeps what was typed, and saves nothing" {
     }
 
     expect anonymous().post("/draft", "{typed_booster}&add_to_stage=1", :form).status() == 400
-    expect rita().get("/desk").contains("No cards are waiting")
+    expect rita().get("/desk").contains(none_waiting)
   })
 }
 
@@ -681,12 +661,6 @@ fn send(body: Str) -> Text {
   anonymous().post("/cards", body, :form).header("location").trim_prefix("/cards/")
 }
 
-fn number_of(id: Str) -> Int { anonymous().get("/api/cards/{id}").int_at("number") }
-
-fn desk_rows() -> List<Text> {
-  lines_of(rita().get("/desk").body).filter(line => line.starts_with("Card "))
-}
-
 test "a form that's sent again leads to its waiting card, and any other makes a new one" {
   with_server(() => {
     alpha = filled_in(add_motor(open_form()))
@@ -697,12 +671,12 @@ test "a form that's sent again leads to its waiting card, and any other makes a 
 
     changed = send(alpha.trim_suffix("5") + "3")
     expect number_of(changed) == 2
-    expect lines_of(anonymous().get("/cards/{changed}").body).has("2||8,800 mNs|1.9 s|3 s")
+    expect card_lines(changed).has("2||8,800 mNs|1.9 s|3 s")
     expect send(alpha) == ids[0]
 
     expect number_of(send(filled_in(add_motor(open_form())))) == 3
 
-    _ = rita().post("/api/cards/{ids[0]}/approve", "")
+    _ = approve(rita(), ids[0])
     again = send(alpha)
     expect send(alpha) == again and number_of(again) == 4 and status_of(again) == "waiting"
     expect status_of(ids[0]) == "approved"
@@ -731,7 +705,7 @@ type FormStep =
   | send(Tab, Retyping)
   | double_click(Tab, Retyping)
   | send_older_page
-  | decide(Pick, approves: Bool)
+  | decide(CardsAgo, approves: Bool)
   | power_cut
 
 type FormSteps = List<FormStep> where it.size <= 12
@@ -792,12 +766,9 @@ test "a form leads to its own waiting card for the same entry, or else a new one
           opening: none,
           retyping: :nothing,
         })
-        :decide(pick, approves) => {
-          edit card = cards[max(cards.size - 1 - pick, 0)]
-          _ = Attempt { card: pick, approves, is_officer: true, is_on_page: true }.send(
-            rita(),
-            card.id,
-          )
+        :decide(cards_ago, approves) => {
+          edit card = cards[max(cards.size - 1 - cards_ago, 0)]
+          _ = decide(rita(), card.id, approves, is_on_page: true)
           card.is_waiting = false
         }
         :power_cut => cut_power()
@@ -860,7 +831,7 @@ test "direction marks are dropped from pasted text, and a refused tab is named a
     )
     note = "\u{200f}".percent_encode()
     expect rita().post("/cards/{id}/turn-away", "note={note}", :form).status() == 303
-    card = anonymous().get("/api/cards/{id}")
+    card = card_json(id)
     expect card.text_at("flyer") == "Ann Lee"
     expect card.text_at("rocket.stages.0.motors.0.name") == "C6-5"
     expect card.text_at("status") == "turned_away" and not card.contains(`"note"`)
@@ -1145,38 +1116,33 @@ test "the last 18 digits of an address all vary" {
 
 test "using another flyer's idempotency key doesn't show their card" {
   with_server(() => {
-    flyer = anonymous().with_header("idempotency-key", "1")
-    ann = flyer.post("/api/cards", entry("Ann", safe_rocket())).text_at("id")
-    reply = flyer.post("/api/cards", entry("Bo", safe_rocket()))
+    ann = enter_under(anonymous(), "1", entry("Ann", safe_rocket())).text_at("id")
+    reply = enter_under(anonymous(), "1", entry("Bo", safe_rocket()))
     expect reply.status() == 409 and not reply.contains(ann) and not reply.contains("Ann")
   })
 }
 
-fn enter_with_key(i: Int) -> Reply {
-  anonymous()
-    .with_header("idempotency-key", "flyer-{i}")
-    .post("/api/cards", entry("Ann", safe_rocket()))
-}
-
 test "whatever fails, an acknowledged card is kept, and a retry doesn't enter it twice" {
   with_server(() => {
-    for reply in simulate(() => tasks.map_index(2, i => enter_with_key(i))) {
+    body = entry("Ann", safe_rocket())
+    replies = simulate(() => tasks.map_index(2, i => enter_under(anonymous(), "flyer-{i}", body)))
+    for reply in replies {
       if reply.end is :status(201) { expect status_of(reply.text_at("id")) == "waiting" }
     }
 
-    expect tasks.map_index(2, i => enter_with_key(i).int_at("number")).sorted() == [1, 2]
+    retries = tasks.map_index(2, i => enter_under(anonymous(), "flyer-{i}", body))
+    expect retries.map(retry => retry.int_at("number")).sorted() == [1, 2]
   })
 }
 
 test "whatever fails, an acknowledged decision is kept, and is in the log once" {
   with_server(() => {
     (id, officer) = (new_card("Ann", safe_rocket()), rita())
-    reply = simulate(() => officer.post("/api/cards/{id}/approve", ""))
+    reply = simulate(() => approve(officer, id))
     is_approved = status_of(id) == "approved"
     if reply.end is :status(200) { expect is_approved }
 
-    expect officer.post("/api/cards/{id}/approve", "").status()
-      == if is_approved { 409 } else { 200 }
+    expect approve(officer, id).status() == if is_approved { 409 } else { 200 }
     cut_power()
     expect log_rows(officer) == [LogRow { card: 1, flyer: "Ann", decision: "approved" }]
   })
@@ -1187,25 +1153,17 @@ test "a full disk refuses a new card, and the old ones can still be printed" {
     id = new_card("Ann", safe_rocket())
     set_disk_fault(:full)
     expect enter(entry("Bo", safe_rocket())).status() == 507
-    expect anonymous().get("/cards/{id}").status() == 200
+    expect card_page(id).status() == 200
     set_disk_fault(:ok)
     expect enter(entry("Bo", safe_rocket())).int_at("number") == 2
   })
 }
 
-type Pick = Int where 0 <= it <= 2
-data Attempt { card: Pick, approves: Bool, is_officer: Bool, is_on_page: Bool }
+data Attempt { cards_ago: CardsAgo, approves: Bool, is_officer: Bool, is_on_page: Bool }
 type Action = enter(is_sound: Bool) | decide(Attempt) | next_day | power_cut
 type Actions = List<Action> where it.size <= 12
 
 data ModelCard { id: Text, is_sound: Bool, status: Text = "waiting" }
-
-fn Attempt.send(self, officer: TestClient, id: Str) -> Int {
-  client = if @is_officer { officer } else { anonymous() }
-  path = "/cards/{id}/{if @approves { "approve" } else { "turn-away" }}"
-  reply = if @is_on_page { client.post(path, "", :form) } else { client.post("/api{path}", `{}`) }
-  reply.status()
-}
 
 fn Attempt.expected_status(self, card: ModelCard) -> Int {
   if not @is_officer { return 401 }
@@ -1229,9 +1187,10 @@ test "the cards, the desk and each day's log agree with a plain list" (actions: 
       match action {
         :enter(is_sound) => cards.push(model_card(is_sound))
         :decide(attempt) => {
-          at = max(cards.size - 1 - attempt.card, 0)
+          at = max(cards.size - 1 - attempt.cards_ago, 0)
           edit card = cards[at]
-          status = attempt.send(officer, card.id)
+          client = if attempt.is_officer { officer } else { anonymous() }
+          status = decide(client, card.id, attempt.approves, attempt.is_on_page).status()
           expect status == attempt.expected_status(card)
           if status < 400 {
             card.status = if attempt.approves { "approved" } else { "turned away" }
@@ -1250,9 +1209,7 @@ test "the cards, the desk and each day's log agree with a plain list" (actions: 
       desk = officer.get("/desk")
       for card in cards {
         expect status_of(card.id) == card.status.replace(" ", "_")
-        expect lines_of(anonymous().get("/cards/{card.id}").body)[4]
-          .lower_ascii()
-          .starts_with(card.status)
+        expect card_lines(card.id)[4].lower_ascii().starts_with(card.status)
         expect desk.contains(card.id) == (card.status == "waiting")
       }
 
@@ -1324,14 +1281,6 @@ test "a launch stays open through a restart, midnight and a change of officer" {
 
 const over_g = "Class H is over this launch's limit of class G."
 
-fn card_json(id: Str) -> Reply { anonymous().get("/api/cards/{id}") }
-
-fn reasons_of(id: Str) -> List<Text> { json.decode<List<Text>>(card_json(id).json_at("reasons")) }
-
-fn launch_of(id: Str) -> Int? { json.parse(card_json(id).body).at("launch").opt_int() }
-
-fn approve(id: Str) -> Reply { rita().post("/api/cards/{id}/approve", "") }
-
 const gapped_reasons: List<Text> = [
   "Stage 2 never ignites: it needs an ejection charge, and every motor in stage 1 is plugged.",
   over_g,
@@ -1342,22 +1291,22 @@ const gapped_reasons: List<Text> = [
 fn run_spring() -> List<Text> {
   expect current_launch().status() == 404
   (one, two) = (new_card("Ann", cluster_of([200_000])), new_card("Bo", cluster_of([200_000])))
-  expect reasons_of(one) == [] and reasons_of(two) == [] and approve(one).status() == 200
+  expect reasons_of(one) == [] and reasons_of(two) == [] and approve(rita(), one).status() == 200
 
   expect open_launch(spring).int_at("number") == 1
   expect reasons_of(two) == [over_g] and desk_rows() == ["Card 2|Bo|Alpha|H|can't fly"]
-  refusal = approve(two)
+  refusal = approve(rita(), two)
   expect refusal.status() == 409 and refusal.text_at("error") == "cannot_fly"
   expect status_of(one) == "approved" and reasons_of(one) == []
   expect not card_json(one).contains(`"launch"`) and not card_json(two).contains(`"launch"`)
 
   three = new_card("Cy", cluster_of([80_000, 80_000]))
-  expect reasons_of(three) == [] and approve(three).int_at("launch") == 1
+  expect reasons_of(three) == [] and approve(rita(), three).int_at("launch") == 1
   four = new_card("Di", cluster_of([80_000, 80_001]))
   expect reasons_of(four) == [over_g]
 
   five = new_card("Ed", timed_rocket(3_900))
-  expect reasons_of(five) == [] and approve(five).status() == 200
+  expect reasons_of(five) == [] and approve(rita(), five).status() == 200
   six = new_card("Flo", timed_rocket(3_901))
   expect reasons_of(six)
     == ["Stage 2 ignites after a coast of 2.001 s, over this launch's limit of 2 s."]
@@ -1378,9 +1327,8 @@ test "the page, the JSON and the log each give a launch's reasons after the othe
     id = entered.text_at("id")
     expect entered.json_at("reasons") == json.encode(gapped_reasons)
     expect lines_of(officer.get("/cards/{id}").body).join("|").contains(gapped_reasons.join("|"))
-    expect officer.post("/api/cards/{id}/turn-away", `{}`).json_at("reasons")
-      == json.encode(gapped_reasons)
-    expect csv.rows(officer.get("/log.csv").body, ',')[1].has(gapped_reasons.join(" "))
+    expect turn_away(officer, id).json_at("reasons") == json.encode(gapped_reasons)
+    expect first_logged(officer).has(gapped_reasons.join(" "))
   })
 }
 
@@ -1414,7 +1362,7 @@ test "closing turns away the waiting cards, and no card's reasons change then or
       card = card_json(ids[number - 1])
       expect card.text_at("status") == "turned_away" and card.text_at("note") == closing_note
       expect card.text_at("decided_at") == closed.text_at("closed_at")
-      expect approve(ids[number - 1]).text_at("error") == "already_decided"
+      expect approve(rita(), ids[number - 1]).text_at("error") == "already_decided"
     }
 
     expect ids.map(reasons_of) == reasons and ids.map(launch_of) == [none, 1, 1, 1, 1, 1, 1]
@@ -1492,24 +1440,20 @@ test "when openings race with an approval, one launch opens, and has no approval
   })
 }
 
-// Returns each row's first and last cells, as in "3 Spring".
-fn logged(query: Str) -> List<Text> {
-  csv.rows(rita().get("/log.csv{query}").body, ',')[1..].map(row => "{row[0]} {row[row.size - 1]}")
-}
-
 test "a launch's log has just its decisions, and a day's log names each one's launch" {
   with_server(() => {
     _ = run_spring()
-    expect logged("?launch=1") == ["3 Spring", "5 Spring"]
+    expect log_rows(rita(), "?launch=1").map(card_and_launch) == ["3 Spring", "5 Spring"]
     _ = close_launch(1)
     _ = open_launch(summer)
-    expect logged("?launch=2") == []
+    expect log_rows(rita(), "?launch=2") == []
     eight = new_card("Hal", coaster(1_000, :timer_ms(60_000)))
-    expect reasons_of(eight) == [] and approve(eight).status() == 200
+    expect reasons_of(eight) == [] and approve(rita(), eight).status() == 200
 
     in_spring = [3, 5, 2, 4, 6, 7].map(number => "{number} Spring")
-    expect logged("?launch=1") == in_spring and logged("?launch=2") == ["8 Summer"]
-    expect logged("") == ["1 "] + in_spring + ["8 Summer"]
+    expect log_rows(rita(), "?launch=1").map(card_and_launch) == in_spring
+      and log_rows(rita(), "?launch=2").map(card_and_launch) == ["8 Summer"]
+    expect log_rows(rita()).map(card_and_launch) == ["1 "] + in_spring + ["8 Summer"]
   })
 }
 
@@ -1517,20 +1461,21 @@ test "a launch's log runs across days, in the same form as theirs" {
   with_server(() => {
     _ = open_launch(spring.replace("Spring", "=1+1"))
     _ = new_card("Ann", cluster_of([200_000]))
-    _ = approve(new_card("Bo", safe_rocket()))
+    _ = approve(rita(), new_card("Bo", safe_rocket()))
     move_clock(24h)
     _ = close_launch(1)
-    _ = approve(new_card("Cy", safe_rocket()))
+    _ = approve(rita(), new_card("Cy", safe_rocket()))
 
     log = rita().get("/log.csv?launch=1")
     expect log.header("content-disposition").contains("launch-1-log.csv")
-    expect csv.rows(log.body, ',').map(row => row.join("|")) == [
-      "card|decided_at|flyer|rocket|stages|motors|total_impulse_mns|class|decision|officer|reasons|note|launch",
+    expect log_lines(log) == [
+      log_columns,
       "2|2027-03-01 02:00 MST|Bo|Comanche|2|3|15000|D|approved|rita|||'=1+1",
       "1|2027-03-02 02:00 MST|Ann|Alpha|1|1|200000|H|turned away|rita|{over_g}|{closing_note}|'=1+1",
     ]
 
-    expect logged("?date=2027-03-01") == ["2 '=1+1"] and logged("") == ["1 '=1+1", "3 "]
+    expect log_rows(rita(), "?date=2027-03-01").map(card_and_launch) == ["2 '=1+1"]
+      and log_rows(rita()).map(card_and_launch) == ["1 '=1+1", "3 "]
   })
 }
 
@@ -1570,7 +1515,7 @@ test "the entry form, the desk and a waiting card show the open launch" {
         anonymous().get("/"),
         anonymous().post("/draft", typed_booster, :form),
         anonymous().post("/cards", typed_booster.replace("8800", "8.8"), :form),
-        anonymous().get("/cards/{id}"),
+        card_page(id),
         rita().get("/desk"),
       ] {
         expect launch_lines(page) == if is_open { lines } else { [] }
@@ -1583,7 +1528,7 @@ test "a decided card's page shows its own launch, and stays the same as others o
   with_server(() => {
     ids = run_spring()
     _ = close_launch(1)
-    shown = ids.map(id => anonymous().get("/cards/{id}"))
+    shown = ids.map(id => card_page(id))
     expect shown.map(launch_lines) == [List<Text>()] + List.filled(6, spring_lines)
     expect lines_of(shown[1].body)[3..9]
       == ["Entered 2027-03-01 02:00 MST"] + spring_lines + [
@@ -1593,9 +1538,9 @@ test "a decided card's page shows its own launch, and stays the same as others o
       ]
 
     _ = open_launch(summer)
-    for at, id in ids { expect anonymous().get("/cards/{id}").body == shown[at].body }
+    for at, id in ids { expect card_page(id).body == shown[at].body }
     _ = close_launch(2)
-    for at, id in ids { expect anonymous().get("/cards/{id}").body == shown[at].body }
+    for at, id in ids { expect card_page(id).body == shown[at].body }
     expect launch_lines(anonymous().get("/")) == []
   })
 }
@@ -1618,14 +1563,15 @@ test "a card that was waiting before there were launches is checked and closed b
     expect desk_rows() == ["Card 2|Bo|Heavy|H|passed"]
     _ = open_launch(spring)
     expect reasons_of(old_waiting) == [over_g] and close_launch(1).int_at("turned_away") == 1
-    expect logged("?launch=1") == ["2 Spring"] and logged("?date=2027-01-07") == ["1 "]
+    expect log_rows(rita(), "?launch=1").map(card_and_launch) == ["2 Spring"]
+      and log_rows(rita(), "?date=2027-01-07").map(card_and_launch) == ["1 "]
     expect launch_of(old_approved) is none
   })
 }
 
 test "the officer opens and closes a launch on the desk, and a form then makes a new card" {
   with_old_data(() => {
-    _ = rita().post("/api/cards/{old_waiting}/turn-away", `{}`)
+    _ = turn_away(rita(), old_waiting)
     var browser = anonymous().with_cookies()
     expect browser.post("/launches", typed_park).status() == 401
     desk = browser.post("/login", "name=rita&password=rita+password")
@@ -1639,13 +1585,12 @@ test "the officer opens and closes a launch on the desk, and a form then makes a
     body = filled_in(open_form()).replace("impulse=8800", "impulse=20001")
     first = send(body)
     expect send(body) == first
-      and lines_of(anonymous().get("/cards/{first}").body)
-        .has("Class E is over this launch's limit of class D.")
+      and card_lines(first).has("Class E is over this launch's limit of class D.")
     expect closing_warning() == "Closing will turn away 1 card. It can't be undone."
 
     _ = browser.post_cross_site("/launches/1/close", "")
     expect status_of(first) == "waiting"
-    expect browser.post("/launches/1/close", "").contains("No cards are waiting")
+    expect browser.post("/launches/1/close", "").contains(none_waiting)
     second = send(body)
     expect second != first and send(body) == second and status_of(first) == "turned_away"
     expect status_of(second) == "waiting" and reasons_of(second) == []
@@ -1711,8 +1656,9 @@ test "the desk counts the waiting cards on all of its pages, and closing logs th
     expect closing_warning() == "Closing will turn away 51 cards. It can't be undone."
     later = more_cards(rita().get("/desk")) else panic("there's a second page")
     expect close_launch(1).int_at("turned_away") == 51
-    expect logged(each("", "?launch=1")) == List.filled_by(51, at => "{at + 1} Spring")
-    expect rita().get(later).contains("No cards are waiting")
+    expect log_rows(rita(), each("", "?launch=1")).map(card_and_launch)
+      == List.filled_by(51, at => "{at + 1} Spring")
+    expect rita().get(later).contains(none_waiting)
   })
 }
 
@@ -1761,7 +1707,7 @@ fn run_windy_spring() -> (Text, Text) {
   expect reasons_of(one) == [over_f]
   expect reasons_of(two)
     == ["Stage 2 ignites after a coast of 1.5 s, over this launch's limit of 1 s."]
-  for refusal in [approve(one), approve(two)] {
+  for refusal in [approve(rita(), one), approve(rita(), two)] {
     expect refusal.status() == 409 and refusal.text_at("error") == "cannot_fly"
   }
 
@@ -1796,7 +1742,7 @@ test "waiting cards gain and lose reasons as the limits change" {
     (one, _) = run_windy_spring()
     _ = change_limits(1, `{"max_class":"H","max_coast_ms":0}`)
     expect desk_rows() == ["Card 1|Ann|Alpha|G|passed", "Card 2|Bo|Coaster|D|can't fly"]
-    expect approve(one).int_at("launch") == 1
+    expect approve(rita(), one).int_at("launch") == 1
   })
 }
 
@@ -1805,21 +1751,21 @@ fn lower_limits_after_flights() {
   opened = open_launch(spring)
   (one, two) = (new_card("Ann", cluster_of([110_000])), new_card("Bo", cluster_of([110_000])))
   three = new_card("Cy", coasting_rocket())
-  expect approve(one).status() == 200 and approve(three).status() == 200
+  expect approve(rita(), one).status() == 200 and approve(rita(), three).status() == 200
   log = rita().get("/log.csv?launch=1").body
 
   changed = change_limits(1, `{"max_class":"F","max_coast_ms":500}`)
   expect changed.status() == 200
   expect changed.body == opened.body.replace(`"G","max_coast_ms":2000`, `"F","max_coast_ms":500`)
   expect status_of(two) == "waiting" and reasons_of(two) == [over_f]
-  refusal = approve(two)
+  refusal = approve(rita(), two)
   expect refusal.status() == 409 and refusal.text_at("error") == "cannot_fly"
 
   restart()
   expect current_launch().body == changed.body and rita().get("/log.csv?launch=1").body == log
   for id in [one, three] {
     expect status_of(id) == "approved" and reasons_of(id) == []
-    expect launch_lines(anonymous().get("/cards/{id}")) == spring_lines
+    expect launch_lines(card_page(id)) == spring_lines
   }
 }
 
@@ -1838,8 +1784,8 @@ test "no decision stops a change, and no decided card or log changes with the li
       new_card("Cy", cluster_of([200_000])),
     )
 
-    expect approve(flown).status() == 200
-    for id in [sound, heavy] { _ = officer.post("/api/cards/{id}/turn-away", `{}`) }
+    expect approve(rita(), flown).status() == 200
+    for id in [sound, heavy] { _ = turn_away(officer, id) }
     paths = (ids + [flown, sound, heavy]).flat_map<Text>(id => ["/cards/{id}", "/api/cards/{id}"])
       + ["/log.csv", "/log.csv?launch=1", "/log.csv?launch=2"]
     shown = paths.map(path => officer.get(path).body)
@@ -1868,20 +1814,20 @@ test "the officer changes the limits on the desk, and it's still one launch with
     desk = browser.post("/launches/1/limits", "max_class=E&max_coast=1.5")
     expect desk.contains("Waiting, oldest first")
     expect limits_form(desk, 1) == "shown_class=E&shown_coast_ms=1500&max_class=E&max_coast=1.5"
-    for page in [desk, anonymous().get("/"), anonymous().get("/cards/{one}")] {
+    for page in [desk, anonymous().get("/"), card_page(one)] {
       expect launch_lines(page)
         == ["Launch: Spring", "Limits: up to class E, and a coast of up to 1.5 s"]
     }
 
     over_e = "Class G is over this launch's limit of class E."
     expect reasons_of(one) == [over_e] and reasons_of(two) == []
-    expect approve(two).int_at("launch") == 1
+    expect approve(rita(), two).int_at("launch") == 1
 
     closed = close_launch(1)
     expect closed.text_at("max_class") == "E" and closed.int_at("max_coast_ms") == 1_500
     expect closed.int_at("turned_away") == 1
-    expect csv.rows(rita().get("/log.csv?launch=1").body, ',').map(row => row.join("|")) == [
-      "card|decided_at|flyer|rocket|stages|motors|total_impulse_mns|class|decision|officer|reasons|note|launch",
+    expect log_lines(rita().get("/log.csv?launch=1")) == [
+      log_columns,
       "2|2027-03-01 02:05 MST|Bo|Coaster|2|2|17600|D|approved|rita|||Spring",
       "1|2027-03-01 02:05 MST|Ann|Alpha|1|1|80001|G|turned away|rita|{over_e}|{closing_note}|Spring",
     ]
@@ -2009,7 +1955,7 @@ test "when lower limits race with an approval that's over them, it's before them
     expect codes == [200, if is_approved { 200 } else { 409 }]
     expect current_launch().text_at("max_class") == "F"
     expect reasons_of(id) == if is_approved { [] } else { [over_f] }
-    expect (launch_lines(anonymous().get("/cards/{id}")) == spring_lines) == is_approved
+    expect (launch_lines(card_page(id)) == spring_lines) == is_approved
   })
 }
 
@@ -2053,7 +1999,7 @@ fn Field.reasons(self, design: Design) -> List<Text> {
 
 type LaunchStep =
   | enter(Design)
-  | decide(Pick, approves: Bool)
+  | decide(CardsAgo, approves: Bool)
   | open(Field)
   | change(Field, launches_ago: Tab)
   | close(launches_ago: Tab)
@@ -2096,12 +2042,12 @@ fn PlainClub.take_step(edit self, step: LaunchStep, officer: TestClient) {
       rocket = coaster(design.impulse_mns, :after_burnout_ms(design.coast_ms))
       @cards.push(PlainCard { id: new_card("Ann", rocket), design })
     }
-    :decide(pick, approves) => {
-      at = max(@cards.size - 1 - pick, 0)
+    :decide(cards_ago, approves) => {
+      at = max(@cards.size - 1 - cards_ago, 0)
       card = @cards[at]
       is_allowed = card.status == "waiting" and (not approves or card.reasons.is_empty())
-      attempt = Attempt { card: pick, approves, is_officer: true, is_on_page: false }
-      expect attempt.send(officer, card.id) == if is_allowed { 200 } else { 409 }
+      expect decide(officer, card.id, approves, is_on_page: false).status()
+        == if is_allowed { 200 } else { 409 }
       if is_allowed {
         @decide(at, if approves { "approved" } else { "turned_away" })
       }
@@ -2280,10 +2226,6 @@ test "when two desks that show the same limits change them at once, just one goe
   })
 }
 
-fn enter_under(client: TestClient, key: Str, body: Str) -> Reply {
-  client.with_header("idempotency-key", key).post("/api/cards", body)
-}
-
 test "a retry gets the first card, for a large rocket and after a restart" {
   with_server(() => {
     lower_limits_after_flights()
@@ -2328,8 +2270,8 @@ fn check_repeats(rocket: Rocket, events: List<Meanwhile>) {
     expect not first.contains("x-already-done")
     for event in events {
       match event {
-        :approve => _ = approve(id)
-        :turn_away => _ = rita().post("/api/cards/{id}/turn-away", `{"note":"No."}`)
+        :approve => _ = approve(rita(), id)
+        :turn_away => _ = turn_away(rita(), id, "No.")
         :open_launch => _ = open_launch(summer)
         :close_launch => _ = close_launch(1)
         :hours_pass => move_clock(5h + 59m)
@@ -2415,7 +2357,7 @@ test "a key from before an upgrade still gets its card" {
     move_clock(back_to_next_morning)
     start(proxied)
     id = "06647e557c342011eb11c0d7f91c4568"
-    expect approve(id).status() == 200
+    expect approve(rita(), id).status() == 200
     body = `{"flyer":"Ann","rocket":{"name":"Alpha","stages":[{"ignition":"launch_pad",`
       + `"motors":[{"impulse_mns":8800,"burn_ms":1000,"ejection":"plugged"}]}]}}`
     repeat = enter_under(from_address("203.0.113.1"), "old", body)
@@ -2436,8 +2378,8 @@ test "the officer's repeat of a decision gets the card too, for the largest rock
 fn set_up_launch(name: Str) -> Customer {
   officer = rita()
   _ = officer.post("/api/launches", spring)
-  _ = officer.post("/api/cards/{new_card(name, safe_rocket())}/approve", "")
-  _ = officer.post("/api/cards/{new_card(name, unsafe_rocket())}/turn-away", `{"note":"No."}`)
+  _ = approve(officer, new_card(name, safe_rocket()))
+  _ = turn_away(officer, new_card(name, unsafe_rocket()), "No.")
   _ = officer.post("/cards/{new_card(name, safe_rocket())}/approve", "", :form)
   _ = officer.post("/cards/{new_card(name, unsafe_rocket())}/turn-away", "note=No.", :form)
   _ = officer.post("/api/launches/{current_launch().int_at("number")}/limits", windy)
