@@ -20,9 +20,18 @@ import ./scenes/helpers/cards {
   enter, enter_under, first_logged, launch_of, log_columns, log_lines, log_rows, more_cards,
   new_card, none_waiting, number_of, reasons_of, status_of, turn_away,
 }
+import ./scenes/helpers/launches {
+  change_limits, close_launch, closing_note, closing_warning, current_launch, current_limits,
+  desk_form, launch_lines, limits_form, open_launch, over_f, over_g, retyped, send_limits, spring,
+  spring_lines, summer, summer_lines, typed_park, windy,
+}
 import ./scenes/helpers/server {
   cut_power, from_address, log_in, log_in_with, post_raw, proxied, race, restart, rita, starts_as,
   with_data, with_server,
+}
+import ./scenes/helpers/typing {
+  Tab, filled_in, hidden_fields, not_allowed, open_form, post_form, send_form, typed_booster,
+  typed_sustainer,
 }
 
 with scenarios
@@ -221,8 +230,8 @@ test "the desk says which of the waiting rockets can't fly" {
 test "a card is found only by its id" {
   with_server(() => {
     expect card_json(new_card("Ann", safe_rocket())).text_at("flyer") == "Ann"
-    expect anonymous().get("/api/cards/1").text_at("error") == "not_found"
-    missing = anonymous().get("/cards/1")
+    expect card_json("1").text_at("error") == "not_found"
+    missing = card_page("1")
     expect missing.status() == 404 and missing.header("content-type").starts_with("text/html")
   })
 }
@@ -457,7 +466,7 @@ test "the officer approves a sound card, and can only turn an unsound one away" 
     expect turn_away(officer, unsound, "Plug it.").text_at("note") == "Plug it."
     expect status_of(unsound) == "turned_away"
     expect officer.get("/desk").contains(none_waiting)
-    expect officer.post("/api/cards/nothing/approve", "").status() == 404
+    expect approve(officer, "nothing").status() == 404
   })
 }
 
@@ -576,11 +585,6 @@ test "when the clocks go forward, a decision is still in just one day's log" {
   })
 }
 
-const typed_booster = "flyer=Ann&rocket=Comanche&stage=0&name=C6-0&impulse=8800&burn=1.9&delay=0"
-
-const typed_sustainer =
-  "lighter=ejection_charge&stage_delay=&stage=1&name=&impulse=1200&burn=1&delay=P"
-
 test "a flyer builds a rocket on the form, and lands on its card" {
   with_server(() => {
     var browser = anonymous().with_cookies()
@@ -618,8 +622,7 @@ test "what's typed stays under its own heading on the form, and is the rocket th
     expect lines_of(form)
       .has("Motor|Name (optional)|Impulse (mNs)|Burn time (s)|Ejection delay (s)")
 
-    address = anonymous().post("/cards", form_body(form), :form).header("location")
-    card = anonymous().get("/api{address}")
+    card = card_json(send_form(form_body(form)))
     expect card.text_at("flyer") == "Ann"
     expect json.decode<Rocket>(card.json_at("rocket")) == four_stage()
   })
@@ -627,12 +630,12 @@ test "what's typed stays under its own heading on the form, and is the rocket th
 
 test "a mistake on the form keeps what was typed, and saves nothing" {
   with_server(() => {
-    again = anonymous().post("/cards", typed_booster.replace("8800", "8.8"), :form)
+    again = post_form(typed_booster.replace("8800", "8.8"))
     expect again.status() == 400
       and again.contains("Stage 1, motor 1")
       and again.contains(`value="8.8"`)
     for extra in ["stage=0", "burn=1", "lighter=timer", "stage=1&name=&impulse=&burn=&delay="] {
-      expect anonymous().post("/cards", "{typed_booster}&{extra}", :form).status() == 400
+      expect post_form("{typed_booster}&{extra}").status() == 400
     }
 
     expect anonymous().post("/draft", "{typed_booster}&add_to_stage=1", :form).status() == 400
@@ -640,45 +643,28 @@ test "a mistake on the form keeps what was typed, and saves nothing" {
   })
 }
 
-fn open_form() -> Text { anonymous().get("/").body }
-
-// Returns what a browser posts ahead of the first thing that's typed.
-fn hidden_fields(form: Str) -> Text { form_body(form).cut_text("flyer=").0 }
-
 fn add_motor(form: Str) -> Text {
   anonymous().post("/draft", "{form_body(form)}&add_to_stage=0", :form).body
-}
-
-// Returns what a browser posts once Ann's rocket is typed into a blank form's rows.
-fn filled_in(form: Str) -> Text {
-  form_body(form)
-    .replace("flyer=&rocket=", "flyer=Ann&rocket=Alpha")
-    .replace("impulse=&burn=&delay=", "impulse=8800&burn=1.9&delay=5")
-}
-
-// Returns the id of the card that it leads to.
-fn send(body: Str) -> Text {
-  anonymous().post("/cards", body, :form).header("location").trim_prefix("/cards/")
 }
 
 test "a form that's sent again leads to its waiting card, and any other makes a new one" {
   with_server(() => {
     alpha = filled_in(add_motor(open_form()))
-    ids = simulate(only: [], () => tasks.map_index(2, _ => send(alpha)))
+    ids = simulate(only: [], () => tasks.map_index(2, _ => send_form(alpha)))
     expect ids[0] == ids[1]
     restart()
-    expect send(alpha) == ids[0] and desk_rows() == ["Card 1|Ann|Alpha|D|passed"]
+    expect send_form(alpha) == ids[0] and desk_rows() == ["Card 1|Ann|Alpha|D|passed"]
 
-    changed = send(alpha.trim_suffix("5") + "3")
+    changed = send_form(alpha.trim_suffix("5") + "3")
     expect number_of(changed) == 2
     expect card_lines(changed).has("2||8,800 mNs|1.9 s|3 s")
-    expect send(alpha) == ids[0]
+    expect send_form(alpha) == ids[0]
 
-    expect number_of(send(filled_in(add_motor(open_form())))) == 3
+    expect number_of(send_form(filled_in(add_motor(open_form())))) == 3
 
     _ = approve(rita(), ids[0])
-    again = send(alpha)
-    expect send(alpha) == again and number_of(again) == 4 and status_of(again) == "waiting"
+    again = send_form(alpha)
+    expect send_form(alpha) == again and number_of(again) == 4 and status_of(again) == "waiting"
     expect status_of(ids[0]) == "approved"
     expect log_rows(rita()) == [LogRow { card: 1, flyer: "Ann", decision: "approved" }]
   })
@@ -695,8 +681,6 @@ table Retyping | was: Str   | now: Str {
   delay        | "delay=0"  | "delay=P"
   second_stage | "delay=0"  | "delay=0&{typed_sustainer}"
 }
-
-type Tab = Int where 0 <= it <= 1
 
 type FormStep =
   | open(Tab)
@@ -753,16 +737,16 @@ test "a form leads to its own waiting card for the same entry, or else a new one
         :add_row(tab) => tabs[tab].page = add_motor(tabs[tab].page)
         :make_mistake(tab) => {
           body = tabs[tab].body(:nothing).replace("8800", "8.8")
-          tabs[tab].page = anonymous().post("/cards", body, :form).body
+          tabs[tab].page = post_form(body).body
         }
         :send(tab, retyping) | :double_click(tab, retyping) => {
           (opening, body) = (tabs[tab].opening, tabs[tab].body(retyping))
-          for id in tasks.map_index(if step is :send(..) { 1 } else { 2 }, _ => send(body)) {
+          for id in tasks.map_index(if step is :send(..) { 1 } else { 2 }, _ => send_form(body)) {
             note_arrival(edit cards, SentCard { id, opening, retyping })
           }
         }
         :send_older_page => note_arrival(edit cards, SentCard {
-          id: send(typed_booster),
+          id: send_form(typed_booster),
           opening: none,
           retyping: :nothing,
         })
@@ -782,8 +766,8 @@ test "a form leads to its own waiting card for the same entry, or else a new one
 test "whatever fails, a form that's sent several times at once has one card" {
   with_server(() => {
     body = filled_in(open_form())
-    replies = simulate(() => tasks.map_index(2, _ => anonymous().post("/cards", body, :form)))
-    id = send(body)
+    replies = simulate(() => tasks.map_index(2, _ => post_form(body)))
+    id = send_form(body)
     for reply in replies {
       if reply.end is :status(303) { expect reply.header("location") == "/cards/{id}" }
     }
@@ -796,7 +780,7 @@ test "a page from before forms had ids gets one when it's shown again" {
   with_server(() => {
     shown = anonymous().post(each("/draft", "/cards"), typed_booster.replace("8800", "8.8"), :form)
     body = form_body(shown.body).replace("impulse=8.8", "impulse=8800")
-    expect send(body) == send(body)
+    expect send_form(body) == send_form(body)
   })
 }
 
@@ -804,8 +788,8 @@ test "a card doesn't show its form's id, and an id that's damaged makes no card"
   with_server(() => {
     form = open_form()
     form_id = hidden_fields(form).trim_prefix("form_id=").trim_suffix("&")
-    expect anonymous().post("/cards", filled_in(form).replace(form_id, "1"), :form).status() == 400
-    card = anonymous().get("{each("", "/api")}/cards/{send(filled_in(form))}")
+    expect post_form(filled_in(form).replace(form_id, "1")).status() == 400
+    card = anonymous().get("{each("", "/api")}/cards/{send_form(filled_in(form))}")
     expect card.contains("Alpha") and not card.contains(form_id) and desk_rows().size == 1
   })
 }
@@ -814,17 +798,15 @@ test "a repeat of a form counts as a try" {
   set_time_limit(120s)
   with_server(() => {
     body = filled_in(open_form())
-    id = send(body)
-    for _ in 1..600 { expect send(body) == id }
-    expect anonymous().post("/cards", body, :form).status() == 429
+    id = send_form(body)
+    for _ in 1..600 { expect send_form(body) == id }
+    expect post_form(body).status() == 429
   })
 }
 
-const not_allowed = "such characters aren't allowed"
-
 test "direction marks are dropped from pasted text, and a refused tab is named as the reason" {
   with_server(() => {
-    id = send(
+    id = send_form(
       typed_booster
         .replace("Ann", "\u{202a}Ann Lee\u{202c}".percent_encode())
         .replace("C6-0", "C6-5\u{200e}".percent_encode())
@@ -836,7 +818,7 @@ test "direction marks are dropped from pasted text, and a refused tab is named a
     expect card.text_at("rocket.stages.0.motors.0.name") == "C6-5"
     expect card.text_at("status") == "turned_away" and not card.contains(`"note"`)
 
-    on_page = anonymous().post("/cards", typed_booster.replace("Ann", "Ann%09Lee"), :form)
+    on_page = post_form(typed_booster.replace("Ann", "Ann%09Lee"))
     for refusal in [on_page, enter(entry("Ann\tLee", safe_rocket()))] {
       expect refusal.status() == 400 and refusal.contains(not_allowed)
     }
@@ -867,9 +849,7 @@ fn TextField.post(self, text: Str, is_on_page: Bool) -> Reply {
     else => ("C6-0", `"E9-P"`)
   }
 
-  if is_on_page {
-    return anonymous().post("/cards", typed_booster.replace(typed, for_page), :form)
-  }
+  if is_on_page { return post_form(typed_booster.replace(typed, for_page)) }
 
   enter(entry("Ann", four_stage()).replace(in_json, for_json))
 }
@@ -1220,13 +1200,6 @@ test "the cards, the desk and each day's log agree with a plain list" (actions: 
   })
 }
 
-const spring = `{"name":"Spring","max_class":"G","max_coast_ms":2000}`
-const summer = `{"name":"Summer","max_class":"A"}`
-
-fn open_launch(body: Str) -> Reply { rita().post("/api/launches", body) }
-
-fn current_launch() -> Reply { anonymous().get("/api/launch") }
-
 test "the officer opens one launch at a time, and anyone may read it" {
   with_server(() => {
     expect anonymous().post("/api/launches", spring).status() == 401
@@ -1278,8 +1251,6 @@ test "a launch stays open through a restart, midnight and a change of officer" {
     expect starts_as("sam", "sam password") and current_launch().body == opened.body
   })
 }
-
-const over_g = "Class H is over this launch's limit of class G."
 
 const gapped_reasons: List<Text> = [
   "Stage 2 never ignites: it needs an ejection charge, and every motor in stage 1 is plugged.",
@@ -1341,10 +1312,6 @@ test "a card that's over a limit can't be approved from a page that was opened e
     expect officer.get("/cards/{id}").body.contains("<button disabled")
   })
 }
-
-const closing_note = "The launch closed before this card was decided."
-
-fn close_launch(number: Int) -> Reply { rita().post("/api/launches/{number}/close", "") }
 
 test "closing turns away the waiting cards, and no card's reasons change then or at the next launch" {
   with_server(() => {
@@ -1493,18 +1460,6 @@ test "a launch's log is refused to a flyer, for an unknown launch, and along wit
   })
 }
 
-// Returns the page's lines about a launch.
-fn launch_lines(page: Reply) -> List<Text> {
-  lines_of(page.body).filter(line => line.starts_with("Launch: ") or line.starts_with("Limits: "))
-}
-
-const spring_lines: List<Text> = [
-  "Launch: Spring",
-  "Limits: up to class G, and a coast of up to 2 s",
-]
-
-const summer_lines: List<Text> = ["Launch: Summer", "Limits: up to class A, and any coast"]
-
 test "the entry form, the desk and a waiting card show the open launch" {
   with_server(() => {
     id = new_card("Ann", safe_rocket())
@@ -1514,7 +1469,7 @@ test "the entry form, the desk and a waiting card show the open launch" {
       for page in [
         anonymous().get("/"),
         anonymous().post("/draft", typed_booster, :form),
-        anonymous().post("/cards", typed_booster.replace("8800", "8.8"), :form),
+        post_form(typed_booster.replace("8800", "8.8")),
         card_page(id),
         rita().get("/desk"),
       ] {
@@ -1543,12 +1498,6 @@ test "a decided card's page shows its own launch, and stays the same as others o
     for at, id in ids { expect card_page(id).body == shown[at].body }
     expect launch_lines(anonymous().get("/")) == []
   })
-}
-
-const typed_park = "name=Park&max_class=D&max_coast=1.5"
-
-fn closing_warning() -> Text? {
-  lines_of(rita().get("/desk").body).first_where(line => line.starts_with("Closing"))
 }
 
 // The last build without launches wrote these files. They have two cards of class H.
@@ -1583,16 +1532,16 @@ test "the officer opens and closes a launch on the desk, and a form then makes a
     expect launch_lines(anonymous().get("/"))
       == ["Launch: Park", "Limits: up to class D, and a coast of up to 1.5 s"]
     body = filled_in(open_form()).replace("impulse=8800", "impulse=20001")
-    first = send(body)
-    expect send(body) == first
+    first = send_form(body)
+    expect send_form(body) == first
       and card_lines(first).has("Class E is over this launch's limit of class D.")
     expect closing_warning() == "Closing will turn away 1 card. It can't be undone."
 
     _ = browser.post_cross_site("/launches/1/close", "")
     expect status_of(first) == "waiting"
     expect browser.post("/launches/1/close", "").contains(none_waiting)
-    second = send(body)
-    expect second != first and send(body) == second and status_of(first) == "turned_away"
+    second = send_form(body)
+    expect second != first and send_form(body) == second and status_of(first) == "turned_away"
     expect status_of(second) == "waiting" and reasons_of(second) == []
     expect status_of(old_approved) == "approved" and reasons_of(old_approved) == []
   })
@@ -1682,13 +1631,6 @@ test "the desk lists the launches, newest first, each with a link to its log" {
       expect desk.contains("/log.csv?launch={number}\">Log of launch {number}")
     }
   })
-}
-
-const windy = `{"max_class":"F","max_coast_ms":1000}`
-const over_f = "Class G is over this launch's limit of class F."
-
-fn change_limits(number: Int, body: Str) -> Reply {
-  rita().post("/api/launches/{number}/limits", body)
 }
 
 // Opens Spring, and changes its limits with two cards waiting, whose ids this returns.
@@ -1796,12 +1738,6 @@ test "no decision stops a change, and no decided card or log changes with the li
   })
 }
 
-// Returns what a browser would post from this launch's form on the page.
-fn limits_form(page: Reply, number: Int) -> Text {
-  form = page.body.cut_text("action=\"/launches/{number}/limits\"").1 else ""
-  form_body(form.cut_text("</form>").0)
-}
-
 test "the officer changes the limits on the desk, and it's still one launch with one log" {
   with_server(() => {
     (one, two) = run_windy_spring()
@@ -1847,22 +1783,6 @@ test "the officer changes the limits on the desk, and it's still one launch with
   })
 }
 
-// Returns the form's body with `typed` in this field.
-fn retyped(body: Str, field: Str, typed: Str) -> Text {
-  expect body.split('&').any(pair => pair.starts_with("{field}="))
-  body.split('&').map<Text>(pair => if pair.cut('=').0 == field { "{field}={typed}" } else { pair })
-    .join("&")
-}
-
-fn desk_form() -> Text { limits_form(rita().get("/desk"), 1) }
-
-fn send_limits(body: Str) -> Reply { rita().post("/launches/1/limits", body, :form) }
-
-fn current_limits() -> (Text, Int?) {
-  launch = current_launch()
-  (launch.text_at("max_class"), json.parse(launch.body).at("max_coast_ms").opt_int())
-}
-
 const limits_changed = "The limits have changed"
 
 test "an old desk doesn't put a limit back up, even after a mistake" {
@@ -1892,8 +1812,8 @@ test "an old desk doesn't put a limit back up, even after a mistake" {
 test "the desk's form, sent as it comes, keeps the limits exactly" {
   with_server(() => {
     opened = open_launch(spring.replace("2000", each("0", "1", "1899", "10000", "3600000")))
-    body = limits_form(rita().get("/desk"), 1)
-    expect rita().post("/launches/1/limits", body, :form).header("location") == "/desk"
+    body = desk_form()
+    expect send_limits(body).header("location") == "/desk"
     expect current_launch().body == opened.body
   })
 }
@@ -1913,12 +1833,12 @@ test "limits that are refused on the desk are explained, and change nothing" {
       ("shown_class=GG&shown_coast_ms=2000&max_class=Z", "shown_class"),
       ("shown_class=G&shown_coast_ms=soon&max_class=Z", "shown_coast_ms"),
     ] {
-      refusal = rita().post("/launches/1/limits", body, :form)
+      refusal = send_limits(body)
       expect refusal.status() == 400 and refusal.contains(explanation)
     }
 
     mistyped = "max_class=E&max_coast=soon"
-    expect limits_form(rita().post("/launches/1/limits", mistyped, :form), 1) == mistyped
+    expect limits_form(send_limits(mistyped), 1) == mistyped
     expect current_launch().body == opened.body
   })
 }
@@ -1997,12 +1917,15 @@ fn Field.reasons(self, design: Design) -> List<Text> {
   reasons
 }
 
+// 0 is the launch that opened last, and 1 the one before it.
+type LaunchesAgo = Int where 0 <= it <= 1
+
 type LaunchStep =
   | enter(Design)
   | decide(CardsAgo, approves: Bool)
   | open(Field)
-  | change(Field, launches_ago: Tab)
-  | close(launches_ago: Tab)
+  | change(Field, launches_ago: LaunchesAgo)
+  | close(launches_ago: LaunchesAgo)
   | power_cut
 
 type LaunchSteps = List<LaunchStep> where it.size <= 12
