@@ -22,8 +22,8 @@ import ./scenes/helpers/cards {
 }
 import ./scenes/helpers/launches {
   change_limits, close_launch, closing_note, closing_warning, current_launch, current_limits,
-  desk_form, launch_lines, limits_form, open_launch, over_f, over_g, retyped, send_limits, spring,
-  spring_lines, summer, summer_lines, typed_park, windy,
+  desk_form, launch_lines, limits_form, open_launch, over_f, over_g, retyped, send_limits,
+  seven_cards_at_spring, spring, spring_lines, summer, summer_lines, typed_park, windy,
 }
 import ./scenes/helpers/server {
   cut_power, from_address, log_in, log_in_with, post_raw, proxied, race, restart, rita, starts_as,
@@ -1258,37 +1258,35 @@ const gapped_reasons: List<Text> = [
   "Stage 3 ignites after a coast of 4 s, over this launch's limit of 2 s.",
 ]
 
-// Opens Spring, and returns the ids of seven cards, of which 2, 4, 6 and 7 are left waiting.
-fn run_spring() -> List<Text> {
-  expect current_launch().status() == 404
-  (one, two) = (new_card("Ann", cluster_of([200_000])), new_card("Bo", cluster_of([200_000])))
-  expect reasons_of(one) == [] and reasons_of(two) == [] and approve(rita(), one).status() == 200
-
-  expect open_launch(spring).int_at("number") == 1
-  expect reasons_of(two) == [over_g] and desk_rows() == ["Card 2|Bo|Alpha|H|can't fly"]
-  refusal = approve(rita(), two)
-  expect refusal.status() == 409 and refusal.text_at("error") == "cannot_fly"
-  expect status_of(one) == "approved" and reasons_of(one) == []
-  expect not card_json(one).contains(`"launch"`) and not card_json(two).contains(`"launch"`)
-
-  three = new_card("Cy", cluster_of([80_000, 80_000]))
-  expect reasons_of(three) == [] and approve(rita(), three).int_at("launch") == 1
-  four = new_card("Di", cluster_of([80_000, 80_001]))
-  expect reasons_of(four) == [over_g]
-
-  five = new_card("Ed", timed_rocket(3_900))
-  expect reasons_of(five) == [] and approve(rita(), five).status() == 200
-  six = new_card("Flo", timed_rocket(3_901))
-  expect reasons_of(six)
-    == ["Stage 2 ignites after a coast of 2.001 s, over this launch's limit of 2 s."]
-
-  seven = new_card("Gus", gapped_rocket())
-  expect reasons_of(seven) == gapped_reasons
-  [one, two, three, four, five, six, seven]
-}
-
 test "a launch's limits apply to every waiting card, and to none that was decided before" {
-  with_server(() => expect run_spring().map(launch_of) == [none, none, 1, none, 1, none, none])
+  with_server(() => {
+    expect current_launch().status() == 404
+    (one, two) = (new_card("Ann", cluster_of([200_000])), new_card("Bo", cluster_of([200_000])))
+    expect reasons_of(one) == [] and reasons_of(two) == [] and approve(rita(), one).status() == 200
+
+    expect open_launch(spring).int_at("number") == 1
+    expect reasons_of(two) == [over_g] and desk_rows() == ["Card 2|Bo|Alpha|H|can't fly"]
+    refusal = approve(rita(), two)
+    expect refusal.status() == 409 and refusal.text_at("error") == "cannot_fly"
+    expect status_of(one) == "approved" and reasons_of(one) == []
+    expect not card_json(one).contains(`"launch"`) and not card_json(two).contains(`"launch"`)
+
+    three = new_card("Cy", cluster_of([80_000, 80_000]))
+    expect reasons_of(three) == [] and approve(rita(), three).int_at("launch") == 1
+    four = new_card("Di", cluster_of([80_000, 80_001]))
+    expect reasons_of(four) == [over_g]
+
+    five = new_card("Ed", timed_rocket(3_900))
+    expect reasons_of(five) == [] and approve(rita(), five).status() == 200
+    six = new_card("Flo", timed_rocket(3_901))
+    expect reasons_of(six)
+      == ["Stage 2 ignites after a coast of 2.001 s, over this launch's limit of 2 s."]
+
+    seven = new_card("Gus", gapped_rocket())
+    expect reasons_of(seven) == gapped_reasons
+    expect [one, two, three, four, five, six, seven].map(launch_of)
+      == [none, none, 1, none, 1, none, none]
+  })
 }
 
 test "the page, the JSON and the log each give a launch's reasons after the others" {
@@ -1315,7 +1313,7 @@ test "a card that's over a limit can't be approved from a page that was opened e
 
 test "closing turns away the waiting cards, and no card's reasons change then or at the next launch" {
   with_server(() => {
-    ids = run_spring()
+    ids = seven_cards_at_spring()
     (reasons, opened) = (ids.map(reasons_of), current_launch())
     restart()
     move_clock(5m)
@@ -1409,7 +1407,7 @@ test "when openings race with an approval, one launch opens, and has no approval
 
 test "a launch's log has just its decisions, and a day's log names each one's launch" {
   with_server(() => {
-    _ = run_spring()
+    _ = seven_cards_at_spring()
     expect log_rows(rita(), "?launch=1").map(card_and_launch) == ["3 Spring", "5 Spring"]
     _ = close_launch(1)
     _ = open_launch(summer)
@@ -1481,7 +1479,7 @@ test "the entry form, the desk and a waiting card show the open launch" {
 
 test "a decided card's page shows its own launch, and stays the same as others open and close" {
   with_server(() => {
-    ids = run_spring()
+    ids = seven_cards_at_spring()
     _ = close_launch(1)
     shown = ids.map(id => card_page(id))
     expect shown.map(launch_lines) == [List<Text>()] + List.filled(6, spring_lines)
@@ -1633,91 +1631,94 @@ test "the desk lists the launches, newest first, each with a link to its log" {
   })
 }
 
-// Opens Spring, and changes its limits with two cards waiting, whose ids this returns.
-fn run_windy_spring() -> (Text, Text) {
-  opened = open_launch(spring)
-  (one, two) = (new_card("Ann", cluster_of([80_001])), new_card("Bo", coasting_rocket()))
-  expect reasons_of(one) == [] and reasons_of(two) == []
-  move_clock(5m)
-  changed = change_limits(1, windy)
-  expect changed.status() == 200 and current_launch().body == changed.body
-  expect changed.body == opened.body.replace(`"G","max_coast_ms":2000`, `"F","max_coast_ms":1000`)
-
-  restart()
-  expect status_of(one) == "waiting" and status_of(two) == "waiting"
-  expect desk_rows() == ["Card 1|Ann|Alpha|G|can't fly", "Card 2|Bo|Coaster|D|can't fly"]
-  expect reasons_of(one) == [over_f]
-  expect reasons_of(two)
-    == ["Stage 2 ignites after a coast of 1.5 s, over this launch's limit of 1 s."]
-  for refusal in [approve(rita(), one), approve(rita(), two)] {
-    expect refusal.status() == 409 and refusal.text_at("error") == "cannot_fly"
-  }
-
-  expect anonymous().post("/api/launches/1/limits", `{"max_class":"Z"}`).status() == 401
-  expect change_limits(9, `{"max_class":"Z"}`).status() == 404
-  for wrong in [
-    `{"max_class":"GG"}`,
-    `{"max_coast_ms":500}`,
-    `{"max_class":"Z","max_coast_ms":-1}`,
-    `{"max_class":"Z","max_coast_ms":null}`,
-    `{"max_class":"Z","max_coast_ms":3600001}`,
-    `{"max_class":"Z","max_coast":1}`,
-    `{"max_class":"Z","name":"Spring"}`,
-  ] {
-    expect change_limits(1, wrong).status() == 400
-  }
-
-  expect current_launch().body == changed.body
-
-  for _ in 0..2 {
-    lifted = change_limits(1, `{"max_class":"F"}`)
-    expect lifted.status() == 200
-      and lifted.body == changed.body.replace(`"max_coast_ms":1000,`, "")
-  }
-
-  expect reasons_of(one) == [over_f] and reasons_of(two) == []
-  (one, two)
-}
-
 test "waiting cards gain and lose reasons as the limits change" {
   with_server(() => {
-    (one, _) = run_windy_spring()
+    opened = open_launch(spring)
+    (one, two) = (new_card("Ann", cluster_of([80_001])), new_card("Bo", coasting_rocket()))
+    expect reasons_of(one) == [] and reasons_of(two) == []
+    move_clock(5m)
+    changed = change_limits(1, windy)
+    expect changed.status() == 200 and current_launch().body == changed.body
+    expect changed.body == opened.body.replace(`"G","max_coast_ms":2000`, `"F","max_coast_ms":1000`)
+
+    restart()
+    expect status_of(one) == "waiting" and status_of(two) == "waiting"
+    expect desk_rows() == ["Card 1|Ann|Alpha|G|can't fly", "Card 2|Bo|Coaster|D|can't fly"]
+    expect reasons_of(one) == [over_f]
+    expect reasons_of(two)
+      == ["Stage 2 ignites after a coast of 1.5 s, over this launch's limit of 1 s."]
+    for refusal in [approve(rita(), one), approve(rita(), two)] {
+      expect refusal.status() == 409 and refusal.text_at("error") == "cannot_fly"
+    }
+
+    expect current_launch().body == changed.body
+    for _ in 0..2 {
+      lifted = change_limits(1, `{"max_class":"F"}`)
+      expect lifted.status() == 200
+        and lifted.body == changed.body.replace(`"max_coast_ms":1000,`, "")
+    }
+
+    expect reasons_of(one) == [over_f] and reasons_of(two) == []
+
     _ = change_limits(1, `{"max_class":"H","max_coast_ms":0}`)
     expect desk_rows() == ["Card 1|Ann|Alpha|G|passed", "Card 2|Bo|Coaster|D|can't fly"]
     expect approve(rita(), one).int_at("launch") == 1
   })
 }
 
-// Opens Spring, approves a big rocket and a long coast, and then lowers both limits below them.
-fn lower_limits_after_flights() {
-  opened = open_launch(spring)
-  (one, two) = (new_card("Ann", cluster_of([110_000])), new_card("Bo", cluster_of([110_000])))
-  three = new_card("Cy", coasting_rocket())
-  expect approve(rita(), one).status() == 200 and approve(rita(), three).status() == 200
-  log = rita().get("/log.csv?launch=1").body
+test "a change by a flyer, of an unknown launch or to limits that make no sense is refused" {
+  with_server(() => {
+    _ = open_launch(spring)
+    changed = change_limits(1, windy)
+    expect anonymous().post("/api/launches/1/limits", `{"max_class":"Z"}`).status() == 401
+    expect change_limits(9, `{"max_class":"Z"}`).status() == 404
+    for wrong in [
+      `{"max_class":"GG"}`,
+      `{"max_coast_ms":500}`,
+      `{"max_class":"Z","max_coast_ms":-1}`,
+      `{"max_class":"Z","max_coast_ms":null}`,
+      `{"max_class":"Z","max_coast_ms":3600001}`,
+      `{"max_class":"Z","max_coast":1}`,
+      `{"max_class":"Z","name":"Spring"}`,
+    ] {
+      expect change_limits(1, wrong).status() == 400
+    }
 
-  changed = change_limits(1, `{"max_class":"F","max_coast_ms":500}`)
-  expect changed.status() == 200
-  expect changed.body == opened.body.replace(`"G","max_coast_ms":2000`, `"F","max_coast_ms":500`)
-  expect status_of(two) == "waiting" and reasons_of(two) == [over_f]
-  refusal = approve(rita(), two)
-  expect refusal.status() == 409 and refusal.text_at("error") == "cannot_fly"
-
-  restart()
-  expect current_launch().body == changed.body and rita().get("/log.csv?launch=1").body == log
-  for id in [one, three] {
-    expect status_of(id) == "approved" and reasons_of(id) == []
-    expect launch_lines(card_page(id)) == spring_lines
-  }
+    expect current_launch().body == changed.body
+  })
 }
 
 test "the limits can go below approved cards, which stay as they were" {
-  with_server(lower_limits_after_flights)
+  with_server(() => {
+    opened = open_launch(spring)
+    (one, two) = (new_card("Ann", cluster_of([110_000])), new_card("Bo", cluster_of([110_000])))
+    three = new_card("Cy", coasting_rocket())
+    expect approve(rita(), one).status() == 200 and approve(rita(), three).status() == 200
+    log = rita().get("/log.csv?launch=1").body
+
+    changed = change_limits(1, `{"max_class":"F","max_coast_ms":500}`)
+    expect changed.status() == 200
+    expect changed.body == opened.body.replace(`"G","max_coast_ms":2000`, `"F","max_coast_ms":500`)
+    expect status_of(two) == "waiting" and reasons_of(two) == [over_f]
+    refusal = approve(rita(), two)
+    expect refusal.status() == 409 and refusal.text_at("error") == "cannot_fly"
+
+    restart()
+    expect current_launch().body == changed.body and rita().get("/log.csv?launch=1").body == log
+    for id in [one, three] {
+      expect status_of(id) == "approved" and reasons_of(id) == []
+      expect launch_lines(card_page(id)) == spring_lines
+    }
+
+    // Nor do they stand in the way of the desk's form.
+    expect send_limits(retyped(desk_form(), "max_class", "E")).header("location") == "/desk"
+    expect current_limits() == ("E", 500)
+  })
 }
 
 test "no decision stops a change, and no decided card or log changes with the limits" {
   with_server(() => {
-    (ids, officer) = (run_spring(), rita())
+    (ids, officer) = (seven_cards_at_spring(), rita())
     _ = close_launch(1)
     _ = open_launch(spring)
     (flown, sound, heavy) = (
@@ -1740,7 +1741,11 @@ test "no decision stops a change, and no decided card or log changes with the li
 
 test "the officer changes the limits on the desk, and it's still one launch with one log" {
   with_server(() => {
-    (one, two) = run_windy_spring()
+    _ = open_launch(spring)
+    (one, two) = (new_card("Ann", cluster_of([80_001])), new_card("Bo", coasting_rocket()))
+    move_clock(5m)
+    _ = change_limits(1, `{"max_class":"F"}`)
+
     var browser = anonymous().with_cookies()
     expect browser.post("/launches/1/limits", "max_class=Z").status() == 401
     _ = browser.post("/login", "name=rita&password=rita+password")
@@ -1787,7 +1792,8 @@ const limits_changed = "The limits have changed"
 
 test "an old desk doesn't put a limit back up, even after a mistake" {
   with_server(() => {
-    lower_limits_after_flights()
+    _ = open_launch(spring)
+    _ = change_limits(1, `{"max_class":"F","max_coast_ms":500}`)
     (first, second) = (desk_form(), desk_form())
     for _ in 0..2 {
       expect send_limits(retyped(first, "max_class", "E")).header("location") == "/desk"
@@ -2151,10 +2157,10 @@ test "when two desks that show the same limits change them at once, just one goe
 
 test "a retry gets the first card, for a large rocket and after a restart" {
   with_server(() => {
-    lower_limits_after_flights()
+    _ = new_card("Ann", safe_rocket())  // A repeat has to tell its own card from this one.
     body = entry("Di", sized_rocket(2, 4, c6))
     first = enter_under(anonymous(), "first", body)
-    expect first.status() == 201 and first.int_at("number") == 4
+    expect first.status() == 201 and first.int_at("number") == 2
     expect first.int_at("total_impulse_mns") == 70_400 and first.text_at("class") == "F"
     second = enter_under(anonymous(), "first", body)
     restart()
@@ -2169,9 +2175,9 @@ test "a retry gets the first card, for a large rocket and after a restart" {
       2,
       _ => enter_under(anonymous(), "second", entry("Di", sized_rocket(10, 100, c6))),
     )
-    expect largest.all(reply => reply.status() == 201 and reply.int_at("number") == 5)
+    expect largest.all(reply => reply.status() == 201 and reply.int_at("number") == 3)
     expect largest[0].body == largest[1].body
-    expect desk_rows().map(row => row.cut('|').0) == ["Card 2", "Card 4", "Card 5"]
+    expect desk_rows().map(row => row.cut('|').0) == ["Card 1", "Card 2", "Card 3"]
   })
 }
 

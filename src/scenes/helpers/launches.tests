@@ -1,8 +1,10 @@
 // Opens, changes and closes launches, and has what the pages then say.
 import json
 import server/scenarios { Reply, anonymous }
+import ./cards { approve, new_card }
 import ./server { rita }
 import /src/pages { form_body, lines_of }
+import /src/samples { cluster_of, gapped_rocket, timed_rocket }
 
 pub const spring = `{"name":"Spring","max_class":"G","max_coast_ms":2000}`
 pub const summer = `{"name":"Summer","max_class":"A"}`
@@ -61,3 +63,18 @@ pub fn retyped(body: Str, field: Str, typed: Str) -> Text {
 }
 
 pub fn send_limits(body: Str) -> Reply { rita().post("/launches/1/limits", body, :form) }
+
+// Returns the ids of seven cards. The first is approved before Spring opens, and the third and the
+// fifth after. The others are over its limits, and are left waiting.
+pub fn seven_cards_at_spring() -> List<Text> {
+  (one, two) = (new_card("Ann", cluster_of([200_000])), new_card("Bo", cluster_of([200_000])))
+  _ = approve(rita(), one)
+  _ = open_launch(spring)
+  three = new_card("Cy", cluster_of([80_000, 80_000]))
+  _ = approve(rita(), three)
+  four = new_card("Di", cluster_of([80_000, 80_001]))
+  five = new_card("Ed", timed_rocket(3_900))
+  _ = approve(rita(), five)
+  (six, seven) = (new_card("Flo", timed_rocket(3_901)), new_card("Gus", gapped_rocket()))
+  [one, two, three, four, five, six, seven]
+}
