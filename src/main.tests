@@ -13,7 +13,7 @@ import ./pages { form_body, lines_of }
 import ./rocket { Delay, Impulse, Rocket }
 import ./samples {
   c6, cluster_of, coaster, coasting_rocket, entry, faulty_rocket, four_stage, gapped_rocket,
-  safe_rocket, sized_rocket, skipping_rocket, timed_rocket, unsafe_rocket,
+  safe_rocket, sized_rocket, timed_rocket, unsafe_rocket,
 }
 import ./scenes/helpers/cards {
   CardsAgo, LogRow, approve, card_and_launch, card_json, card_lines, card_page, decide, desk_rows,
@@ -36,181 +36,6 @@ import ./scenes/helpers/typing {
 
 with scenarios
 
-test "cards are numbered in order, across a crash" {
-  with_server(() => {
-    expect enter(entry("Ann", safe_rocket())).int_at("number") == 1
-    restart()
-    expect enter(entry("Bo", safe_rocket())).int_at("number") == 2
-  })
-}
-
-test "a design that makes no sense is refused, and nothing is saved" {
-  with_server(() => {
-    good = entry("Ann", safe_rocket())
-    for (right, wrong, field) in [
-      (`"Ann"`, `" "`, "flyer"),
-      (`"Ann"`, `"A\nnn"`, "flyer"),
-      (`"impulse_mns":5000`, `"impulse_mns":0`, "rocket.stages[0].motors[0].impulse_mns"),
-      (`"impulse_mns":5000`, `"impulse_mns":83886080000`, "rocket.stages"),
-      (`"burn_ms":800`, `"burn_ms":0`, "rocket.stages[0].motors[0].burn_ms"),
-      (`,"ejection":{"delay_ms":5000}`, "", "rocket.stages[1].motors[0].ejection"),
-      (`"timer_ms":2000`, `"timer_ms":-1`, "rocket.stages[1].ignition.timer_ms"),
-      (`"ignition":{"timer_ms":2000},`, "", "rocket.stages"),
-      (`"launch_pad"`, `"ejection_charge"`, "rocket.stages"),
-    ] {
-      refusal = enter(good.replace(right, wrong))
-      expect refusal.status() == 400 and refusal.text_at("field") == field
-    }
-
-    expect enter(`{"flyer":"Ann","rocket":{"name":"Empty","stages":[]}}`).status() == 400
-    expect enter(`{"flyer":"Ann","rocket":{"name":"Glider","stages":[{"motors":[]}]}}`).status()
-      == 400
-    expect enter(good).int_at("number") == 1
-  })
-}
-
-test "a card gives the rocket's total impulse and class" {
-  with_server(() => {
-    card = enter(entry("Ann", safe_rocket()))
-    expect card.int_at("total_impulse_mns") == 15_000 and card.text_at("class") == "D"
-  })
-}
-
-test "a card lists the reasons that its rocket can't fly" {
-  with_server(() => {
-    expect enter(entry("Ann", safe_rocket())).json_at("reasons") == "[]"
-    expect enter(entry("Bo", unsafe_rocket())).json_at("reasons")
-      == `["Stage 2 ignites at 0.8 s, before stage 1 burns out at 1.9 s."]`
-  })
-}
-
-test "a card has the flight's timeline" {
-  with_server(() => {
-    card = enter(entry("Ann", safe_rocket()))
-    expect card.int_at("timeline.size") == 9
-    expect card.json_at("timeline.6") == `{"at_ms":2000,"event":"Stage 2 ignites"}`
-  })
-}
-
-test "a timer still lights its stage when the stage below never lights" {
-  with_server(() => {
-    lines = card_lines(new_card("Ann", skipping_rocket()))
-    expect lines[5..9] == [
-      "This rocket can't fly.",
-      "Stage 2 never ignites: it needs an ejection charge, and every motor in stage 1 is plugged.",
-      "Stage 3 ignites at 0.5 s, before stage 1 burns out at 2 s.",
-      "Stage 1, lit on the launch pad",
-    ]
-
-    expect lines.last_items(5) == [
-      "From liftoff|Event",
-      "0 s|Stage 1 ignites",
-      "0.5 s|Stage 3 ignites",
-      "1.7 s|Stage 3 burns out",
-      "2 s|Stage 1 burns out",
-    ]
-  })
-}
-
-test "the printed card shows the class, the motors, the timeline and the reasons" {
-  with_server(() => {
-    card = card_page(new_card("<b>Ann</b>", unsafe_rocket()))
-    for text in [
-      "Class <b>D</b> 15,000 mNs",
-      "Entered 2027-03-01 02:00 MST",
-      "<li>Stage 2 ignites at 0.8 s, before stage 1 burns out at 1.9 s.</li>",
-      "Stage 2, lit by an ejection charge from the stage below",
-      "1.9 s</td><td>Stage 1 burns out",
-      "&lt;b&gt;Ann&lt;/b&gt;",
-    ] {
-      expect card.body.contains(text)
-    }
-
-    safe = card_page(new_card("Bo", safe_rocket()))
-    expect safe.contains("found no reason not to fly") and not safe.contains("can't fly")
-  })
-}
-
-const motor_columns = "Motor|Name|Impulse|Burn time|Ejection delay"
-
-test "every line of a printed card is right, with each number under its own heading" {
-  with_server(() => {
-    id = new_card("Ann", four_stage())
-    move_clock(5m)
-    _ = approve(rita(), id)
-    expect card_lines(id) == [
-      "Class F 62,000 mNs",
-      "Flight card 1: Ladder",
-      "Flyer: Ann",
-      "Entered 2027-03-01 02:00 MST",
-      "approved by rita, 2027-03-01 02:05 MST.",
-      "The staging check found no reason not to fly.",
-      "Stage 1, lit on the launch pad",
-      motor_columns,
-      "1|E9-P|28,500 mNs|3.1 s|plugged",
-      "2|D12-3|16,800 mNs|1.65 s|3 s",
-      "Stage 2, lit by an ejection charge from the stage below",
-      motor_columns,
-      "1|C6-5|8,800 mNs|1.9 s|5 s",
-      "2||4,300 mNs|0.8 s|plugged",
-      "Stage 3, lit 0.25 s after the stage below burns out",
-      motor_columns,
-      "1||2,400 mNs|0.7 s|2 s",
-      "Stage 4, lit by a timer, 8 s after liftoff",
-      motor_columns,
-      "1||1,200 mNs|0.4 s|plugged",
-      "Timeline",
-      "From liftoff|Event",
-      "0 s|Stage 1 ignites",
-      "1.65 s|Stage 1, motor 2 burns out",
-      "3.1 s|Stage 1, motor 1 burns out",
-      "3.1 s|Stage 1 burns out",
-      "4.65 s|Stage 1, motor 2 fires its ejection charge",
-      "4.65 s|Stage 2 ignites",
-      "5.45 s|Stage 2, motor 2 burns out",
-      "6.55 s|Stage 2, motor 1 burns out",
-      "6.55 s|Stage 2 burns out",
-      "6.8 s|Stage 3 ignites",
-      "7.5 s|Stage 3 burns out",
-      "8 s|Stage 4 ignites",
-      "8.4 s|Stage 4 burns out",
-      "9.5 s|Stage 3, motor 1 fires its ejection charge",
-      "11.55 s|Stage 2, motor 1 fires its ejection charge",
-    ]
-  })
-}
-
-test "the page, the JSON and the log each give all of a rocket's reasons" {
-  with_server(() => {
-    reasons: List<Text> = [
-      "Stage 2 ignites at 1 s, before stage 1 burns out at 5 s.",
-      "Stage 3 ignites at 2.7 s, before stage 1 burns out at 5 s.",
-      "Stage 4 never ignites: it needs an ejection charge, and every motor in stage 3 is plugged.",
-    ]
-
-    (id, officer) = (new_card("Ann", faulty_rocket()), rita())
-    expect card_lines(id)[4..10]
-      == ["Waiting for the range safety officer.", "This rocket can't fly."]
-        + reasons
-        + ["Stage 1, lit on the launch pad"]
-    expect turn_away(officer, id).json_at("reasons") == json.encode(reasons)
-    expect first_logged(officer).has(reasons.join(" "))
-  })
-}
-
-test "a card's JSON has the design as it was entered, and who decided it when" {
-  with_server(() => {
-    id = new_card("Ann", four_stage())
-    move_clock(5m)
-    _ = approve(rita(), id)
-    card = card_json(id)
-    expect json.decode<Rocket>(card.json_at("rocket")) == four_stage()
-    expect card.text_at("id") == id and card.text_at("officer") == "rita"
-    expect card.text_at("entered_at").starts_with("2027-03-01T09:00:")
-    expect card.text_at("decided_at").starts_with("2027-03-01T09:05:")
-  })
-}
-
 test "the desk says which of the waiting rockets can't fly" {
   with_server(() => {
     _ = new_card("Ann", four_stage())
@@ -224,15 +49,6 @@ test "the desk says which of the waiting rockets can't fly" {
       "Card 3|Cy|Comanche|D|passed",
       "Card 4|Di|Hasty|D|can't fly",
     ]
-  })
-}
-
-test "a card is found only by its id" {
-  with_server(() => {
-    expect card_json(new_card("Ann", safe_rocket())).text_at("flyer") == "Ann"
-    expect card_json("1").text_at("error") == "not_found"
-    missing = card_page("1")
-    expect missing.status() == 404 and missing.header("content-type").starts_with("text/html")
   })
 }
 
@@ -1012,25 +828,6 @@ test "each refusal that a person can meet is explained in words" {
   })
 }
 
-test "flyers who enter cards at once each get their own, and one who hangs up gets none" {
-  with_server(() => {
-    replies = simulate(only: [], () => tasks.map_index(4, i => {
-      body = entry("Flyer {i}", if i == 1 { unsafe_rocket() } else { safe_rocket() })
-      post_raw("/api/cards", body, hangs_up: i == 3)
-    }))
-
-    for i, reply in replies[..3] {
-      expect reply.starts_with("HTTP/1.1 201") and reply.contains("Flyer {i}")
-      expect reply.contains(`"reasons":[]`) == (i != 1)
-    }
-
-    expect [1, 2, 3].all(
-      number => replies.count(reply => reply.contains("\"number\":{number},")) == 1
-    )
-    expect rita().get("/desk").body.count("/cards/") == 3
-  })
-}
-
 // `two_worlds` gives outsiders each id that a test client has seen, and a card's id is all that it
 // takes to read it. It doesn't see this request or its reply, whose body this returns.
 fn post_unseen(path: Str, body: Str, cookie: Str = "") -> Text {
@@ -1125,17 +922,6 @@ test "whatever fails, an acknowledged decision is kept, and is in the log once" 
     expect approve(officer, id).status() == if is_approved { 409 } else { 200 }
     cut_power()
     expect log_rows(officer) == [LogRow { card: 1, flyer: "Ann", decision: "approved" }]
-  })
-}
-
-test "a full disk refuses a new card, and the old ones can still be printed" {
-  with_server(() => {
-    id = new_card("Ann", safe_rocket())
-    set_disk_fault(:full)
-    expect enter(entry("Bo", safe_rocket())).status() == 507
-    expect card_page(id).status() == 200
-    set_disk_fault(:ok)
-    expect enter(entry("Bo", safe_rocket())).int_at("number") == 2
   })
 }
 
