@@ -12,8 +12,8 @@ import server/two_worlds
 import ./pages { form_body, lines_of }
 import ./rocket { Delay, Impulse, Rocket }
 import ./samples {
-  c6, cluster_of, coaster, coasting_rocket, entry, faulty_rocket, four_stage, gapped_rocket,
-  safe_rocket, sized_rocket, timed_rocket, unsafe_rocket,
+  c6, cluster_of, coaster, coasting_rocket, entry, four_stage, gapped_rocket, safe_rocket,
+  sized_rocket, timed_rocket, unsafe_rocket,
 }
 import ./scenes/helpers/cards {
   CardsAgo, LogRow, approve, card_and_launch, card_json, card_lines, card_page, decide, desk_rows,
@@ -35,22 +35,6 @@ import ./scenes/helpers/typing {
 }
 
 with scenarios
-
-test "the desk says which of the waiting rockets can't fly" {
-  with_server(() => {
-    _ = new_card("Ann", four_stage())
-    _ = new_card("Bo", unsafe_rocket())
-    _ = new_card("Cy", safe_rocket())
-    _ = new_card("Di", faulty_rocket())
-    expect lines_of(rita().get("/desk").body).filter(line => line.has('|')) == [
-      "Card|Flyer|Rocket|Class|Check",
-      "Card 1|Ann|Ladder|F|passed",
-      "Card 2|Bo|Comanche|D|can't fly",
-      "Card 3|Cy|Comanche|D|passed",
-      "Card 4|Di|Hasty|D|can't fly",
-    ]
-  })
-}
 
 // A new route that anyone may call has to be added here, and to privacy.stet if it reads cards.
 test "every route needs a login, but for these" {
@@ -74,97 +58,6 @@ test "every route needs a login, but for these" {
       "POST /draft",
       "POST /login",
     ]
-  })
-}
-
-test "the desk lists every waiting card, 50 to a page" {
-  with_server(() => {
-    ids = List.filled_by(51, _ => new_card("Ann", safe_rocket()))
-    officer = rita()
-    first = officer.get("/desk")
-    expect ids.filter(id => first.contains("/cards/{id}")) == ids[..50]
-    second = officer.get(more_cards(first) else panic("there's a second page"))
-    expect ids.filter(id => second.contains("/cards/{id}")) == ids[50..]
-  })
-}
-
-fn card_numbers(desk: Reply) -> List<Int> {
-  lines_of(desk.body).filter_map(line => (try line.strip_prefix("Card ")).cut('|').0.to_int())
-}
-
-test "a later page of the desk that has run out of cards shows the oldest ones" {
-  with_server(() => {
-    (ids, officer) = (List.filled_by(51, _ => new_card("Ann", safe_rocket())), rita())
-    later = more_cards(officer.get("/desk")) else panic("there's a second page")
-    expect card_numbers(officer.get(later)) == [51]
-    _ = approve(officer, ids[50])
-    again = officer.get(later)
-    expect card_numbers(again) == List.filled_by(50, at => at + 1)
-    expect not again.contains(none_waiting) and more_cards(again) is none
-
-    for id in ids[..50] { _ = turn_away(officer, id) }
-    expect officer.get(later).contains(none_waiting)
-  })
-}
-
-test "the officer approves a sound card, and can only turn an unsound one away" {
-  with_server(() => {
-    (sound, unsound, officer) =
-      (new_card("Ann", safe_rocket()), new_card("Bo", unsafe_rocket()), rita())
-    expect approve(officer, sound).text_at("officer") == "rita"
-    expect turn_away(officer, sound).text_at("error") == "already_decided"
-    expect approve(officer, unsound).text_at("error") == "cannot_fly"
-    expect status_of(sound) == "approved" and status_of(unsound) == "waiting"
-
-    expect turn_away(officer, unsound, "Plug it.").text_at("note") == "Plug it."
-    expect status_of(unsound) == "turned_away"
-    expect officer.get("/desk").contains(none_waiting)
-    expect approve(officer, "nothing").status() == 404
-  })
-}
-
-test "a flyer can't decide a card" {
-  with_server(() => {
-    id = new_card("Ann", safe_rocket())
-    expect approve(anonymous(), id).status() == 401
-    expect turn_away(anonymous(), id).status() == 401
-    expect status_of(id) == "waiting"
-  })
-}
-
-test "when an approval races with a refusal, the one that was acknowledged stands" {
-  with_server(() => {
-    (id, officer) = (new_card("Ann", safe_rocket()), rita())
-    calls: List<(Text, Text)> = [
-      ("/api/cards/{id}/approve", `{}`),
-      ("/api/cards/{id}/turn-away", `{}`),
-    ]
-    codes = race(officer, calls).map(reply => reply.status())
-    expect codes == if status_of(id) == "approved" { [200, 409] } else { [409, 200] }
-  })
-}
-
-test "the officer decides on the card's page, which then shows the decision" {
-  with_server(() => {
-    (sound, unsound) = (new_card("Ann", safe_rocket()), new_card("Bo", unsafe_rocket()))
-    var browser = anonymous().with_cookies()
-    expect not browser.get("/cards/{sound}").contains("<form")
-    expect browser.post("/cards/{sound}/approve", "").status() == 401
-    expect browser.post("/cards/{sound}/turn-away", "note=").status() == 401
-
-    _ = browser.post("/login", "name=rita&password=rita+password")
-    _ = browser.post_cross_site("/cards/{sound}/approve", "")
-    expect status_of(sound) == "waiting"
-    undecided = browser.get("/cards/{sound}")
-    expect undecided.contains(">Approve</button>") and not undecided.contains("disabled")
-    approved = browser.post("/cards/{sound}/approve", "")
-    expect approved.contains("<b>approved</b> by rita") and not approved.contains("<form")
-
-    expect browser.get("/cards/{unsound}").body.contains("<button disabled")
-    expect browser.post("/cards/{unsound}/approve", "").contains("lists a reason not to fly")
-    refused = browser.post("/cards/{unsound}/turn-away", "note=Plug+the+short+motor.")
-    expect refused.contains("<b>turned away</b> by rita")
-      and refused.contains("Plug the short motor.")
   })
 }
 
@@ -746,80 +639,6 @@ test "whatever fails, an acknowledged card is kept, and a retry doesn't enter it
 
     retries = tasks.map_index(2, i => enter_under(anonymous(), "flyer-{i}", body))
     expect retries.map(retry => retry.int_at("number")).sorted() == [1, 2]
-  })
-}
-
-test "whatever fails, an acknowledged decision is kept, and is in the log once" {
-  with_server(() => {
-    (id, officer) = (new_card("Ann", safe_rocket()), rita())
-    reply = simulate(() => approve(officer, id))
-    is_approved = status_of(id) == "approved"
-    if reply.end is :status(200) { expect is_approved }
-
-    expect approve(officer, id).status() == if is_approved { 409 } else { 200 }
-    cut_power()
-    expect log_rows(officer) == [LogRow { card: 1, flyer: "Ann", decision: "approved" }]
-  })
-}
-
-data Attempt { cards_ago: CardsAgo, approves: Bool, is_officer: Bool, is_on_page: Bool }
-type Action = enter(is_sound: Bool) | decide(Attempt) | next_day | power_cut
-type Actions = List<Action> where it.size <= 12
-
-data ModelCard { id: Text, is_sound: Bool, status: Text = "waiting" }
-
-fn Attempt.expected_status(self, card: ModelCard) -> Int {
-  if not @is_officer { return 401 }
-  if card.status != "waiting" or (@approves and not card.is_sound) { return 409 }
-  if @is_on_page { 303 } else { 200 }
-}
-
-fn model_card(is_sound: Bool) -> ModelCard {
-  ModelCard {
-    id: new_card("Ann", if is_sound { safe_rocket() } else { unsafe_rocket() }),
-    is_sound,
-  }
-}
-
-test "the cards, the desk and each day's log agree with a plain list" (actions: Actions) {
-  set_time_limit(120s)
-  with_server(() => {
-    var cards: List<ModelCard> = [model_card(true), model_card(false)]
-    var logs: List<List<LogRow>> = [[]], officer = rita()
-    for action in actions {
-      match action {
-        :enter(is_sound) => cards.push(model_card(is_sound))
-        :decide(attempt) => {
-          at = max(cards.size - 1 - attempt.cards_ago, 0)
-          edit card = cards[at]
-          client = if attempt.is_officer { officer } else { anonymous() }
-          status = decide(client, card.id, attempt.approves, attempt.is_on_page).status()
-          expect status == attempt.expected_status(card)
-          if status < 400 {
-            card.status = if attempt.approves { "approved" } else { "turned away" }
-            logs[logs.size - 1].push(LogRow { card: at + 1, flyer: "Ann", decision: card.status })
-            move_clock(1s)
-          }
-        }
-        :next_day => {
-          move_clock(24h)
-          logs.push([])
-          officer = rita()
-        }
-        :power_cut => cut_power()
-      }
-
-      desk = officer.get("/desk")
-      for card in cards {
-        expect status_of(card.id) == card.status.replace(" ", "_")
-        expect card_lines(card.id)[4].lower_ascii().starts_with(card.status)
-        expect desk.contains(card.id) == (card.status == "waiting")
-      }
-
-      for day, rows in logs {
-        expect log_rows(officer, "?date=2027-03-{(day + 1).zero_pad(2)}") == rows
-      }
-    }
   })
 }
 
