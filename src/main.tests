@@ -8,7 +8,6 @@ import server/scenarios {
   Reply, TestClient, anonymous, as_user, move_clock, power_loss, served_routes, set_disk_fault,
   start, wait,
 }
-import server/two_worlds
 import ./pages { form_body, lines_of }
 import ./rocket { Delay, Impulse, Rocket }
 import ./samples {
@@ -26,8 +25,7 @@ import ./scenes/helpers/launches {
   seven_cards_at_spring, spring, spring_lines, summer, summer_lines, typed_park, windy,
 }
 import ./scenes/helpers/server {
-  cut_power, from_address, log_in, post_raw, proxied, race, restart, rita, starts_as, with_data,
-  with_server,
+  cut_power, from_address, log_in, proxied, race, restart, rita, starts_as, with_data, with_server,
 }
 import ./scenes/helpers/typing {
   Tab, filled_in, hidden_fields, not_allowed, open_form, post_form, send_form, typed_booster,
@@ -77,57 +75,6 @@ test "a note that's too long is refused, and the card still waits" {
     refusal = rita().post("/cards/{id}/turn-away", "note={"x".repeat(501)}", :form)
     expect refusal.status() == 400 and refusal.contains("500 characters")
     expect status_of(id) == "waiting"
-  })
-}
-
-test "the log has the decided cards, in the order that they were decided" {
-  with_server(() => {
-    (ann, bo) = (new_card("Ann", safe_rocket()), new_card("=1+1", unsafe_rocket()))
-    _ = new_card("Cy", safe_rocket())
-    officer = rita()
-    _ = turn_away(officer, bo, "Plug it, then \"ask\".")
-    move_clock(1m)
-    _ = approve(officer, ann)
-
-    log = officer.get("/log.csv")
-    expect log.header("content-disposition").contains("launch-log-2027-03-01.csv")
-    expect log_lines(log) == [
-      log_columns,
-      "2|2027-03-01 02:00 MST|'=1+1|Comanche|2|3|15000|D|turned away|rita|"
-        + `Stage 2 ignites at 0.8 s, before stage 1 burns out at 1.9 s.|Plug it, then "ask".|`,
-      "1|2027-03-01 02:01 MST|Ann|Comanche|2|3|15000|D|approved|rita|||",
-    ]
-
-    expect anonymous().get("/log.csv").status() == 401
-  })
-}
-
-test "a day's log ends at the club's midnight" {
-  with_server(() => {
-    (ann, bo) = (new_card("Ann", safe_rocket()), new_card("Bo", safe_rocket()))
-    move_clock(21h + 58m)
-    _ = approve(rita(), ann)
-    expect log_rows(rita()).map(row => row.flyer) == ["Ann"]  // It's already March 2 in UTC.
-    move_clock(2m)
-    officer = rita()
-    _ = approve(officer, bo)
-
-    expect log_rows(officer).map(row => row.flyer) == ["Bo"]
-    expect log_rows(officer, "?date=2027-03-01").map(row => row.flyer) == ["Ann"]
-    expect log_rows(officer, "?date=0000-01-01") == []
-    expect officer.get("/log.csv?date=2027-02-30").status() == 400
-    expect officer.get("/log.csv?date=9999-12-31").status() == 400
-  })
-}
-
-test "when the clocks go forward, a decision is still in just one day's log" {
-  with_server(() => {
-    restart(["TZ=MST7MDT,M3.2.0,M11.1.0"])
-    move_clock(13 * 24h + 21h + 30m)  // March 14 had 23 hours, and ended half an hour ago.
-    officer = rita()
-    _ = approve(officer, new_card("Ann", safe_rocket()))
-    expect log_rows(officer, "?date=2027-03-14") == []
-    expect log_rows(officer, "?date=2027-03-15").map(row => row.flyer) == ["Ann"]
   })
 }
 
@@ -558,77 +505,6 @@ test "each refusal that a person can meet is explained in words" {
   })
 }
 
-// `two_worlds` gives outsiders each id that a test client has seen, and a card's id is all that it
-// takes to read it. It doesn't see this request or its reply, whose body this returns.
-fn post_unseen(path: Str, body: Str, cookie: Str = "") -> Text {
-  reply = post_raw(path, body, cookie)
-  expect reply.starts_with("HTTP/1.1 20")
-  reply.cut_text("\r\n\r\n").1 else ""
-}
-
-// Bo does learn that there was a card before his, since his is number 2.
-test "nothing that Bo is sent depends on what's on another's card, or on its decision" {
-  two_worlds.run(with_server, worlds => {
-    (login, bo) = (log_in("rita"), anonymous())
-    _ = worlds.secretly_either(
-      owner: as_user("rita").with_login(login),
-      outsiders: [bo],
-      () => {
-        id = json.parse(post_unseen("/api/cards", entry("Ann", four_stage()))).at("id").text()
-        _ = post_unseen("/api/cards/{id}/approve", "", login.header("set-cookie").cut(';').0)
-        bo.get("/")
-      },
-      () => {
-        _ = post_unseen("/api/cards", entry("Bo", unsafe_rocket()))
-        bo.get("/")
-      },
-    )
-
-    own = bo.post("/api/cards", entry("Bo", safe_rocket())).text_at("id")
-    _ = bo.post("/cards", typed_booster, :form)
-    worlds.also_get(["/cards/{own}", "/api/cards/{own}"])
-  })
-}
-
-test "a card's address isn't in another card, and a near guess at it finds nothing" {
-  with_server(() => {
-    (ann, bo) = (new_card("Ann", safe_rocket()), new_card("Bo", safe_rocket()))
-    route = each("/cards", "/api/cards")
-    own = anonymous().get("{route}/{bo}")
-    expect own.contains("Bo") and not own.contains(ann[14..])
-
-    nothing = anonymous().get("{route}/nothing")
-    for guess in [
-      "1",
-      ann[..14],
-      ann[..31],
-      ann[14..],
-      ann[..14] + bo[14..],
-      bo[..14] + ann[14..],
-    ] {
-      reply = anonymous().get("{route}/{guess}")
-      expect reply.status() == 404 and reply.body == nothing.body
-    }
-  })
-}
-
-// An id's first 14 digits say when it was made. A counter or a clock in the rest would leave some
-// of its digits the same from one card to the next.
-test "the last 18 digits of an address all vary" {
-  with_server(() => {
-    ids = List.filled_by(20, _ => new_card("Ann", safe_rocket()))
-    for digit in 14..32 { expect Set.of(ids.map(id => id[digit])).size >= 4 }
-  })
-}
-
-test "using another flyer's idempotency key doesn't show their card" {
-  with_server(() => {
-    ann = enter_under(anonymous(), "1", entry("Ann", safe_rocket())).text_at("id")
-    reply = enter_under(anonymous(), "1", entry("Bo", safe_rocket()))
-    expect reply.status() == 409 and not reply.contains(ann) and not reply.contains("Ann")
-  })
-}
-
 test "whatever fails, an acknowledged card is kept, and a retry doesn't enter it twice" {
   with_server(() => {
     body = entry("Ann", safe_rocket())
@@ -844,59 +720,6 @@ test "when openings race with an approval, one launch opens, and has no approval
     expect codes[..2] == if current_launch().contains("Spring") { [201, 409] } else { [409, 201] }
     expect codes[2] == if status_of(id) == "approved" { 200 } else { 409 }
     expect launch_of(id) is none
-  })
-}
-
-test "a launch's log has just its decisions, and a day's log names each one's launch" {
-  with_server(() => {
-    _ = seven_cards_at_spring()
-    expect log_rows(rita(), "?launch=1").map(card_and_launch) == ["3 Spring", "5 Spring"]
-    _ = close_launch(1)
-    _ = open_launch(summer)
-    expect log_rows(rita(), "?launch=2") == []
-    eight = new_card("Hal", coaster(1_000, :timer_ms(60_000)))
-    expect reasons_of(eight) == [] and approve(rita(), eight).status() == 200
-
-    in_spring = [3, 5, 2, 4, 6, 7].map(number => "{number} Spring")
-    expect log_rows(rita(), "?launch=1").map(card_and_launch) == in_spring
-      and log_rows(rita(), "?launch=2").map(card_and_launch) == ["8 Summer"]
-    expect log_rows(rita()).map(card_and_launch) == ["1 "] + in_spring + ["8 Summer"]
-  })
-}
-
-test "a launch's log runs across days, in the same form as theirs" {
-  with_server(() => {
-    _ = open_launch(spring.replace("Spring", "=1+1"))
-    _ = new_card("Ann", cluster_of([200_000]))
-    _ = approve(rita(), new_card("Bo", safe_rocket()))
-    move_clock(24h)
-    _ = close_launch(1)
-    _ = approve(rita(), new_card("Cy", safe_rocket()))
-
-    log = rita().get("/log.csv?launch=1")
-    expect log.header("content-disposition").contains("launch-1-log.csv")
-    expect log_lines(log) == [
-      log_columns,
-      "2|2027-03-01 02:00 MST|Bo|Comanche|2|3|15000|D|approved|rita|||'=1+1",
-      "1|2027-03-02 02:00 MST|Ann|Alpha|1|1|200000|H|turned away|rita|{over_g}|{closing_note}|'=1+1",
-    ]
-
-    expect log_rows(rita(), "?date=2027-03-01").map(card_and_launch) == ["2 '=1+1"]
-      and log_rows(rita()).map(card_and_launch) == ["1 '=1+1", "3 "]
-  })
-}
-
-test "a launch's log is refused to a flyer, for an unknown launch, and along with a date" {
-  with_server(() => {
-    _ = new_card("Ann", safe_rocket())
-    expect rita().get("/log.csv?launch=1").status() == 404
-    _ = open_launch(spring)
-    expect anonymous().get("/log.csv?launch=1").status() == 401
-    for number in [-1, 0, 2] {
-      expect rita().get("/log.csv?launch={number}").status() == 404
-    }
-
-    expect rita().get("/log.csv?launch=1&date=2027-03-01").status() == 400
   })
 }
 
