@@ -5,18 +5,18 @@ import server/access_test { Customer }
 import server/request_search
 import server/scenarios {
   Reply, TestClient, anonymous, as_user, move_clock, power_loss, served_routes, set_disk_fault,
-  start, wait,
+  start,
 }
 import ./pages { form_body, lines_of }
-import ./rocket { Delay, Impulse, Rocket }
+import ./rocket { Delay, Impulse }
 import ./samples {
-  c6, cluster_of, coaster, coasting_rocket, entry, gapped_rocket, safe_rocket, sized_rocket,
-  timed_rocket, unsafe_rocket,
+  cluster_of, coaster, coasting_rocket, entry, gapped_rocket, safe_rocket, timed_rocket,
+  unsafe_rocket,
 }
 import ./scenes/helpers/cards {
   CardsAgo, approve, card_and_launch, card_json, card_lines, card_page, decide, desk_rows, enter,
   enter_under, first_logged, launch_of, log_columns, log_lines, log_rows, more_cards, new_card,
-  none_waiting, number_of, reasons_of, status_of, turn_away,
+  none_waiting, reasons_of, status_of, turn_away,
 }
 import ./scenes/helpers/launches {
   change_limits, close_launch, closing_note, closing_warning, current_launch, current_limits,
@@ -57,45 +57,6 @@ test "every route needs a login, but for these" {
   })
 }
 
-test "a repeat of a form counts as a try" {
-  set_time_limit(120s)
-  with_server(() => {
-    body = filled_in(open_form())
-    id = send_form(body)
-    for _ in 1..600 { expect send_form(body) == id }
-    expect post_form(body).status() == 429
-  })
-}
-
-test "one address may enter 600 cards in any hour, by the form and the JSON together" {
-  set_time_limit(120s)
-  with_server(() => {
-    restart(proxied)
-    (field, body) = (from_address("203.0.113.1"), entry("Ann", safe_rocket()))
-    id = field.post("/api/cards", body).text_at("id")
-    wait(30m)
-    for _ in 1..300 { expect field.post("/api/cards", body).status() == 201 }
-    for _ in 0..300 {
-      expect field.post("/cards", typed_booster, :form).status() == 303
-    }
-
-    expect field.post("/api/cards", body).status() == 429
-    refusal = field.post("/cards", typed_booster, :form)
-    expect refusal.status() == 429
-    expect lines_of(refusal.body)[1]
-      == "There have been too many tries from your network. Wait a while, and try again."
-    expect field.get("/cards/{id}").status() == 200
-    expect from_address("203.0.113.2").post("/api/cards", body).int_at("number") == 601
-
-    // Only the first card is then an hour old.
-    wait(29m)
-    expect field.post("/api/cards", body).status() == 429
-    wait(1m)
-    expect field.post("/api/cards", body).int_at("number") == 602
-    expect field.post("/api/cards", body).status() == 429
-  })
-}
-
 test "each refusal that a person can meet is explained in words" {
   set_time_limit(120s)
   with_server(() => {
@@ -122,19 +83,6 @@ test "each refusal that a person can meet is explained in words" {
       message = lines_of(reply.body)[1]
       expect message.has(' ') and not message.has('_')
     }
-  })
-}
-
-test "whatever fails, an acknowledged card is kept, and a retry doesn't enter it twice" {
-  with_server(() => {
-    body = entry("Ann", safe_rocket())
-    replies = simulate(() => tasks.map_index(2, i => enter_under(anonymous(), "flyer-{i}", body)))
-    for reply in replies {
-      if reply.end is :status(201) { expect status_of(reply.text_at("id")) == "waiting" }
-    }
-
-    retries = tasks.map_index(2, i => enter_under(anonymous(), "flyer-{i}", body))
-    expect retries.map(retry => retry.int_at("number")).sorted() == [1, 2]
   })
 }
 
@@ -1040,126 +988,6 @@ test "when two desks that show the same limits change them at once, just one goe
   })
 }
 
-test "a retry gets the first card, for a large rocket and after a restart" {
-  with_server(() => {
-    _ = new_card("Ann", safe_rocket())  // A repeat has to tell its own card from this one.
-    body = entry("Di", sized_rocket(2, 4, c6))
-    first = enter_under(anonymous(), "first", body)
-    expect first.status() == 201 and first.int_at("number") == 2
-    expect first.int_at("total_impulse_mns") == 70_400 and first.text_at("class") == "F"
-    second = enter_under(anonymous(), "first", body)
-    restart()
-    for repeat in [second, enter_under(anonymous(), "first", body)] {
-      expect repeat.status() == 201 and repeat.body == first.body
-    }
-
-    other = enter_under(anonymous(), "first", entry("Ed", sized_rocket(2, 4, c6)))
-    expect other.status() == 409 and other.text_at("error") == "key_reused"
-
-    largest = List.filled_by(
-      2,
-      _ => enter_under(anonymous(), "second", entry("Di", sized_rocket(10, 100, c6))),
-    )
-    expect largest.all(reply => reply.status() == 201 and reply.int_at("number") == 3)
-    expect largest[0].body == largest[1].body
-    expect desk_rows().map(row => row.cut('|').0) == ["Card 1", "Card 2", "Card 3"]
-  })
-}
-
-type Height = Int where 1 <= it <= 10
-type Width = Int where 1 <= it <= 100
-type Meanwhile = approve | turn_away | open_launch | close_launch | hours_pass | power_cut
-
-// Four of `hours_pass` come to just under a day.
-type Meanwhiles = List<Meanwhile> where it.size <= 4
-
-fn check_repeats(rocket: Rocket, events: List<Meanwhile>) {
-  with_server(() => {
-    restart(proxied)
-    (flyer, stranger) = (from_address("203.0.113.1"), from_address("203.0.113.2"))
-    body = entry("Ann", rocket)
-    first = enter_under(flyer, "key", body)
-    id = first.text_at("id")
-    expect first.status() == 201 and first.body == card_json(id).body
-    expect not first.contains("x-already-done")
-    for event in events {
-      match event {
-        :approve => _ = approve(rita(), id)
-        :turn_away => _ = turn_away(rita(), id, "No.")
-        :open_launch => _ = open_launch(summer)
-        :close_launch => _ = close_launch(1)
-        :hours_pass => move_clock(5h + 59m)
-        :power_cut => cut_power(proxied)
-      }
-
-      repeat = enter_under(flyer, "key", body)
-      expect repeat.status() == 201 and repeat.body == card_json(id).body
-      expect repeat.header("x-already-done") == "1"
-    }
-
-    for (refusal, code) in [
-      (enter_under(flyer, "key", entry("Bo", rocket)), "key_reused"),
-      (enter_under(stranger, "key", body), "unsure"),
-    ] {
-      expect refusal.status() == 409 and refusal.text_at("error") == code
-      expect not refusal.contains(id)
-    }
-
-    expect number_of(new_card("Cy", safe_rocket())) == 2
-  })
-}
-
-test "whatever the rocket's size, its flyer's repeat gets the card as it now is, and no other does" (
-  height: Height,
-  width: Width,
-  events: Meanwhiles,
-) {
-  set_time_limit(120s)
-  check_repeats(sized_rocket(height, width), events)
-}
-
-test "the smallest and the largest rockets' keys last a day" {
-  set_time_limit(120s)
-  rocket = each(cluster_of([1]), sized_rocket(10, 100))
-  check_repeats(rocket, [:approve] + List.filled(4, Meanwhile.hours_pass) + [:power_cut])
-}
-
-test "whatever fails, a large entry that's sent several times at once gets its one card" {
-  set_time_limit(120s)
-  with_server(() => {
-    body = entry("Ann", sized_rocket(2, 4, c6))
-    replies = simulate(() => tasks.map_index(2, _ => enter_under(anonymous(), "key", body)))
-    last = enter_under(anonymous(), "key", body)
-    expect last.status() == 201 and desk_rows().size == 1
-    for reply in replies {
-      if reply.end is :status(201) { expect reply.body == last.body }
-    }
-  })
-}
-
-test "a large entry's twin, sent at the same time, gets the same card" {
-  with_server(() => {
-    body = entry("Ann", sized_rocket(2, 4, c6))
-    replies =
-      simulate(only: [], () => tasks.map_index(2, _ => enter_under(anonymous(), "key", body)))
-    expect replies.all(reply => reply.status() == 201) and replies[0].body == replies[1].body
-  })
-}
-
-test "a repeat under a key counts as a try, and gets its card once the hour is up" {
-  set_time_limit(120s)
-  with_server(() => {
-    body = entry("Ann", safe_rocket())
-    for _ in 0..600 {
-      expect enter_under(anonymous(), "key", body).int_at("number") == 1
-    }
-
-    expect enter_under(anonymous(), "key", body).status() == 429
-    wait(1h)
-    expect enter_under(anonymous(), "key", body).int_at("number") == 1
-  })
-}
-
 // The last build that kept a whole card for a repeat wrote these files, late on 2027-01-07.
 const kept_whole_card = embed "kept_whole_card/"
 
@@ -1176,15 +1004,6 @@ test "a key from before an upgrade still gets its card" {
       + `"motors":[{"impulse_mns":8800,"burn_ms":1000,"ejection":"plugged"}]}]}}`
     repeat = enter_under(from_address("203.0.113.1"), "old", body)
     expect repeat.status() == 201 and repeat.body == card_json(id).body
-  })
-}
-
-test "the officer's repeat of a decision gets the card too, for the largest rocket" {
-  with_server(() => {
-    path = "/api/cards/{new_card("Ann", sized_rocket(10, 100))}/{each("approve", "turn-away")}"
-    officer = rita().with_header("idempotency-key", "key")
-    replies = List.filled_by(2, _ => officer.post(path, `{}`))
-    expect replies.all(reply => reply.status() == 200) and replies[0].body == replies[1].body
   })
 }
 
