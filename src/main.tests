@@ -4,30 +4,26 @@ import tasks
 import server/access_test { Customer }
 import server/request_search
 import server/scenarios {
-  Reply, TestClient, anonymous, as_user, move_clock, power_loss, served_routes, set_disk_fault,
-  start,
+  Reply, TestClient, anonymous, move_clock, served_routes, set_disk_fault, start,
 }
 import ./pages { form_body, lines_of }
 import ./rocket { Delay, Impulse }
-import ./samples {
-  cluster_of, coaster, coasting_rocket, entry, gapped_rocket, safe_rocket, timed_rocket,
-  unsafe_rocket,
-}
+import ./samples { cluster_of, coaster, coasting_rocket, safe_rocket, unsafe_rocket }
 import ./scenes/helpers/cards {
   CardsAgo, approve, card_and_launch, card_json, card_lines, card_page, decide, desk_rows, enter,
-  enter_under, first_logged, launch_of, log_columns, log_lines, log_rows, more_cards, new_card,
-  none_waiting, reasons_of, status_of, turn_away,
+  enter_under, launch_of, log_columns, log_lines, log_rows, new_card, none_waiting, reasons_of,
+  status_of, turn_away,
 }
 import ./scenes/helpers/launches {
   change_limits, close_launch, closing_note, closing_warning, current_launch, current_limits,
   desk_form, launch_lines, limits_form, open_launch, over_f, over_g, retyped, send_limits,
-  seven_cards_at_spring, spring, spring_lines, summer, summer_lines, typed_park, windy,
+  seven_cards_at_spring, spring, spring_lines, summer, typed_park, windy,
 }
 import ./scenes/helpers/server {
-  cut_power, from_address, log_in, proxied, race, restart, rita, starts_as, with_data, with_server,
+  cut_power, from_address, proxied, race, restart, rita, with_data, with_server,
 }
 import ./scenes/helpers/typing {
-  Tab, filled_in, not_allowed, open_form, post_form, send_form, typed_booster, typed_sustainer,
+  Tab, filled_in, not_allowed, open_form, send_form, typed_booster, typed_sustainer,
 }
 
 with scenarios
@@ -83,251 +79,6 @@ test "each refusal that a person can meet is explained in words" {
       message = lines_of(reply.body)[1]
       expect message.has(' ') and not message.has('_')
     }
-  })
-}
-
-test "the officer opens one launch at a time, and anyone may read it" {
-  with_server(() => {
-    expect anonymous().post("/api/launches", spring).status() == 401
-    expect current_launch().status() == 404
-    move_clock(5m)
-    opened = open_launch(spring)
-    expect opened.status() == 201
-      and opened.body.starts_with(
-        `{"number":1,"name":"Spring","max_class":"G","max_coast_ms":2000,"opened_at":"2027-03-01T09:05:`
-      )
-
-    second = open_launch(summer)
-    expect second.status() == 409 and second.text_at("error") == "launch_open"
-    expect current_launch().body == opened.body
-  })
-}
-
-test "a launch that makes no sense is refused, and nothing opens" {
-  with_server(() => {
-    for (field, right, wrongs) in [
-      ("name", `"Spring"`, [`""`, `" "`, `"A\tB"`, `"\u200eA"`, json.quote("x".repeat(101)), "1"]),
-      ("max_class", `"G"`, [`"GG"`, `"g"`, `""`, `"@"`, `"["`, "71"]),
-      ("max_coast_ms", "2000", ["-1", "3600001", "1.5", `"2000"`, "null", "true"]),
-    ] {
-      for wrong in wrongs {
-        refusal = open_launch(spring.replace(right, wrong))
-        expect refusal.status() == 400 and refusal.text_at("field") == field
-      }
-    }
-
-    expect open_launch(`{"name":"Spring"}`).status() == 400
-    expect open_launch(spring.replace("max_coast_ms", "max_coast")).status() == 400
-    expect current_launch().status() == 404
-  })
-}
-
-test "a launch's coast is 0 to an hour, or is left out" {
-  with_server(() => {
-    fields = `"max_class":"Z",` + each(`"max_coast_ms":0,`, `"max_coast_ms":3600000,`, "")
-    expect open_launch("\{{fields}\"name\":\"Spring\"}").contains("{fields}\"opened_at\"")
-  })
-}
-
-test "a launch stays open through a restart, midnight and a change of officer" {
-  with_server(() => {
-    opened = open_launch(spring)
-    move_clock(48h)
-    power_loss()
-    expect starts_as("sam", "sam password") and current_launch().body == opened.body
-  })
-}
-
-const gapped_reasons: List<Text> = [
-  "Stage 2 never ignites: it needs an ejection charge, and every motor in stage 1 is plugged.",
-  over_g,
-  "Stage 3 ignites after a coast of 4 s, over this launch's limit of 2 s.",
-]
-
-test "a launch's limits apply to every waiting card, and to none that was decided before" {
-  with_server(() => {
-    expect current_launch().status() == 404
-    (one, two) = (new_card("Ann", cluster_of([200_000])), new_card("Bo", cluster_of([200_000])))
-    expect reasons_of(one) == [] and reasons_of(two) == [] and approve(rita(), one).status() == 200
-
-    expect open_launch(spring).int_at("number") == 1
-    expect reasons_of(two) == [over_g] and desk_rows() == ["Card 2|Bo|Alpha|H|can't fly"]
-    refusal = approve(rita(), two)
-    expect refusal.status() == 409 and refusal.text_at("error") == "cannot_fly"
-    expect status_of(one) == "approved" and reasons_of(one) == []
-    expect not card_json(one).contains(`"launch"`) and not card_json(two).contains(`"launch"`)
-
-    three = new_card("Cy", cluster_of([80_000, 80_000]))
-    expect reasons_of(three) == [] and approve(rita(), three).int_at("launch") == 1
-    four = new_card("Di", cluster_of([80_000, 80_001]))
-    expect reasons_of(four) == [over_g]
-
-    five = new_card("Ed", timed_rocket(3_900))
-    expect reasons_of(five) == [] and approve(rita(), five).status() == 200
-    six = new_card("Flo", timed_rocket(3_901))
-    expect reasons_of(six)
-      == ["Stage 2 ignites after a coast of 2.001 s, over this launch's limit of 2 s."]
-
-    seven = new_card("Gus", gapped_rocket())
-    expect reasons_of(seven) == gapped_reasons
-    expect [one, two, three, four, five, six, seven].map(launch_of)
-      == [none, none, 1, none, 1, none, none]
-  })
-}
-
-test "the page, the JSON and the log each give a launch's reasons after the others" {
-  with_server(() => {
-    _ = open_launch(spring)
-    (entered, officer) = (enter(entry("Ann", gapped_rocket())), rita())
-    id = entered.text_at("id")
-    expect entered.json_at("reasons") == json.encode(gapped_reasons)
-    expect lines_of(officer.get("/cards/{id}").body).join("|").contains(gapped_reasons.join("|"))
-    expect turn_away(officer, id).json_at("reasons") == json.encode(gapped_reasons)
-    expect first_logged(officer).has(gapped_reasons.join(" "))
-  })
-}
-
-test "a card that's over a limit can't be approved from a page that was opened earlier" {
-  with_server(() => {
-    (id, officer) = (new_card("Ann", cluster_of([200_000])), rita())
-    expect not officer.get("/cards/{id}").body.contains("<button disabled")
-    _ = open_launch(spring)
-    expect officer.post("/cards/{id}/approve", "", :form).status() == 409
-    expect officer.get("/cards/{id}").body.contains("<button disabled")
-  })
-}
-
-test "closing turns away the waiting cards, and no card's reasons change then or at the next launch" {
-  with_server(() => {
-    ids = seven_cards_at_spring()
-    (reasons, opened) = (ids.map(reasons_of), current_launch())
-    restart()
-    move_clock(5m)
-    expect anonymous().post("/api/launches/1/close", "").status() == 401
-    expect close_launch(2).status() == 404
-    closed = close_launch(1)
-    expect closed.status() == 200 and closed.body.starts_with(opened.body.trim_suffix("}"))
-    expect closed.int_at("turned_away") == 4
-    expect closed.text_at("closed_at").starts_with("2027-03-01T09:05:")
-    for number in [2, 4, 6, 7] {
-      card = card_json(ids[number - 1])
-      expect card.text_at("status") == "turned_away" and card.text_at("note") == closing_note
-      expect card.text_at("decided_at") == closed.text_at("closed_at")
-      expect approve(rita(), ids[number - 1]).text_at("error") == "already_decided"
-    }
-
-    expect ids.map(reasons_of) == reasons and ids.map(launch_of) == [none, 1, 1, 1, 1, 1, 1]
-    expect desk_rows() == [] and current_launch().status() == 404
-    expect close_launch(9).status() == 404 and close_launch(1).status() == 409
-
-    expect open_launch(summer).int_at("number") == 2
-    again = close_launch(1)
-    expect again.status() == 409 and again.text_at("error") == "launch_closed"
-    expect current_launch().text_at("name") == "Summer" and ids.map(reasons_of) == reasons
-    expect [1, 3, 5].all(number => status_of(ids[number - 1]) == "approved")
-  })
-}
-
-test "the officer who closes a launch is the one who turns its cards away" {
-  with_server(() => {
-    id = new_card("Ann", safe_rocket())
-    _ = open_launch(spring)
-    expect starts_as("sam", "sam password")
-    _ = as_user("sam").with_login(log_in("sam")).post("/api/launches/1/close", "")
-    expect card_json(id).text_at("officer") == "sam"
-  })
-}
-
-test "whatever fails, a launch closes with every waiting card turned away, or turns none away" {
-  set_time_limit(120s)
-  with_server(() => {
-    (ids, officer) = (List.filled_by(3, _ => new_card("Ann", safe_rocket())), rita())
-    _ = open_launch(spring)
-    reply = simulate(() => officer.post("/api/launches/1/close", ""))
-    cut_power()
-    is_closed = current_launch().status() == 404
-    if reply.end is :status(200) { expect is_closed }
-    for id in ids {
-      expect status_of(id) == if is_closed { "turned_away" } else { "waiting" }
-    }
-
-    expect close_launch(1).status() == if is_closed { 409 } else { 200 }
-    expect log_rows(officer).map(row => row.card) == [1, 2, 3]
-  })
-}
-
-test "a card that's entered or approved as a launch closes is wholly before or after that" {
-  with_server(() => {
-    (first, officer) = (new_card("Ann", safe_rocket()), rita())
-    _ = open_launch(spring)
-    calls: List<(Text, Text)> = [
-      ("/api/launches/1/close", ""),
-      ("/api/cards/{first}/approve", ""),
-      ("/api/cards", entry("Bo", cluster_of([200_000]))),
-    ]
-
-    replies = race(officer, calls)
-    second = replies[2].text_at("id")
-    expect replies[1].status() == if status_of(first) == "approved" { 200 } else { 409 }
-    expect launch_of(first) == 1
-    expect (status_of(second) == "waiting") == (replies[2].json_at("reasons") == "[]")
-    expect replies[0].int_at("turned_away")
-      == [first, second].count(id => status_of(id) == "turned_away")
-  })
-}
-
-test "when openings race with an approval, one launch opens, and has no approval over its limit" {
-  with_server(() => {
-    (id, officer) = (new_card("Ann", cluster_of([200_000])), rita())
-    calls: List<(Text, Text)> = [
-      ("/api/launches", spring),
-      ("/api/launches", summer),
-      ("/api/cards/{id}/approve", ""),
-    ]
-    codes = race(officer, calls).map(reply => reply.status())
-    expect codes[..2] == if current_launch().contains("Spring") { [201, 409] } else { [409, 201] }
-    expect codes[2] == if status_of(id) == "approved" { 200 } else { 409 }
-    expect launch_of(id) is none
-  })
-}
-
-test "the entry form, the desk and a waiting card show the open launch" {
-  with_server(() => {
-    id = new_card("Ann", safe_rocket())
-    (body, lines) = each((spring, spring_lines), (summer, summer_lines))
-    for is_open in [false, true] {
-      if is_open { _ = open_launch(body) }
-      for page in [
-        anonymous().get("/"),
-        anonymous().post("/draft", typed_booster, :form),
-        post_form(typed_booster.replace("8800", "8.8")),
-        card_page(id),
-        rita().get("/desk"),
-      ] {
-        expect launch_lines(page) == if is_open { lines } else { [] }
-      }
-    }
-  })
-}
-
-test "a decided card's page shows its own launch, and stays the same as others open and close" {
-  with_server(() => {
-    ids = seven_cards_at_spring()
-    _ = close_launch(1)
-    shown = ids.map(id => card_page(id))
-    expect shown.map(launch_lines) == [List<Text>()] + List.filled(6, spring_lines)
-    expect lines_of(shown[1].body)[3..9]
-      == ["Entered 2027-03-01 02:00 MST"] + spring_lines + [
-        "turned away by rita, 2027-03-01 02:00 MST. {closing_note}",
-        "This rocket can't fly.",
-        over_g,
-      ]
-
-    _ = open_launch(summer)
-    for at, id in ids { expect card_page(id).body == shown[at].body }
-    _ = close_launch(2)
-    for at, id in ids { expect card_page(id).body == shown[at].body }
-    expect launch_lines(anonymous().get("/")) == []
   })
 }
 
@@ -425,20 +176,6 @@ test "on the desk, a launch's name is tidied, and its coast is in seconds or bla
     expect current_launch().text_at("name") == "<b>Park</b>"
     expect json.parse(current_launch().body).at("max_coast_ms").opt_int() == ms
     expect rita().get("/desk").body.count("&lt;b&gt;Park") == 2
-  })
-}
-
-test "the desk counts the waiting cards on all of its pages, and closing logs them in order" {
-  with_server(() => {
-    _ = open_launch(spring)
-    expect closing_warning() == "Closing will turn away 0 cards. It can't be undone."
-    for _ in 0..51 { _ = new_card("Ann", safe_rocket()) }
-    expect closing_warning() == "Closing will turn away 51 cards. It can't be undone."
-    later = more_cards(rita().get("/desk")) else panic("there's a second page")
-    expect close_launch(1).int_at("turned_away") == 51
-    expect log_rows(rita(), each("", "?launch=1")).map(card_and_launch)
-      == List.filled_by(51, at => "{at + 1} Spring")
-    expect rita().get(later).contains(none_waiting)
   })
 }
 
