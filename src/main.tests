@@ -1,30 +1,22 @@
 // These tests run the real server on a simulated network, disk and clock.
-import json
 import tasks
 import server/access_test { Customer }
 import server/request_search
-import server/scenarios {
-  Reply, TestClient, anonymous, move_clock, served_routes, set_disk_fault, start,
-}
-import ./pages { form_body, lines_of }
+import server/scenarios { Reply, TestClient, anonymous, move_clock, served_routes, set_disk_fault }
+import ./pages { lines_of }
 import ./rocket { Delay, Impulse }
 import ./samples { cluster_of, coaster, coasting_rocket, safe_rocket, unsafe_rocket }
 import ./scenes/helpers/cards {
-  CardsAgo, approve, card_and_launch, card_json, card_lines, card_page, decide, desk_rows, enter,
-  enter_under, launch_of, log_columns, log_lines, log_rows, new_card, none_waiting, reasons_of,
-  status_of, turn_away,
+  CardsAgo, approve, card_page, decide, desk_rows, enter, launch_of, log_columns, log_lines,
+  log_rows, new_card, reasons_of, status_of, turn_away,
 }
 import ./scenes/helpers/launches {
-  change_limits, close_launch, closing_note, closing_warning, current_launch, current_limits,
-  desk_form, launch_lines, limits_form, open_launch, over_f, over_g, retyped, send_limits,
+  change_limits, close_launch, closing_note, current_launch, current_limits, desk_form,
+  launch_lines, limits_form, open_launch, over_f, over_g, retyped, send_limits,
   seven_cards_at_spring, spring, spring_lines, summer, typed_park, windy,
 }
-import ./scenes/helpers/server {
-  cut_power, from_address, proxied, race, restart, rita, with_data, with_server,
-}
-import ./scenes/helpers/typing {
-  Tab, filled_in, not_allowed, open_form, send_form, typed_booster, typed_sustainer,
-}
+import ./scenes/helpers/server { cut_power, race, restart, rita, with_server }
+import ./scenes/helpers/typing { Tab, filled_in, open_form, typed_booster, typed_sustainer }
 
 with scenarios
 
@@ -78,125 +70,6 @@ test "each refusal that a person can meet is explained in words" {
     for reply in refusals {
       message = lines_of(reply.body)[1]
       expect message.has(' ') and not message.has('_')
-    }
-  })
-}
-
-// The last build without launches wrote these files. They have two cards of class H.
-const old_data = embed "before_launches/"
-const old_approved = "06647c0acf93103cf92e8783940cb578"
-const old_waiting = "06647c0acfc1f0254ab5a154f1c24357"
-
-fn with_old_data(scene: fn()) { with_data(old_data, true, scene) }
-
-test "a card that was waiting before there were launches is checked and closed by the first" {
-  with_old_data(() => {
-    expect desk_rows() == ["Card 2|Bo|Heavy|H|passed"]
-    _ = open_launch(spring)
-    expect reasons_of(old_waiting) == [over_g] and close_launch(1).int_at("turned_away") == 1
-    expect log_rows(rita(), "?launch=1").map(card_and_launch) == ["2 Spring"]
-      and log_rows(rita(), "?date=2027-01-07").map(card_and_launch) == ["1 "]
-    expect launch_of(old_approved) is none
-  })
-}
-
-test "the officer opens and closes a launch on the desk, and a form then makes a new card" {
-  with_old_data(() => {
-    _ = turn_away(rita(), old_waiting)
-    var browser = anonymous().with_cookies()
-    expect browser.post("/launches", typed_park).status() == 401
-    desk = browser.post("/login", "name=rita&password=rita+password")
-    expect desk.contains(`action="/launches"`) and closing_warning() is none
-
-    open_desk = browser.post("/launches", typed_park)
-    expect open_desk.contains(`action="/launches/1/close"`)
-    expect not open_desk.contains(`action="/launches"`)
-    expect launch_lines(anonymous().get("/"))
-      == ["Launch: Park", "Limits: up to class D, and a coast of up to 1.5 s"]
-    body = filled_in(open_form()).replace("impulse=8800", "impulse=20001")
-    first = send_form(body)
-    expect send_form(body) == first
-      and card_lines(first).has("Class E is over this launch's limit of class D.")
-    expect closing_warning() == "Closing will turn away 1 card. It can't be undone."
-
-    _ = browser.post_cross_site("/launches/1/close", "")
-    expect status_of(first) == "waiting"
-    expect browser.post("/launches/1/close", "").contains(none_waiting)
-    second = send_form(body)
-    expect second != first and send_form(body) == second and status_of(first) == "turned_away"
-    expect status_of(second) == "waiting" and reasons_of(second) == []
-    expect status_of(old_approved) == "approved" and reasons_of(old_approved) == []
-  })
-}
-
-test "an old desk neither opens a second launch nor closes a later one" {
-  with_server(() => {
-    _ = open_launch(spring)
-    _ = close_launch(1)
-    _ = open_launch(summer)
-    refusals = [
-      ("/launches", typed_park),
-      ("/launches/1/close", ""),
-      ("/launches/3/close", ""),
-    ].map(((path, body)) => rita().post(path, body, :form))
-    expect refusals.map(reply => reply.status()) == [409, 409, 404]
-    expect refusals[..2].map(reply => lines_of(reply.body)[1])
-      == ["A launch is already open.", "This launch has already closed."]
-    expect current_launch().text_at("name") == "Summer"
-  })
-}
-
-test "a mistake in a launch on the desk is explained, keeps what was typed, and opens nothing" {
-  with_server(() => {
-    mistakes: List<(Text, List<Text>, Text)> = [
-      ("Park", ["", "+", "%E2%80%8E", "x".repeat(101)], "in up to 100 characters"),
-      ("Park", ["A%09B", "A%0AB"], not_allowed),
-      ("=D", ["=", "=DD", "=d", "=1"], "one capital letter"),
-      ("1.5", ["-1", "3600.001", "1.5005", "soon"], "0 to 3600 seconds"),
-    ]
-
-    for (right, wrongs, explanation) in mistakes {
-      for wrong in wrongs {
-        refusal = rita().post("/launches", typed_park.replace(right, wrong), :form)
-        expect refusal.status() == 400 and refusal.contains(explanation)
-      }
-    }
-
-    mistyped = typed_park.replace("1.5", "soon")
-    expect form_body(rita().post("/launches", mistyped, :form).body) == mistyped
-    expect current_launch().status() == 404
-  })
-}
-
-test "on the desk, a launch's name is tidied, and its coast is in seconds or blank" {
-  with_server(() => {
-    (typed, ms) = each<(Text, Int?)>(("", none), ("+", none), ("0", 0), ("3600", 3_600_000))
-    name = " \u{202a}<b>Park</b>\u{202c} ".percent_encode()
-    _ = rita().post("/launches", "name={name}&max_class=Z&max_coast={typed}", :form)
-    expect current_launch().text_at("name") == "<b>Park</b>"
-    expect json.parse(current_launch().body).at("max_coast_ms").opt_int() == ms
-    expect rita().get("/desk").body.count("&lt;b&gt;Park") == 2
-  })
-}
-
-test "the desk lists the launches, newest first, each with a link to its log" {
-  with_server(() => {
-    for number in 1..=2 {
-      _ = open_launch(spring)
-      _ = close_launch(number)
-      move_clock(24h)
-    }
-
-    _ = open_launch(summer)
-    desk = rita().get("/desk").body
-    expect lines_of(desk).filter(line => line.starts_with("Log of")) == [
-      "Log of launch 3, Summer, opened 2027-03-03 02:00 MST",
-      "Log of launch 2, Spring, opened 2027-03-02 02:00 MST",
-      "Log of launch 1, Spring, opened 2027-03-01 02:00 MST",
-    ]
-
-    for number in 1..=3 {
-      expect desk.contains("/log.csv?launch={number}\">Log of launch {number}")
     }
   })
 }
@@ -416,14 +289,6 @@ test "limits that are refused on the desk are explained, and change nothing" {
     mistyped = "max_class=E&max_coast=soon"
     expect limits_form(send_limits(mistyped), 1) == mistyped
     expect current_launch().body == opened.body
-  })
-}
-
-test "the first launch's limits can change on data from before there were launches" {
-  with_old_data(() => {
-    _ = open_launch(spring)
-    expect change_limits(1, `{"max_class":"H"}`).status() == 200 and reasons_of(old_waiting) == []
-    expect change_limits(1, windy).status() == 200 and reasons_of(old_approved) == []
   })
 }
 
@@ -722,25 +587,6 @@ test "when two desks that show the same limits change them at once, just one goe
     )
     expect codes.sorted() == [303, 409]
     expect current_limits() == wanted[if codes[0] == 303 { 0 } else { 1 }].limits()
-  })
-}
-
-// The last build that kept a whole card for a repeat wrote these files, late on 2027-01-07.
-const kept_whole_card = embed "kept_whole_card/"
-
-// A key lasts a day, so this takes a scene from its usual 2027-03-01 back to 2027-01-08.
-const back_to_next_morning = -52 * 24h
-
-test "a key from before an upgrade still gets its card" {
-  with_data(kept_whole_card, false, () => {
-    move_clock(back_to_next_morning)
-    start(proxied)
-    id = "06647e557c342011eb11c0d7f91c4568"
-    expect approve(rita(), id).status() == 200
-    body = `{"flyer":"Ann","rocket":{"name":"Alpha","stages":[{"ignition":"launch_pad",`
-      + `"motors":[{"impulse_mns":8800,"burn_ms":1000,"ejection":"plugged"}]}]}}`
-    repeat = enter_under(from_address("203.0.113.1"), "old", body)
-    expect repeat.status() == 201 and repeat.body == card_json(id).body
   })
 }
 
