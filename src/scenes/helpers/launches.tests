@@ -78,3 +78,13 @@ pub fn seven_cards_at_spring() -> List<Text> {
   (six, seven) = (new_card("Flo", timed_rocket(3_901)), new_card("Gus", gapped_rocket()))
   [one, two, three, four, five, six, seven]
 }
+
+// The limits that a drawn step chooses from.
+pub table Field | max_class: Char | max_coast: Str {
+  small         | 'G'             | "2"
+  narrow        | 'G'             | ""
+  low           | 'H'             | "2"
+  wide          | 'H'             | ""
+}
+
+pub fn Field.typed(self) -> Text { "max_class={@max_class}&max_coast={@max_coast}" }
