@@ -2,7 +2,7 @@
 import json
 import ./field_limits { Class, Limits }
 import ./launch { Launch }
-import ./rocket { BurnTime, Delay, Ignition, Impulse, Motor, Rocket, Stage }
+import ./rocket { BurnTime, Delay, Ejection, Ignition, Impulse, Motor, Rocket, Stage }
 
 pub fn motor(burn_ms: BurnTime, delay_ms: Delay) -> Motor {
   Motor { impulse_mns: 5_000, burn_ms, ejection: :delay_ms(delay_ms) }
@@ -20,6 +20,11 @@ pub const c6: Motor = Motor {
 }
 
 const longest_named: Motor = Motor { ..plugged(800), name: "🚀".repeat(24) }
+
+// It has a C6's impulse, with any burn.
+pub fn c_motor(burn_ms: BurnTime, ejection: Ejection) -> Motor {
+  Motor { impulse_mns: 8_800, burn_ms, ejection }
+}
 
 // Each motor is plugged, and burns for 1 s.
 pub fn motors_of(impulses: [Impulse]) -> List<Motor> {
@@ -99,6 +104,24 @@ pub fn skipping_rocket() -> Rocket {
       Stage { ignition: :timer_ms(500), motors: [plugged(1_200)] },
     ],
   }
+}
+
+// Both upper stages light early, and the lower two burn out together, at 5 s.
+pub fn tied_rocket() -> Rocket {
+  Rocket {
+    name: "Tie",
+    stages: [
+      Stage { motors: [c_motor(5_000, :plugged)] },
+      Stage { ignition: :timer_ms(1_000), motors: [c_motor(4_000, :plugged)] },
+      Stage { ignition: :timer_ms(2_000), motors: [c_motor(1_000, :plugged)] },
+    ],
+  }
+}
+
+// Its second motor fires its charge at 1 s, and its first burns until 2 s.
+pub fn uneven_cluster() -> Rocket {
+  motors: List<Motor> = [c_motor(2_000, :delay_ms(0)), c_motor(1_000, :delay_ms(0))]
+  Rocket { name: "Uneven", stages: [Stage { motors }] }
 }
 
 // It's class H. Its second stage never lights, and its third does after a coast of 4 s.

@@ -2,12 +2,13 @@
 import json
 import server/scenarios { move_clock }
 import ./helpers/cards {
-  approve, card_json, card_lines, card_page, enter, first_logged, new_card, turn_away,
+  approve, card_json, card_lines, card_page, enter, first_logged, new_card, reasons_of, turn_away,
 }
 import ./helpers/server { rita, with_server }
 import /src/rocket { Rocket }
 import /src/samples {
-  entry, faulty_rocket, four_stage, safe_rocket, skipping_rocket, unsafe_rocket,
+  entry, faulty_rocket, four_stage, safe_rocket, skipping_rocket, tied_rocket, uneven_cluster,
+  unsafe_rocket,
 }
 
 with scenarios
@@ -142,6 +143,26 @@ test "a timer still lights its stage when the stage below never lights" {
       "1.7 s|Stage 3 burns out",
       "2 s|Stage 1 burns out",
     ]
+  })
+}
+
+test "of two stages below that burn out together, a reason names the upper" {
+  with_server(() => {
+    id = new_card("Ann", tied_rocket())
+    expect card_json(id).text_at("class") == "E"
+    expect reasons_of(id) == [
+      "Stage 2 ignites at 1 s, before stage 1 burns out at 5 s.",
+      "Stage 3 ignites at 2 s, before stage 2 burns out at 5 s.",
+    ]
+  })
+}
+
+test "a charge that fires under thrust is on the timeline, and is no reason not to fly" {
+  with_server(() => {
+    id = new_card("Ann", uneven_cluster())
+    expect card_lines(id).has("1 s|Stage 1, motor 2 fires its ejection charge")
+    expect card_lines(id).has("2 s|Stage 1 burns out")
+    expect reasons_of(id) == [] and approve(rita(), id).text_at("status") == "approved"
   })
 }
 

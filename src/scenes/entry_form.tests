@@ -1,10 +1,10 @@
 // Building a rocket on the entry form. resent_forms.tests has forms that are sent again.
 import json
 import server/scenarios { anonymous }
-import ./helpers/cards { card_json, none_waiting }
+import ./helpers/cards { card_json, desk_rows, none_waiting }
 import ./helpers/server { rita, with_server }
 import ./helpers/typing {
-  hidden_fields, open_form, post_form, send_form, typed_booster, typed_sustainer,
+  add_motor, hidden_fields, open_form, post_form, send_form, typed_booster, typed_sustainer,
 }
 import /src/pages { form_body, lines_of }
 import /src/rocket { Rocket }
@@ -67,5 +67,41 @@ test "a mistake on the form keeps what was typed, and saves nothing" {
 
     expect anonymous().post("/draft", "{typed_booster}&add_to_stage=1", :form).status() == 400
     expect rita().get("/desk").contains(none_waiting)
+  })
+}
+
+test "a blank stage below another is a mistake, and isn't left out" {
+  with_server(() => {
+    blank = "lighter=timer&stage_delay=2&stage=1&name=&impulse=&burn=&delay="
+    top = "lighter=timer&stage_delay=3&stage=2&name=&impulse=8800&burn=1&delay=P"
+    refusal = post_form("{typed_booster}&{blank}&{top}")
+    expect refusal.status() == 400 and refusal.contains("Stage 2: give it 1 to 100 motors.")
+    expect desk_rows() == []
+  })
+}
+
+fn is_disabled(form: Str, button: Str) -> Bool {
+  (before, after) = form.cut_text(">{button}</button>")
+  expect after is not none
+  (before.cut_last('<').1 else "").contains("disabled")
+}
+
+test "the form offers no eleventh stage, and no 101st motor" {
+  with_server(() => {
+    var tall = open_form(), wide = open_form()
+    for _ in 1..10 {
+      expect not is_disabled(tall, "Add a stage")
+      tall = anonymous().post("/draft", form_body(tall), :form).body
+    }
+
+    expect tall.count("<legend>Stage") == 10 and is_disabled(tall, "Add a stage")
+
+    for _ in 1..100 {
+      expect not is_disabled(wide, "Add a motor")
+      wide = add_motor(wide)
+    }
+
+    expect wide.count(`name="impulse"`) == 100 and is_disabled(wide, "Add a motor")
+    expect not is_disabled(wide, "Add a stage")
   })
 }

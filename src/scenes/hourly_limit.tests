@@ -1,6 +1,6 @@
 // The limit of 600 tries an hour from one address.
 import server/scenarios { anonymous, wait }
-import ./helpers/cards { enter_under }
+import ./helpers/cards { enter, enter_under }
 import ./helpers/server { from_address, proxied, restart, with_server }
 import ./helpers/typing { filled_in, open_form, post_form, send_form, typed_booster }
 import /src/pages { lines_of }
@@ -34,6 +34,21 @@ test "one address may enter 600 cards in any hour, by the form and the JSON toge
     wait(1m)
     expect field.post("/api/cards", body).int_at("number") == 602
     expect field.post("/api/cards", body).status() == 429
+  })
+}
+
+test "refused entries use up the tries, which a new row doesn't need and a restart gives back" {
+  set_time_limit(120s)
+  with_server(() => {
+    for _ in 0..600 { expect enter(`{}`).status() == 400 }
+    good = entry("Ann", safe_rocket())
+    expect enter(good).status() == 429
+    taller = anonymous().post("/draft", typed_booster, :form)
+    expect taller.status() == 200 and taller.contains("Stage 2")
+
+    restart()
+    entered = enter(good)
+    expect entered.status() == 201 and entered.int_at("number") == 1
   })
 }
 

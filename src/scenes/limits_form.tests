@@ -122,6 +122,18 @@ test "an old desk doesn't put a limit back up, even after a mistake" {
   })
 }
 
+test "on a closed launch's form, a mistake is explained first, and then the closing" {
+  with_server(() => {
+    _ = open_launch(spring)
+    form = desk_form()
+    _ = close_launch(1)
+    sent_back = send_limits(retyped(form, "max_coast", "x"))
+    expect sent_back.status() == 400
+    refusal = send_limits(retyped(limits_form(sent_back, 1), "max_coast", "1"))
+    expect refusal.status() == 409 and refusal.contains("This launch has already closed.")
+  })
+}
+
 fn Field.limits(self) -> (Text, Int?) {
   ("{@max_class}", if @max_coast.is_empty() { none } else { 2_000 })
 }

@@ -1,5 +1,6 @@
 // The officer's login, and naming the officer at a start.
-import server/scenarios { TestClient, anonymous, as_user, move_clock, start }
+import io
+import server/scenarios { TestClient, anonymous, as_user, checkpoint, move_clock, start }
 import ./helpers/cards { approve, card_json, new_card }
 import ./helpers/server { log_in, log_in_with, restart, rita, starts_as, with_server }
 import /src/main
@@ -78,6 +79,23 @@ test "a replaced officer is told so on the login form, and only if her password 
 
     expect browser.post("/login", "name=sam&password=sam+password")
       .contains("Waiting, oldest first")
+  })
+}
+
+test "an officer who's named in capitals keeps her own name on a decision" {
+  with_server(() => {
+    id = new_card("Ann", safe_rocket())
+    expect starts_as("RITA", "") and approve(rita(), id).text_at("officer") == "rita"
+  })
+}
+
+test "with no officer's name, the server stops before it makes a folder for its data" {
+  scenarios.run(main.main, autostart: false, settings: ["DATA=club"], () => {
+    since = checkpoint()
+    start([])
+    expect since.exit_codes() == [2] and since.was_logged("OFFICER_NAME: is required")
+    expect not io.exists("club")
+    expect starts_as("rita", "rita password") and io.exists("club")
   })
 }
 

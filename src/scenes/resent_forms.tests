@@ -6,15 +6,12 @@ import ./helpers/cards {
 }
 import ./helpers/server { cut_power, restart, rita, with_server }
 import ./helpers/typing {
-  Tab, filled_in, hidden_fields, open_form, post_form, send_form, typed_booster, typed_sustainer,
+  Tab, add_motor, filled_in, hidden_fields, open_form, post_form, send_form, typed_booster,
+  typed_sustainer,
 }
 import /src/pages { form_body }
 
 with scenarios
-
-fn add_motor(form: Str) -> Text {
-  anonymous().post("/draft", "{form_body(form)}&add_to_stage=0", :form).body
-}
 
 test "a form that's sent again leads to its waiting card, and any other makes a new one" {
   with_server(() => {
@@ -36,6 +33,16 @@ test "a form that's sent again leads to its waiting card, and any other makes a 
     expect send_form(alpha) == again and number_of(again) == 4 and status_of(again) == "waiting"
     expect status_of(ids[0]) == "approved"
     expect log_rows(rita()) == [LogRow { card: 1, flyer: "Ann", decision: "approved" }]
+  })
+}
+
+test "a form is a repeat if it reads the same, however it's typed" {
+  with_server(() => {
+    form = hidden_fields(open_form())
+    first = send_form("{form}flyer=Ann&rocket=Alpha&stage=0&name=&impulse=8800&burn=1.9&delay=P")
+    retyping = "flyer=+Ann+&rocket=Alpha&stage=0&name=&impulse=8800&burn=1.90&delay=p"
+    expect send_form("{form}{retyping}&stage=0&name=&impulse=&burn=&delay=") == first
+    expect desk_rows() == ["Card 1|Ann|Alpha|C|passed"]
   })
 }
 

@@ -13,6 +13,10 @@ pub const typed_sustainer =
 
 pub fn open_form() -> Text { anonymous().get("/").body }
 
+pub fn add_motor(form: Str) -> Text {
+  anonymous().post("/draft", "{form_body(form)}&add_to_stage=0", :form).body
+}
+
 // Returns what a browser posts ahead of the first thing that's typed.
 pub fn hidden_fields(form: Str) -> Text { form_body(form).cut_text("flyer=").0 }
 
