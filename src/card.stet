@@ -31,7 +31,7 @@ pub type Card {
   pub readonly rocket: Rocket,
   pub readonly decision: Decision? = none,
   pub readonly form: FormId? = none,
-  // The number of the first launch to close after this was entered.
+  // The number of the first launch to close after this was entered. state.stet says why.
   pub readonly closes_with: Int = 1,
 }
   // A card is never marked approved while it lists a reason not to fly. Saved cards are tested

@@ -1,4 +1,17 @@
 // The stored data, and the rules that every change to it is proved to keep.
+//
+// Closing a launch turns away every waiting card without touching its row. It saves one `Closing`
+// instead, since a change that rewrote each card would outgrow the store's time and memory, and a
+// crash could split several changes. So each row's `closes_with` has the number of the first launch
+// to close after it was entered, and a card is in one of three states:
+//
+//   The card is                 Its row's decision    Its `closes_with`
+//   waiting                     none                  `next_to_close()`, which has no closing yet
+//   turned away by a closing    none                  the number of that closing
+//   decided on its own          the officer's         either
+//
+// A row with no decision may thus be a decided card, so read a card by `State.card`, which fills in
+// a closing's decision. A claim gets the same from `decision_of`.
 import error
 import server/saved_state { Tx }
 import server/store
@@ -11,7 +24,7 @@ import ./rocket { Name, Rocket }
 import ./staging
 
 pub type State {
-  // A row doesn't show that a closing has turned it away, so read one by `State.card`.
+  // By their ids.
   pub cards: store.Table<Text, Card, store.InMemory, CardIndexes> = store.Table(),
   // Of the password that each officer was last started with, by their id as a member.
   pub password_hashes: store.Table<Text, Text> = store.Table(),
@@ -24,9 +37,9 @@ pub State is store.Tables
 
 pub const database = saved_state.Database<State>.new()
 
-// A card is found by its number and its form until its row has a decision, and then by that
-// decision's time and launch. The first two have its `closes_with`, which sets the waiting cards
-// apart.
+// These go by the row alone. So `undecided` has both the waiting cards and those that a closing
+// turned away, each under its `closes_with`, and `decided` has those that were decided on their
+// own. Renaming one changes the saved layout, and the desk's links to later pages.
 pub data CardIndexes {
   undecided: store.Index<(Int, Int)>,
   undecided_by_form: store.Index<(Int, FormId)>,
@@ -56,8 +69,8 @@ fn State.is_waiting(self, row: Card) -> Bool {
   row.decision is none and row.closes_with == @next_to_close()
 }
 
-// Launches close in order, and an undecided row is either waiting or has a closing. Every change is
-// proved to keep this, and it's true of data from before launches.
+// Launches close in order, and each row's `closes_with` has closed or is the next to. Every change
+// is proved to keep this, and it's true of data from before launches.
 spec fn State.is_valid(self) -> Bool {
   (if @open_launch is some(open) { open.number == @next_to_close() })
     and (every number: Int {
@@ -74,6 +87,13 @@ spec fn State.is_valid(self) -> Bool {
 
 pub proof fn new_state_is_valid() { claim State {}.is_valid() }
 
+spec fn State.decision_of(self, id: Text) -> Decision? {
+  row = @cards.row(id) else return none
+  if row.decision is not none { return row.decision }
+  closing = @closings.row(row.closes_with) else return none
+  closing.decision()
+}
+
 // Returns the card with its decision, which is a closing's if it was waiting at one.
 pub fn State.card(self, id: Str) -> Card? {
   claim (result is none) == (@cards.row(id) is none)
@@ -84,7 +104,7 @@ pub fn State.card(self, id: Str) -> Card? {
   var card = try @cards.get(id)
   if card.decision is none and not @is_waiting(card) {
     closing = @closings.get(card.closes_with) else panic("each earlier launch has a closing")
-    card.decide(closing.decision()) catch _ { panic("an undecided card can be turned away") }
+    card.decide(closing.decision()) catch _ { panic("a row with no decision can be turned away") }
   }
 
   card
@@ -255,8 +275,7 @@ fn State.launch_if_open(self, number: Int) -> Launch {
   error.found(if number == @next_to_close() { @open_launch } else { none })
 }
 
-// This saves one row, which turns away every waiting card (see `State.card`). A change that rewrote
-// each of them would outgrow the store's time and memory, and a crash could split several changes.
+// Turns away every waiting card, by saving one closing.
 pub fn State.close(edit self, tx: Tx, number: Int) -> Closing {
   claim if (old self).is_valid() {
     succeeds == (tx.members.get(tx.user_id) is not none and (old @open_launch)?.number == number)
@@ -335,10 +354,10 @@ pub fn State.ids_decided_between(self, start: Moment, end: Moment) -> List<Text>
     }
   }
 
-  @in_log_order(@ids_decided_singly(start, end) + @ids_closed_between(start, end))
+  @in_log_order(@ids_with_own_decision_between(start, end) + @ids_closed_between(start, end))
 }
 
-fn State.ids_decided_singly(self, start: Moment, end: Moment) -> List<Text> {
+fn State.ids_with_own_decision_between(self, start: Moment, end: Moment) -> List<Text> {
   claim every id: Text {
     result.has(id) == (@cards.row(id)?.decision is some(decision) and start <= decision.at < end)
   }
@@ -355,7 +374,7 @@ fn State.ids_closed_between(self, start: Moment, end: Moment) -> List<Text> {
         and start <= closing.at < end)
   }
 
-  @launches_closed_between(start, end).flat_map(number => @undecided_ids(number))
+  @launches_closed_between(start, end).flat_map(number => @ids_closed_with(number))
 }
 
 fn State.launches_closed_between(self, start: Moment, end: Moment) -> List<Int> {
@@ -375,12 +394,12 @@ pub fn State.ids_decided_in(self, launch: Int) -> List<Text>? {
     every id: Text { ids.has(id) == (@decision_of(id)?.launch?.number == launch) }
   }
 
-  one_by_one = @ids_decided_singly_in(launch)
-  if @closings.has(launch) { return @in_log_order(one_by_one + @undecided_ids(launch)) }
-  if @open_launch?.number == launch { @in_log_order(one_by_one) } else { none }
+  own = @ids_with_own_decision_in(launch)
+  if @closings.has(launch) { return @in_log_order(own + @ids_closed_with(launch)) }
+  if @open_launch?.number == launch { @in_log_order(own) } else { none }
 }
 
-fn State.ids_decided_singly_in(self, launch: Int) -> List<Text> {
+fn State.ids_with_own_decision_in(self, launch: Int) -> List<Text> {
   claim every id: Text {
     result.has(id) == (@cards.row(id)?.decision?.launch?.number == launch)
   }
@@ -388,14 +407,14 @@ fn State.ids_decided_singly_in(self, launch: Int) -> List<Text> {
   @cards.all_with_key(it => it.decided_by_launch, launch).keys()
 }
 
-// In order of number.
-fn State.undecided_ids(self, closes_with: Int) -> List<Text> {
+// The cards that this launch's closing turned away, in order of number.
+fn State.ids_closed_with(self, launch: Int) -> List<Text> {
   claim every id: Text {
     result.has(id)
-      == (@cards.row(id) is some(row) and row.decision is none and row.closes_with == closes_with)
+      == (@cards.row(id) is some(row) and row.decision is none and row.closes_with == launch)
   }
 
-  @cards.all_by(it => it.undecided).under(closes_with).keys()
+  @cards.all_by(it => it.undecided).under(launch).keys()
 }
 
 fn State.in_log_order(self, ids: [Text]) -> List<Text> {
@@ -418,13 +437,6 @@ fn State.place_in_log(self, id: Str) -> (Moment, Int, Bool) {
   if at is some(own) { return (own, closes_with, false) }
   closing = @closings.get(closes_with) else panic("the log has only decided cards")
   (closing.at, closes_with, true)
-}
-
-spec fn State.decision_of(self, id: Text) -> Decision? {
-  row = @cards.row(id) else return none
-  if row.decision is not none { return row.decision }
-  closing = @closings.row(row.closes_with) else return none
-  closing.decision()
 }
 
 spec fn State.decided_at(self, id: Text) -> Moment? { @decision_of(id)?.at }
