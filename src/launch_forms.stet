@@ -11,7 +11,7 @@ import ./draft { Mistake }
 import ./field_limits { Class, Limits }
 import ./layout
 import ./rocket { Delay, Name }
-import ./state { LimitsChanged, State, database }
+import ./state { State, database }
 import ./wording
 
 pub fn add_routes(edit router: http.Router<Text>) {
@@ -111,12 +111,12 @@ fn change_limits(
   }
 
   database.write(request, officer, (state, _) => {
-    if shown is some(seen) {
-      state.change_shown_limits(number, seen, limits) catch LimitsChanged(changed) {
-        return send_back(409, title, limits_changed, fresh_limits_form(number, changed.present))
-      }
-    } else {
-      _ = state.change_limits(number, limits)
+    _ = state.change_limits(number, limits, shown) catch error.Error {
+      code: "limits_changed",
+      ..,
+    } {
+      present = state.launch_if_open(number).limits
+      return send_back(409, title, limits_changed, fresh_limits_form(number, present))
     }
 
     http.redirect("/desk")

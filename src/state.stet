@@ -222,10 +222,21 @@ pub fn State.open(edit self, tx: Tx, name: Name, limits: Limits) -> Launch {
   launch
 }
 
-// Returns the launch as it now is.
-pub fn State.change_limits(edit self, number: Int, limits: Limits) -> Launch {
+// Returns the launch as it now is. `shown` is for someone who saw the limits, and chose by them.
+pub fn State.change_limits(
+  edit self,
+  number: Int,
+  limits: Limits,
+  shown: Limits? = none,
+) -> Launch {
+  // It replaces no limits but any that were shown, and asking for the present ones is always fine.
   // No card stands in the way. An approval is held only to the limits at the moment that it's made.
-  claim if (old self).is_valid() { succeeds == ((old @open_launch)?.number == number) }
+  claim if (old self).is_valid() {
+    succeeds
+      == (old @open_launch is some(was)
+        and was.number == number
+        and (shown is none or shown == was.limits or limits == was.limits))
+  }
 
   claim if succeeds {
     @open_launch == result and old @open_launch is some(was) and result == Launch { ..was, limits }
@@ -238,36 +249,17 @@ pub fn State.change_limits(edit self, number: Int, limits: Limits) -> Launch {
     and @next_to_close() == (old self).next_to_close()
   claim every id: Text { @decision_of(id) == (old self).decision_of(id) }
 
-  launch = Launch { ..@launch_if_open(number), limits }
+  present = @launch_if_open(number)
+  if shown is some(seen) and seen != present.limits and limits != present.limits {
+    fail error.conflict(code: "limits_changed")
+  }
+
+  launch = Launch { ..present, limits }
   @open_launch = launch
   launch
 }
 
-pub data LimitsChanged { present: Limits }
-
-// Like `change_limits`, for someone who was `shown` the limits, and chose new ones by them.
-pub fn State.change_shown_limits(edit self, number: Int, shown: Limits, limits: Limits) {
-  // It replaces no limits but those that were shown, and asking for the present ones is always
-  // fine.
-  claim if (old self).is_valid() {
-    succeeds
-      == (old @open_launch is some(was)
-        and was.number == number
-        and (was.limits == shown or was.limits == limits))
-  }
-
-  claim if succeeds {
-    old @open_launch is some(was) and @open_launch == Launch { ..was, limits }
-  } else {
-    @open_launch == old @open_launch
-  }
-
-  present = @launch_if_open(number).limits
-  if present != shown and present != limits { fail LimitsChanged { present } }
-  _ = @change_limits(number, limits)
-}
-
-fn State.launch_if_open(self, number: Int) -> Launch {
+pub fn State.launch_if_open(self, number: Int) -> Launch {
   if @closings.has(number) {
     fail error.conflict("This launch has already closed.", code: "launch_closed")
   }
