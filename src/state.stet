@@ -23,6 +23,8 @@ import ./launch { Launch }
 import ./rocket { Name, Rocket }
 import ./staging
 
+part state/rules
+
 pub type State {
   // By their ids.
   pub cards: store.Table<Text, Card, store.InMemory, CardIndexes> = store.Table(),
@@ -432,97 +434,3 @@ fn State.place_in_log(self, id: Str) -> (Moment, Int, Bool) {
 }
 
 spec fn State.decided_at(self, id: Text) -> Moment? { @decision_of(id)?.at }
-
-pub State is saved_state.Stored {
-  keeps_members = true
-
-  fn rules(before: State, after: State, edit tx: Tx) {
-    // A new table won't compile until it's listed here.
-    State { cards, password_hashes: _, open_launch, closings } = after
-
-    only_decided = cards.all_changes(before.cards, (_, old_card, new_card) => {
-      now = new_card else return false
-      was = old_card else return now.closes_with == before.next_to_close()
-      before.is_waiting(was) and now.has_same_entry(was)
-    })
-
-    kept_only_decided =
-      tx.keeps_rule("a card is never removed, and changes only by being decided once", only_decided)
-    proved require kept_only_decided
-
-    by_officer = cards.all_changes(before.cards, (_, _, new_card) => {
-      new_card?.decision is none or tx.role >= officer_role
-    })
-
-    kept_by_officer = tx.keeps_rule("only the officer decides a card", by_officer)
-    proved require kept_by_officer
-
-    // A decision that was dated earlier would change a log that may have been downloaded.
-    dated_now = cards.all_changes(before.cards, (_, _, new_card) => {
-      decision = new_card?.decision else return true
-      decision.at == tx.now
-    })
-
-    kept_dated_now = tx.keeps_rule("a decision is dated when it's made", dated_now)
-    proved require kept_dated_now
-
-    // Card's `where` then keeps an approved card within the limits that it was approved under.
-    in_open_launch = cards.all_changes(before.cards, (_, _, new_card) => {
-      decision = new_card?.decision else return true
-      decision.launch == before.open_launch
-        and (open_launch is none or open_launch == before.open_launch)
-    })
-
-    kept_in_open_launch = tx.keeps_rule("a decision belongs to the open launch", in_open_launch)
-    proved require kept_in_open_launch
-
-    sent_once = cards.all_changes(before.cards, (id, _, new_card) => {
-      card = new_card else return true
-      form = card.form else return true
-      card.decision is not none
-        or after.waiting_ids_from(form, card.flyer, card.rocket).all(other => other == id)
-    })
-
-    kept_sent_once = tx.keeps_rule("an unchanged form never has two cards waiting", sent_once)
-    proved require kept_sent_once
-
-    run_by_officer = tx.role >= officer_role or open_launch == before.open_launch
-    kept_run_by_officer =
-      tx.keeps_rule("only the officer opens, changes or closes a launch", run_by_officer)
-    proved require kept_run_by_officer
-
-    only_limits = if before.open_launch is some(was) and open_launch is some(now) and now != was {
-      now == Launch { ..was, limits: now.limits }
-        and cards.all_changes(before.cards, (_, _, _) => false)
-    } else {
-      true
-    }
-
-    kept_only_limits = tx.keeps_rule("changing a launch changes only its limits", only_limits)
-    proved require kept_only_limits
-
-    // A closing covers the cards that were there before it, so no card may change along with it.
-    is_closing = before.open_launch is not none and open_launch is none
-    desk_cleared = if is_closing {
-      after.next_to_close() == before.next_to_close() + 1
-        and closings.get(before.next_to_close())?.launch == before.open_launch
-        and cards.all_changes(before.cards, (_, _, _) => false)
-    } else {
-      after.next_to_close() == before.next_to_close()
-    }
-
-    kept_desk_cleared = tx.keeps_rule("closing turns away every waiting card", desk_cleared)
-    proved require kept_desk_cleared
-
-    closed_once = closings.all_changes(before.closings, (_, was, now) => {
-      is_closing and was is none and now?.at == tx.now
-    })
-
-    kept_closed_once = tx.keeps_rule("only the open launch closes, and just once", closed_once)
-    proved require kept_closed_once
-
-    if not tx.skips_proof {
-      proved require if before.is_valid() { after.is_valid() }
-    }
-  }
-}
