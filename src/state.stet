@@ -23,7 +23,7 @@ import ./launch { Launch }
 import ./rocket { Name, Rocket }
 import ./staging
 
-part state/rules
+part state/cards, state/launches, state/rules
 
 pub type State {
   // By their ids.
@@ -110,207 +110,6 @@ pub fn State.card(self, id: Str) -> Card? {
   }
 
   card
-}
-
-// Returns the new card's id. No card is ever removed, so counting them gives a fresh number.
-pub fn State.enter(
-  edit self,
-  edit tx: Tx,
-  flyer: Name,
-  rocket: Rocket,
-  form: FormId? = none,
-) -> Text {
-  // What's saved is what was entered, under an id that no other card has.
-  claim (old @cards).row(result) is none and @cards.differs_only_at(old @cards, result)
-  claim @is_waiting_as(result, form, flyer, rocket)
-
-  // The id is the card's only protection, so it comes from the store and not from a counter.
-  claim last Tx.new_id returned made and made == result
-
-  id = tx.new_id()
-  card = Card(@cards.size() + 1, tx.now, flyer, rocket, form, @next_to_close())
-  @cards.insert(id, card)
-  id
-}
-
-// Returns the id of the card that this form leads to, which is new unless it's a repeat.
-pub fn State.send_form(edit self, edit tx: Tx, form: FormId?, flyer: Name, rocket: Rocket) -> Text {
-  // It never leads to another form's card, to another flyer or rocket, or to a decided card.
-  claim @is_waiting_as(result, form, flyer, rocket)
-
-  // A repeat changes nothing, and anything else makes just one card.
-  claim if form is not none
-      and (any id: Text { (old self).is_waiting_as(id, form, flyer, rocket) }) {
-    @cards.contents() == (old @cards).contents()
-  } else {
-    (old @cards).row(result) is none and @cards.differs_only_at(old @cards, result)
-  }
-
-  if form is some(known) and @waiting_ids_from(known, flyer, rocket).first() is some(id) {
-    return id
-  }
-
-  @enter(edit tx, flyer, rocket, form)
-}
-
-spec fn State.is_waiting_as(self, id: Text, form: FormId?, flyer: Name, rocket: Rocket) -> Bool {
-  @cards.row(id) is some(card)
-    and @is_waiting(card)
-    and card.form == form
-    and card.flyer == flyer
-    and card.rocket == rocket
-}
-
-fn State.waiting_ids_from(self, form: FormId, flyer: Name, rocket: Rocket) -> List<Text> {
-  claim every id: Text { result.has(id) == @is_waiting_as(id, form, flyer, rocket) }
-
-  @cards.all_with_key(it => it.undecided_by_form, (@next_to_close(), form)).keys().filter(id => {
-    @cards.read(id, card => card.flyer == flyer and card.rocket == rocket) == true
-  })
-}
-
-// Returns the card as it now is.
-pub fn State.decide(edit self, tx: Tx, id: Str, verdict: Verdict) -> Card {
-  // The rules would also hold if this refused everything, or saved another verdict.
-  claim succeeds
-    == (tx.members.get(tx.user_id) is not none
-      and (old @cards).row(id) is some(was)
-      and (old self).is_waiting(was)
-      and (verdict is :turned_away(_) or may_fly(was.rocket, old @open_launch)))
-  claim if succeeds {
-    @cards.row(id) == result and result.decision?.verdict == verdict
-  }
-
-  claim @cards.differs_only_at(old @cards, id)
-
-  officer = tx.members.get(tx.user_id) else fail error.forbidden()
-  var card = error.found(@card(id))
-  card.decide(Decision {
-    verdict,
-    officer: officer.name,
-    at: tx.now,
-    launch: @open_launch,
-  }) catch e {
-    fail match e {
-      :already_decided =>
-        error.conflict("This card has already been decided.", code: "already_decided")
-      :cannot_fly => error.conflict("This card lists a reason not to fly.", code: "cannot_fly")
-    }
-  }
-
-  @cards.put(id, card)
-  card
-}
-
-spec fn may_fly(rocket: Rocket, open: Launch?) -> Bool {
-  staging.reasons_not_to_fly(rocket.stages).is_empty()
-    and if open is some(launch) { field_limits.excesses(rocket, launch.limits).is_empty() }
-}
-
-pub fn State.open(edit self, tx: Tx, name: Name, limits: Limits) -> Launch {
-  claim succeeds == (old @open_launch is none)
-  claim if succeeds {
-    @open_launch == result and result.name == name and result.limits == limits
-  }
-
-  claim every id: Text { @decision_of(id) == (old self).decision_of(id) }
-
-  if @open_launch is not none {
-    fail error.conflict("A launch is already open.", code: "launch_open")
-  }
-
-  launch = Launch { number: @next_to_close(), name, limits, opened_at: tx.now }
-  @open_launch = launch
-  launch
-}
-
-// Returns the launch as it now is. `shown` is for someone who saw the limits, and chose by them.
-pub fn State.change_limits(
-  edit self,
-  number: Int,
-  limits: Limits,
-  shown: Limits? = none,
-) -> Launch {
-  // It replaces no limits but any that were shown, and asking for the present ones is always fine.
-  // No card stands in the way. An approval is held only to the limits at the moment that it's made.
-  claim if (old self).is_valid() {
-    succeeds
-      == (old @open_launch is some(was)
-        and was.number == number
-        and (shown is none or shown == was.limits or limits == was.limits))
-  }
-
-  claim if succeeds {
-    @open_launch == result and old @open_launch is some(was) and result == Launch { ..was, limits }
-  } else {
-    @open_launch == old @open_launch
-  }
-
-  // No card is decided, or loses its place in the queue.
-  claim @cards.contents() == (old @cards).contents()
-    and @next_to_close() == (old self).next_to_close()
-  claim every id: Text { @decision_of(id) == (old self).decision_of(id) }
-
-  present = @launch_if_open(number)
-  if shown is some(seen) and seen != present.limits and limits != present.limits {
-    fail error.conflict(code: "limits_changed")
-  }
-
-  launch = Launch { ..present, limits }
-  @open_launch = launch
-  launch
-}
-
-pub fn State.launch_if_open(self, number: Int) -> Launch {
-  if @closings.has(number) {
-    fail error.conflict("This launch has already closed.", code: "launch_closed")
-  }
-
-  error.found(if number == @next_to_close() { @open_launch } else { none })
-}
-
-// Turns away every waiting card, by saving one closing.
-pub fn State.close(edit self, tx: Tx, number: Int) -> Closing {
-  claim if (old self).is_valid() {
-    succeeds == (tx.members.get(tx.user_id) is not none and (old @open_launch)?.number == number)
-  }
-
-  claim if succeeds { old @open_launch == result.launch and @open_launch is none }
-
-  // No card is left without a decision.
-  claim if succeeds and (old self).is_valid() {
-    every id: Text {
-      if @cards.row(id) is not none { @decision_of(id) is not none }
-    }
-  }
-
-  // Each waiting card is turned away in this launch, and no other decision changes.
-  claim every id: Text {
-    if succeeds and (old @cards).row(id) is some(row) and (old self).is_waiting(row) {
-      @decision_of(id) is some(decision)
-        and decision.verdict == :turned_away(closing_note)
-        and decision.launch == old @open_launch
-    }
-  }
-
-  claim every id: Text {
-    if fails or (old self).decision_of(id) is not none {
-      @decision_of(id) == (old self).decision_of(id)
-    }
-  }
-
-  officer = tx.members.get(tx.user_id) else fail error.forbidden()
-  launch = @launch_if_open(number)
-  closing = Closing { launch, officer: officer.name, at: tx.now, note: closing_note }
-  @closings.insert(number, closing)
-  @open_launch = none
-  closing
-}
-
-// Newest first.
-pub fn State.launches(self) -> List<Launch> {
-  closed = @closings.all().reversed().values().map(closing => closing.launch)
-  if @open_launch is some(open) { [open] + closed } else { closed }
 }
 
 pub fn State.waiting_count(self) -> Int {
