@@ -1,17 +1,44 @@
-// These tests break each rule in `State.rules` on purpose. The routes never do, so nothing else
-// would notice if a rule were weakened.
+// Most of these tests break a rule in state/rules.stet on purpose. The routes never do, so nothing
+// else would notice if a rule were weakened. The last few are of the logs and the queue.
 import uuid
 import ./card { Note }
 import ./samples { launch_up_to, safe_rocket, sized_rocket, two_stage, unsafe_rocket }
 
-fn waiting(rocket: Rocket) -> Card { Card(1, Moment.epoch(), "Ann", rocket) }
+fn waiting(rocket: Rocket = safe_rocket()) -> Card { Card(1, Moment.epoch(), "Ann", rocket) }
 
-fn with_decision(take card: Card, verdict: Verdict, at: Moment = Moment.epoch()) -> Card {
-  card.decide(Decision { verdict, officer: "rita", at })
+fn decided(
+  take card: Card,
+  verdict: Verdict,
+  at: Moment = Moment.epoch(),
+  launch: Launch? = none,
+) -> Card {
+  card.decide(Decision { verdict, officer: "rita", at, launch })
   card
 }
 
-fn decided(verdict: Verdict) -> Card { with_decision(waiting(safe_rocket()), verdict) }
+fn closing_of(launch: Launch) -> Closing {
+  Closing { launch, officer: "rita", at: Moment.epoch(), note: closing_note }
+}
+
+// It has one waiting card.
+fn with_open_launch() -> State {
+  var state = State { open_launch: launch_up_to('G') }
+  state.cards.put("id", waiting())
+  state
+}
+
+fn with_limit(before: State, max_class: field_limits.Class) -> State {
+  var after = copy before
+  after.open_launch = launch_up_to(max_class)
+  after
+}
+
+fn closed(before: State) -> State {
+  var after = copy before
+  after.open_launch = none
+  after.closings.put(1, closing_of(launch_up_to('G')))
+  after
+}
 
 fn keeps_rules(role: Int, before: State, after: State) -> Bool {
   var tx = saved_state.fake_tx("someone", Moment.epoch(), role: role)
@@ -27,12 +54,26 @@ fn is_allowed(role: Int, was: Card?, now: Card?) -> Bool {
   keeps_rules(role, before, after)
 }
 
+// Returns whether the rules let a flyer's one change add `added`, beside the cards that are
+// `there`.
+fn may_add(there: [Card], added: [Card]) -> Bool {
+  var before = State {}
+  for index, card in there { before.cards.put("old {index}", card) }
+  var after = copy before
+  for index, card in added { after.cards.put("new {index}", card) }
+  keeps_rules(0, before, after)
+}
+
 test "a card is never removed, and changes only by being decided once" {
-  expect is_allowed(officer_role, waiting(safe_rocket()), decided(:approved))
-  expect not is_allowed(officer_role, waiting(safe_rocket()), none)
-  expect not is_allowed(officer_role, waiting(unsafe_rocket()), decided(:approved))
-  expect not is_allowed(officer_role, decided(:turned_away(none)), decided(:approved))
-  expect not is_allowed(officer_role, decided(:approved), waiting(safe_rocket()))
+  expect is_allowed(officer_role, waiting(), decided(waiting(), :approved))
+  expect not is_allowed(officer_role, waiting(), none)
+  expect not is_allowed(officer_role, waiting(unsafe_rocket()), decided(waiting(), :approved))
+  expect not is_allowed(
+    officer_role,
+    decided(waiting(), :turned_away(none)),
+    decided(waiting(), :approved),
+  )
+  expect not is_allowed(officer_role, decided(waiting(), :approved), waiting())
 }
 
 test "no part of an entry can change, with a decision or without" {
@@ -46,44 +87,37 @@ test "no part of an entry can change, with a decision or without" {
     waiting(two_stage(:timer_ms(2_001))),
   )
 
-  expect not is_allowed(officer_role, waiting(safe_rocket()), altered)
-  expect not is_allowed(officer_role, waiting(safe_rocket()), with_decision(altered, :approved))
+  expect not is_allowed(officer_role, waiting(), altered)
+  expect not is_allowed(officer_role, waiting(), decided(altered, :approved))
 }
 
 test "no part of a decision can change" {
-  was = decided(:turned_away("A fin is loose."))
-  expect not is_allowed(officer_role, was, decided(:turned_away(each<Note?>(none, "Too windy."))))
+  was = decided(waiting(), :turned_away("A fin is loose."))
+  expect not is_allowed(
+    officer_role,
+    was,
+    decided(waiting(), :turned_away(each<Note?>(none, "Too windy."))),
+  )
   expect not is_allowed(officer_role, was, none)
 }
 
 test "a decision is dated when it's made" {
-  misdated = with_decision(waiting(safe_rocket()), :approved, Moment.epoch() + each(-1ms, 1ms))
-  expect not is_allowed(officer_role, waiting(safe_rocket()), misdated)
+  misdated = decided(waiting(), :approved, Moment.epoch() + each(-1ms, 1ms))
+  expect not is_allowed(officer_role, waiting(), misdated)
 }
 
 test "only the officer decides a card" {
-  expect is_allowed(0, none, waiting(safe_rocket()))
-  expect not is_allowed(0, waiting(safe_rocket()), decided(:approved))
-  expect not is_allowed(0, none, decided(:approved))
-}
-
-// Returns whether the rules let one change add `added`, beside the cards that are `there`.
-fn may_add(there: [Card], added: [Card]) -> Bool {
-  var before = State {}
-  for index, card in there { before.cards.put("old {index}", card) }
-  var after = copy before
-  for index, card in added { after.cards.put("new {index}", card) }
-  var tx = saved_state.fake_tx("", Moment.epoch())
-  saved_state.run_rules(before, after, edit tx)
-  tx.broken_rule is none
+  expect is_allowed(0, none, waiting())
+  expect not is_allowed(0, waiting(), decided(waiting(), :approved))
+  expect not is_allowed(0, none, decided(waiting(), :approved))
 }
 
 test "an unchanged form never has two cards waiting" {
   first = Card(1, Moment.epoch(), "Ann", safe_rocket(), uuid.nil)
   repeat = Card(2, Moment.epoch(), "Ann", safe_rocket(), uuid.nil)
   expect not may_add([first], [repeat]) and not may_add([], [first, repeat])
-  expect may_add([with_decision(first, :approved)], [repeat])
-  expect may_add([waiting(safe_rocket())], [waiting(safe_rocket())])
+  expect may_add([decided(first, :approved)], [repeat])
+  expect may_add([waiting()], [waiting()])
   expect may_add(
     [first],
     [
@@ -96,51 +130,21 @@ test "an unchanged form never has two cards waiting" {
   )
 }
 
-fn closing_of(launch: Launch) -> Closing {
-  Closing { launch, officer: "rita", at: Moment.epoch(), note: closing_note }
-}
-
-// It has one waiting card.
-fn with_open_launch() -> State {
-  var state = State { open_launch: launch_up_to('G') }
-  state.cards.put("id", waiting(safe_rocket()))
-  state
-}
-
-fn closed(before: State) -> State {
-  var after = copy before
-  after.open_launch = none
-  after.closings.put(1, closing_of(launch_up_to('G')))
-  after
-}
-
 test "only the officer opens or closes a launch" {
   open = State { open_launch: launch_up_to('G') }
   expect keeps_rules(officer_role, State {}, open) and not keeps_rules(0, State {}, open)
   expect keeps_rules(officer_role, open, closed(open)) and not keeps_rules(0, open, closed(open))
 }
 
-fn decided_in(launch: Launch?, verdict: Verdict) -> Card {
-  var card = waiting(safe_rocket())
-  card.decide(Decision { verdict, officer: "rita", at: Moment.epoch(), launch })
-  card
-}
-
 test "a decision belongs to the open launch" {
   launches: List<Launch?> = [none, launch_up_to('G'), launch_up_to('Z')]
   (open, named) = (each(launches), each(launches))
   var after = State { open_launch: open }
-  after.cards.put("id", decided_in(named, :approved))
+  after.cards.put("id", decided(waiting(), :approved, launch: named))
   expect keeps_rules(officer_role, State { open_launch: open }, after) == (named == open)
 
   // Nor can a change that opens a launch slip a card past its limits.
   if open is not none { expect not keeps_rules(officer_role, State {}, after) }
-}
-
-fn with_limit(before: State, max_class: field_limits.Class) -> State {
-  var after = copy before
-  after.open_launch = launch_up_to(max_class)
-  after
 }
 
 test "only the officer changes a launch's limits, and only while it's open" {
@@ -169,7 +173,7 @@ test "changing the limits decides no card" {
   before = with_open_launch()
   var deciding = with_limit(before, 'Z'), closing = with_limit(before, 'Z')
   verdict = each<Verdict>(:approved, :turned_away(none))
-  deciding.cards.put("id", decided_in(launch_up_to(each('G', 'Z')), verdict))
+  deciding.cards.put("id", decided(waiting(), verdict, launch: launch_up_to(each('G', 'Z'))))
   closing.closings.put(1, closing_of(launch_up_to('G')))
   expect not keeps_rules(officer_role, before, deciding)
   expect not keeps_rules(officer_role, before, closing)
@@ -178,18 +182,18 @@ test "changing the limits decides no card" {
 test "the limits may go below a decided card, which keeps those that it was decided under" {
   verdict = each<Verdict>(:approved, :turned_away(none))
   var before = with_open_launch()
-  before.cards.put("id", decided_in(launch_up_to('G'), verdict))  // It's class D.
+  before.cards.put("id", decided(waiting(), verdict, launch: launch_up_to('G')))  // It's class D.
   expect keeps_rules(officer_role, before, with_limit(before, each('C', 'D')))
 
   var rewritten = with_limit(before, 'D')
-  rewritten.cards.put("id", decided_in(launch_up_to('D'), verdict))
+  rewritten.cards.put("id", decided(waiting(), verdict, launch: launch_up_to('D')))
   expect not keeps_rules(officer_role, before, rewritten)
 }
 
 test "a card that a closing turned away can't be decided again" {
   before = closed(with_open_launch())
   var after = copy before
-  after.cards.put("id", decided(:approved))
+  after.cards.put("id", decided(waiting(), :approved))
   expect not keeps_rules(officer_role, before, after)
 }
 
@@ -210,7 +214,7 @@ test "closing turns away every waiting card" {
   expect not keeps_rules(officer_role, before, unrecorded)
 
   var approving = closed(before)
-  approving.cards.put("id", decided_in(launch_up_to('G'), :approved))
+  approving.cards.put("id", decided(waiting(), :approved, launch: launch_up_to('G')))
   expect not keeps_rules(officer_role, before, approving)
 }
 
@@ -246,7 +250,7 @@ test "at one instant, the log has a closing's cards after earlier decisions and 
     (4, 2, true),
   ] {
     card = Card(number, Moment.epoch(), "Ann", safe_rocket(), none, closes_with)
-    state.cards.put("{number}", if is_decided { with_decision(card, :approved) } else { card })
+    state.cards.put("{number}", if is_decided { decided(card, :approved) } else { card })
   }
 
   state.closings.put(1, closing_of(launch_up_to('G')))
@@ -256,7 +260,7 @@ test "at one instant, the log has a closing's cards after earlier decisions and 
 
 test "a decision at the stroke of midnight is in just the day that begins then" {
   var state = State {}
-  state.cards.put("id", decided(:approved))
+  state.cards.put("id", decided(waiting(), :approved))
   midnight = Moment.epoch()
   expect state.ids_decided_between(midnight - 24h, midnight).size == 0
   expect state.ids_decided_between(midnight, midnight + 24h).size == 1
@@ -279,7 +283,7 @@ test "each card is in the queue, or once and in order in its day's log" (fates: 
   for index, fate in fates {
     var card = Card(index + 1, Moment.epoch(), "Ann", safe_rocket())
     if fate is some((instant, verdict)) {
-      card = with_decision(card, verdict, midnight + instant.since_midnight)
+      card = decided(card, verdict, midnight + instant.since_midnight)
       decisions.push((midnight + instant.since_midnight, card.number))
     } else {
       queue.push(card.number)
@@ -320,7 +324,7 @@ test "whatever is decided, a page of the queue has the next cards, or else the o
 
   queue = numbers.filter(number => runs[(number - 1) / 25])
   for number in numbers.filter(number => not queue.has(number)) {
-    state.cards.put("{number}", with_decision(state.listed_card("{number}"), :approved))
+    state.cards.put("{number}", decided(state.listed_card("{number}"), :approved))
   }
 
   for at, cursor in cursors {
