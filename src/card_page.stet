@@ -7,13 +7,13 @@ import server/verbs { Verbs }
 import ./access { Officer, officer_role }
 import ./card { Card, Note, Reasons, Verdict }
 import ./club_time { club_zone }
+import ./forms { Mistake }
 import ./impulse_class { class_of }
 import ./launch { Launch }
 import ./layout
-import ./rocket { Line, Stage, Stages }
+import ./rocket { Stage, Stages }
 import ./state { State, database }
 import ./timeline
-import ./typed
 import ./wording { seconds }
 
 pub fn add_routes(edit router: http.Router<Text>) {
@@ -68,7 +68,10 @@ fn approve(officer: Officer, request: Request, id: Str) -> Response {
 data TurnAway is http.Form { note: Text = "" }
 
 fn turn_away(officer: Officer, request: Request, id: Str, form: TurnAway) -> Response {
-  text = Line.of(typed.tidy(form.note)) else fail error.bad_request("The note {typed.not_a_line}.")
+  text = forms.read_line(form.note, "The note") catch Mistake(mistake) {
+    fail error.bad_request(mistake.text)
+  }
+
   note: Note? = if text.is_empty() {
     none
   } else {

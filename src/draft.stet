@@ -1,10 +1,10 @@
 // A card as it's being typed into the entry form, where times are in seconds.
+import error { Sentence }
+import ./forms { Mistake, read_delay, read_line }
 import ./rocket {
-  BurnTime, Cluster, Delay, Ejection, Ignition, Impulse, Line, Motor, MotorName, Name, Rocket,
-  Stage, Stages,
+  BurnTime, Cluster, Delay, Ejection, Ignition, Impulse, Motor, MotorName, Name, Rocket, Stage,
+  Stages,
 }
-import ./typed
-import ./wording { Seconds }
 
 pub table Lighter | label: Str {
   unchosen        | "Choose one"
@@ -24,22 +24,19 @@ pub data StageDraft {
 
 pub data Draft { flyer: Text = "", rocket: Text = "", stages: List<StageDraft> = [StageDraft {}] }
 
-// What has to be corrected in a form.
-pub data Mistake { text: Text }
-
 // Returns the flyer and the rocket. Blank rows are left out, and so are blank stages at the top,
 // which is how a flyer removes one.
 pub fn Draft.finish(self) -> (Name, Rocket) {
-  flyer = Name.of(read_name(@flyer, "Your name"))
+  flyer = Name.of(read_line(@flyer, "Your name"))
     else fail Mistake { text: "Give your name, in up to 100 characters." }
-  name = Name.of(read_name(@rocket, "The rocket's name"))
+  name = Name.of(read_line(@rocket, "The rocket's name"))
     else fail Mistake { text: "Give the rocket's name, in up to 100 characters." }
   top = @stages.find_last_where(stage => not stage.rows.all(row => row.is_blank()))
     else fail Mistake { text: "Give the rocket at least one motor." }
 
   var read_stages = List<Stage>()
   for index, stage in @stages[..top + 1] {
-    place = "Stage {index + 1}"
+    place: Sentence = "Stage {index + 1}"
     ignition: Ignition = if index == 0 { :launch_pad } else { stage.ignition(place) }
     read_stages.push(Stage { ignition, motors: stage.motors(place) })
   }
@@ -51,7 +48,7 @@ pub fn Draft.finish(self) -> (Name, Rocket) {
   (flyer, Rocket { name, stages })
 }
 
-fn StageDraft.ignition(self, place: Str) -> Ignition {
+fn StageDraft.ignition(self, place: Sentence) -> Ignition {
   match @lighter {
     :unchosen => fail Mistake { text: "{place}: choose how it's lit." }
     :timer => :timer_ms(@delay_ms(place))
@@ -63,11 +60,11 @@ fn StageDraft.ignition(self, place: Str) -> Ignition {
   }
 }
 
-fn StageDraft.delay_ms(self, place: Str) -> Delay {
+fn StageDraft.delay_ms(self, place: Sentence) -> Delay {
   read_delay(@delay) else fail Mistake { text: "{place}: give its delay as 0 to 3600 seconds." }
 }
 
-fn StageDraft.motors(self, place: Str) -> Cluster {
+fn StageDraft.motors(self, place: Sentence) -> Cluster {
   var motors = List<Motor>()
   for index, row in @rows {
     if not row.is_blank() { motors.push(row.motor("{place}, motor {index + 1}")) }
@@ -76,17 +73,17 @@ fn StageDraft.motors(self, place: Str) -> Cluster {
   Cluster.of(motors) else fail Mistake { text: "{place}: give it 1 to 100 motors." }
 }
 
-fn MotorRow.has_no_name(self) -> Bool { typed.tidy(@name).is_blank() }
+fn MotorRow.has_no_name(self) -> Bool { forms.tidy(@name).is_blank() }
 
 fn MotorRow.is_blank(self) -> Bool {
   @has_no_name() and @impulse.is_blank() and @burn.is_blank() and @delay.is_blank()
 }
 
-fn MotorRow.motor(self, place: Str) -> Motor {
+fn MotorRow.motor(self, place: Sentence) -> Motor {
   name: MotorName? = if @has_no_name() {
     none
   } else {
-    MotorName.of(read_name(@name, "{place}: its name"))
+    MotorName.of(read_line(@name, "{place}: its name"))
       else fail Mistake { text: "{place}: give its name in up to 24 characters." }
   }
 
@@ -103,14 +100,8 @@ fn MotorRow.motor(self, place: Str) -> Motor {
   Motor { name, impulse_mns, burn_ms, ejection }
 }
 
-// `label` is what a mistake calls it. Its length is left to the caller.
-pub fn read_name(text: Str, label: Str) -> Line {
-  Line.of(typed.tidy(text)) else fail Mistake { text: "{label} {typed.not_a_line}." }
-}
-
 fn read_impulse(text: Str) -> Impulse? { Impulse.of(try text.trim().to_int()) }
 fn read_burn_time(text: Str) -> BurnTime? { BurnTime.of(try read_delay(text)) }
-pub fn read_delay(text: Str) -> Delay? { Delay.of((try Seconds.read(text.trim())).units) }
 
 fn read_ejection(text: Str) -> Ejection? {
   if text.trim().equals_no_case_ascii("P") { :plugged } else { :delay_ms(try read_delay(text)) }

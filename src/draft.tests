@@ -18,7 +18,7 @@ fn comanche() -> Draft {
 fn mistake(make_edit: fn(edit Draft)) -> Text {
   var draft = comanche()
   make_edit(edit draft)
-  _ = draft.finish() catch Mistake(found) { return found.text }
+  _ = draft.finish() catch Mistake(found) { return "{found.text}" }
   ""
 }
 

@@ -8,7 +8,8 @@ import server/rules
 import server/verbs { Verbs }
 import ./access { Flyer }
 import ./card { FormId }
-import ./draft { Draft, Lighter, Mistake, MotorRow, StageDraft }
+import ./draft { Draft, Lighter, MotorRow, StageDraft }
+import ./forms { Mistake }
 import ./layout
 import ./rocket { max_motors_per_stage, max_stages }
 import ./state { database }
@@ -84,7 +85,7 @@ fn add_row(_: Anyone, posted: Posted) -> Response {
 fn enter(_: Flyer, request: Request, posted: Posted) -> Response {
   draft = posted.draft()
   (flyer, rocket) = draft.finish() catch Mistake(mistake) {
-    return show(400, posted.next_form_id(), draft, mistake.text)
+    return show(400, posted.next_form_id(), draft, mistake)
   }
 
   database.write(request, rules.no_caller(), (state, tx) => {
@@ -93,13 +94,8 @@ fn enter(_: Flyer, request: Request, posted: Posted) -> Response {
   })
 }
 
-fn show(status: u16, form_id: FormId, draft: Draft, mistake: Str? = none) -> Response {
-  notice: Html = if mistake is some(text) {
-    "<p class='box bad' role='alert'>{text}</p>"
-  } else {
-    ""
-  }
-
+fn show(status: u16, form_id: FormId, draft: Draft, mistake: Mistake? = none) -> Response {
+  notice: Html = if mistake is some(found) { forms.notice(found.text) } else { "" }
   var stages = List<Html>()
   for index, stage in draft.stages { stages.push(stage_fields(index, stage)) }
 

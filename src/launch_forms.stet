@@ -7,8 +7,8 @@ import server/http { Request, Response }
 import server/verbs { Verbs }
 import ./access { Officer }
 import ./club_time
-import ./draft { Mistake }
 import ./field_limits { Class, Limits }
+import ./forms { Mistake }
 import ./layout
 import ./rocket { Delay, Name }
 import ./state { State, database }
@@ -23,7 +23,7 @@ pub fn add_routes(edit router: http.Router<Text>) {
 data Posted is http.Form { name: Text, max_class: Text, max_coast: Text = "" }
 
 fn Posted.finish(self) -> (Name, Limits) {
-  name = Name.of(draft.read_name(@name, "The launch's name"))
+  name = Name.of(forms.read_line(@name, "The launch's name"))
     else fail Mistake { text: "Give the launch's name, in up to 100 characters." }
   (name, @limits().finish())
 }
@@ -66,7 +66,7 @@ fn PostedLimits.finish(self) -> Limits {
   max_coast_ms: Delay? = if @max_coast.is_blank() {
     none
   } else {
-    draft.read_delay(@max_coast) else fail Mistake {
+    forms.read_delay(@max_coast) else fail Mistake {
       text: "Give the longest coast as 0 to 3600 seconds, or leave it blank for no limit.",
     }
   }
@@ -123,10 +123,10 @@ fn change_limits(
   })
 }
 
-const limits_changed = "The limits have changed since your page loaded, so nothing was saved. These are the present ones."
+const limits_changed: error.Sentence = "The limits have changed since your page loaded, so nothing was saved. These are the present ones."
 
-fn send_back(status: u16, title: Str, problem: Str, form: Html) -> Response {
-  layout.respond(status, title, "<p class='box bad' role='alert'>{problem}</p>{form}")
+fn send_back(status: u16, title: Str, problem: error.Sentence, form: Html) -> Response {
+  layout.respond(status, title, "{forms.notice(problem)}{form}")
 }
 
 fn close(officer: Officer, request: Request, number: Int) -> Response {
