@@ -17,9 +17,9 @@ import ./entry_form
 import ./launch_api
 import ./launch_forms
 import ./launch_log
-import ./layout
 import ./officer
 import ./privacy
+import ./refusals
 import ./state { database }
 
 fn add_routes(edit router: http.Router<Text>) {
@@ -56,7 +56,7 @@ fn main() {
         port,
         http_config,
         officer.sign_in,
-        layout.errors,
+        refusals.respond,
         add_routes,
         store: database.upkeep(),
       )

@@ -7,11 +7,11 @@ import server/members
 import server/rules
 import server/verbs { Verbs }
 import ./access { officer_role }
-import ./layout
+import ./login_page
 import ./state { database }
 
 pub fn add_routes(edit router: http.Router<Text>) {
-  router.read("GET /login", (_: Anyone) => layout.login_page(200))
+  router.read("GET /login", (_: Anyone) => login_page.show(200))
   router.with(members.slow, group => group.write("POST /login", log_in))
   router.write("POST /logout", log_out)
 }
