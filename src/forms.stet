@@ -2,6 +2,8 @@
 import error { Sentence }
 import markup
 import unicode
+import server/http { Response }
+import ./layout
 import ./rocket { Delay, Line }
 import ./wording { Seconds }
 
@@ -10,6 +12,11 @@ pub data Mistake { text: Sentence }
 
 // This goes above a form that's sent back.
 pub fn notice(problem: Sentence) -> Html { "<p class='box bad' role='alert'>{problem}</p>" }
+
+// Replies with a page that has just the form, under its notice.
+pub fn send_back(status: u16, title: Str, problem: Sentence, form: Html) -> Response {
+  layout.respond(status, title, "{notice(problem)}{form}")
+}
 
 // Reads a name or a note, whose length is left to the caller. `label` is what a mistake calls it.
 pub fn read_line(text: Str, label: Sentence) -> Line {

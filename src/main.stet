@@ -17,6 +17,7 @@ import ./entry_form
 import ./launch_api
 import ./launch_forms
 import ./launch_log
+import ./limits_form
 import ./officer
 import ./privacy
 import ./refusals
@@ -30,6 +31,7 @@ fn add_routes(edit router: http.Router<Text>) {
   launch_api.add_routes(edit router)
   launch_forms.add_routes(edit router)
   launch_log.add_routes(edit router)
+  limits_form.add_routes(edit router)
   officer.add_routes(edit router)
   router.health("/healthz", () => true)
 }
