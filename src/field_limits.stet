@@ -1,16 +1,14 @@
 // What the field allows at one launch, and the ways that a rocket can go over it. Stages are
 // counted from 0 at the bottom.
-import ./impulse_class { class_of, limit_of, limits_grow }
+import ./impulse_class { Class, class_of, limit_of, limits_grow }
 import ./rocket { Delay, Rocket }
 import ./staging { Burn, are_out_by }
-
-pub type Class = Char where it is 'A'..='Z', "must be one capital letter"
 
 pub data Limits { max_class: Class, max_coast_ms: Delay? }
 
 pub type Excess = class(HighClass) | coast(LongCoast)
 
-pub data HighClass { class: Char, limit: Char }
+pub data HighClass { class: Class, limit: Class }
 pub data LongCoast { stage: Size, coast_ms: Int, limit_ms: Int }
 
 // The class comes first, and then each coast from the bottom up.

@@ -1,7 +1,11 @@
 // The letter for a total impulse.
 import ./rocket { Rocket, max_impulse_mns }
 
-pub type Letter = u8 where 'A' <= it <= 'Z'
+pub type Class = Char where it is 'A'..='Z', "must be one capital letter"
+
+// From the lowest to the highest.
+pub const all_classes: List<Class> = List.filled_by(26, step => Char(u8('A' + step)))
+
 pub type Total = Int where 0 <= it <= max_impulse_mns
 
 // The largest sum that takes this letter.
@@ -15,11 +19,11 @@ pub proof fn limits_grow(lower: Int, higher: Int) {
   if 'A' < higher { limits_grow(min(lower, higher - 1), higher - 1) }
 }
 
-fn letter_for(total_mns: Total) -> Letter {
-  claim total_mns <= limit_of(result)
-  claim result == 'A' or total_mns > limit_of(result - 1)
+fn class_for(total_mns: Total) -> Class {
+  claim total_mns <= limit_of(Int(result))
+  claim result == 'A' or total_mns > limit_of(Int(result) - 1)
 
-  var letter: Letter = 'A', limit = 2_500
+  var letter: u8 = 'A', limit = 2_500
   while total_mns > limit {
     invariant limit == limit_of(letter)
 
@@ -27,14 +31,13 @@ fn letter_for(total_mns: Total) -> Letter {
     limit *= 2
   }
 
-  letter
+  Char(letter)
 }
 
-pub fn class_of(rocket: Rocket) -> Char {
+pub fn class_of(rocket: Rocket) -> Class {
   spec sum = rocket.stages.sum(stage => stage.motors.sum(motor => motor.impulse_mns))
-  claim result is 'A'..='Z'
   claim sum <= limit_of(Int(result))
   claim result == 'A' or sum > limit_of(Int(result) - 1)
 
-  Char(letter_for(rocket.total_impulse()))
+  class_for(rocket.total_impulse())
 }

@@ -13,17 +13,19 @@ test "the letters agree with the published ranges" {
     (40_960_001, 'P'),
     (83_886_080_000, 'Z'),
   ] {
-    expect Char(letter_for(total)) == letter
+    expect class_for(total) == letter
   }
 }
 
 test "a sum on a limit takes the lower letter, and one more takes the next" {
   step = each(0..25)
   limit = 2_500 * 2.pow(step)
-  expect Int(letter_for(limit)) == 65 + step
-  expect Int(letter_for(limit + 1)) == 66 + step
+  expect Int(class_for(limit)) == 65 + step
+  expect Int(class_for(limit + 1)) == 66 + step
 }
 
 test "every motor of every stage counts" {
   expect class_of(safe_rocket()) == 'D'  // three B motors
 }
+
+expect all_classes.map<Text>(class => "{class}").join("") == "ABCDEFGHIJKLMNOPQRSTUVWXYZ"

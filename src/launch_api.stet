@@ -4,7 +4,8 @@ import json { Json }
 import server/http { Anyone, Created, Request, Response }
 import server/verbs { Verbs }
 import ./access { Officer }
-import ./field_limits { Class, Limits }
+import ./field_limits { Limits }
+import ./impulse_class { Class }
 import ./launch { Launch }
 import ./rocket { Delay, Name }
 import ./state { database }
@@ -19,7 +20,7 @@ pub fn add_routes(edit router: http.Router<Text>) {
 data LaunchReply is Json {
   number: Int,
   name: Text,
-  max_class: Char,
+  max_class: Class,
   max_coast_ms: Int?,
   opened_at: Moment,
   closed_at: Moment? = none,

@@ -6,10 +6,10 @@ import server/http { Request, Response }
 import server/verbs { Verbs }
 import ./access { Officer }
 import ./club_time
-import ./field_limits { Class, Limits }
+import ./field_limits { Limits }
 import ./forms { Mistake }
 import ./limits_form
-import ./rocket { Delay, Name }
+import ./rocket { Name }
 import ./state { State, database }
 import ./typed_limits { TypedLimits }
 

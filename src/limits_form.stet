@@ -7,8 +7,9 @@ import url
 import server/http { Request, Response }
 import server/verbs { Verbs }
 import ./access { Officer }
-import ./field_limits { Class, Limits }
+import ./field_limits { Limits }
 import ./forms { Mistake }
+import ./impulse_class { Class }
 import ./launch { Launch }
 import ./rocket { Delay }
 import ./state { database }

@@ -1,6 +1,7 @@
 // Motors, rockets and launches for the other tests.
 import json
-import ./field_limits { Class, Limits }
+import ./field_limits { Limits }
+import ./impulse_class { Class }
 import ./launch { Launch }
 import ./rocket { BurnTime, Delay, Ejection, Ignition, Impulse, Motor, Rocket, Stage }
 

@@ -2,6 +2,7 @@
 // else would notice if a rule were weakened. The last few are of the logs and the queue.
 import uuid
 import ./card { Note }
+import ./impulse_class { Class }
 import ./samples { launch_up_to, safe_rocket, sized_rocket, two_stage, unsafe_rocket }
 
 fn waiting(rocket: Rocket = safe_rocket()) -> Card { Card(1, Moment.epoch(), "Ann", rocket) }
@@ -27,7 +28,7 @@ fn with_open_launch() -> State {
   state
 }
 
-fn with_limit(before: State, max_class: field_limits.Class) -> State {
+fn with_limit(before: State, max_class: Class) -> State {
   var after = copy before
   after.open_launch = launch_up_to(max_class)
   after

@@ -1,8 +1,9 @@
 // The two inputs that the forms to open a launch and to change its limits both have.
 import markup
 import server/http
-import ./field_limits { Class, Limits }
+import ./field_limits { Limits }
 import ./forms { Mistake }
+import ./impulse_class { Class, all_classes }
 import ./rocket { Delay }
 import ./wording
 
@@ -37,7 +38,7 @@ fn read_class(text: Str) -> Class? {
 }
 
 pub fn TypedLimits.inputs(self) -> Html {
-  classes = "ABCDEFGHIJKLMNOPQRSTUVWXYZ".char_list().map<Html>(class => {
+  classes = all_classes.map<Html>(class => {
     "<option value='{class}' selected={read_class(@max_class) == class}>{class}</option>"
   })
 
