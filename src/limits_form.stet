@@ -19,15 +19,13 @@ pub fn add_routes(edit router: http.Router<Text>) {
   router.write("POST /launches/:number/limits", change)
 }
 
-// The last two are hidden. A script needn't send them.
-data LimitsForm {
-  limits: Flat<TypedLimits>,
-  shown_class: Class? = none,
-  shown_coast_ms: Delay? = none,
-}
+data LimitsForm is http.Form { typed: Flat<TypedLimits>, shown: Flat<ShownLimits> }
+
+// These inputs are hidden. A script needn't send them.
+data ShownLimits { shown_class: Class? = none, shown_coast_ms: Delay? = none }
 
 // A blank `shown_class` mustn't pass for a post that has none.
-LimitsForm is http.Form { null_is_none = false }
+ShownLimits is http.Form { null_is_none = false }
 
 const field_names: List<Str> = format.names_of<LimitsForm, http.InForm>()
 
@@ -40,7 +38,7 @@ fn refuse_stray_fields(body: http.Body) {
   error.check(sent.all(field => field_names.has(field.name)), stray_field)
 }
 
-fn LimitsForm.shown(self) -> Limits? {
+fn ShownLimits.finish(self) -> Limits? {
   error.check(@shown_class is not none or @shown_coast_ms is none, stray_field)
   Limits { max_class: try @shown_class, max_coast_ms: @shown_coast_ms }
 }
@@ -53,7 +51,7 @@ fn change(
   body: http.Body,
 ) -> Response {
   refuse_stray_fields(body)
-  (shown, typed) = (posted.shown(), posted.limits.value)
+  (shown, typed) = (posted.shown.value.finish(), posted.typed.value)
   limits = typed.finish() catch Mistake(mistake) {
     return forms.send_back(400, title, mistake.text, html(number, shown, typed))
   }

@@ -84,6 +84,7 @@ test "limits that are refused on the desk are explained, and change nothing" {
       ("max_class=Z&max_coast=2&name=Park", "Give only"),
       ("shown_coast_ms=2000&max_class=Z", "Give only"),
       ("shown_class=&max_class=Z", "shown_class"),
+      ("shown_class=&max_coast=2", "max_class: it is needed"),
       ("shown_class=GG&shown_coast_ms=2000&max_class=Z", "shown_class"),
       ("shown_class=G&shown_coast_ms=soon&max_class=Z", "shown_coast_ms"),
     ] {
