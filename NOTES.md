@@ -20,7 +20,7 @@
 - Any sum up to 2,500 mNs is class A. There's no 1/2A or 1/4A.
 - All of a stage's motors light together, and may do so at the very instant of the last burnout below them.
 - A stage that nothing lights is a reason not to fly. It's left off the timeline, and so is a stage that waits on its burnout or its charge.
-- A charge that fires under thrust is a reason not to fly only if it lights the next stage early. A late ignition or a high class is one only if it's over a launch's limit.
+- A late ignition or a high class is a reason not to fly only if it's over a launch's limit.
 - A design is refused, with no card, if its sum is past class Z, or it has over 10 stages, over 100 motors in a stage, or a time of over an hour.
 
 ### Names and notes
@@ -36,7 +36,6 @@
 - One network address may try to enter 600 cards in any hour, by the form and the JSON together. A try that's refused for a mistake counts, and so does a repeat of a form. A restart clears that count.
 
 ### Cards and the desk
-- Anyone who has a card's address can read it. The address can't be guessed, and only the officer can list cards.
 - A card waits, even if its rocket can't fly, until the officer decides it or a launch closes. Neither a waiting card nor an approval expires. To try again after a decision, the flyer enters a new card.
 - The desk says that no cards are waiting only when none are. A later page that has run out of cards shows the oldest ones, as the first page does.
 - No refusal on a page is a bare code.
@@ -44,7 +43,7 @@
 ### Launches
 - Launches are numbered from 1, and may share a name. One stays open through restarts, midnight and a change of officer.
 - A launch's class is one capital letter, and its coast is 0 to an hour. For no limit on the coast, leave it blank on the desk, or out of the JSON, where a null is refused.
-- A stage's coast runs from the last burnout of any motor that lights below it to its own ignition. A stage that lights early, or never, has no coast.
+- A stage's coast runs from the last burnout of any motor that lights below it, in any stage. A stage that lights early, or never, has no coast.
 - The open launch's limits apply to every waiting card, whenever it was entered. Those reasons follow the others: first the class, and then each coast from the bottom up. A class or a coast exactly on its limit passes.
 - A card that's decided while a launch is open belongs to it, and its page shows the limits as they were then. Any other card belongs to no launch.
 - When the limits change, waiting cards keep their places in the queue.
@@ -52,10 +51,6 @@
 - A form for the limits that's sent back for a mistake counts as the page that it came from. The mistake is explained first, even if the limits have changed too.
 - A post with only the class and the coast replaces the limits whatever they are, and so does the form that's sent back for a mistake in one.
 - Closing a launch turns away even a card that came after the desk counted them. Those that it turns away are logged in order of number.
-
-### Logs
-- A card is in the log of the day that it was decided, and in its launch's log if it has one. A waiting card is in no log.
-- Text that a spreadsheet would run or turn into a number has a ' before it.
 
 ### The officer's login
 - It lasts 24 hours, however much or little it's used.
