@@ -13,6 +13,8 @@ import /src/samples {
 
 with scenarios
 
+const motor_columns = "Motor|Name|Impulse|Burn time|Ejection delay"
+
 test "a card is found only by its id" {
   with_server(() => {
     expect card_json(new_card("Ann", safe_rocket())).text_at("flyer") == "Ann"
@@ -76,8 +78,6 @@ test "the printed card shows the class, the motors, the timeline and the reasons
     expect safe.contains("found no reason not to fly") and not safe.contains("can't fly")
   })
 }
-
-const motor_columns = "Motor|Name|Impulse|Burn time|Ejection delay"
 
 test "every line of a printed card is right, with each number under its own heading" {
   with_server(() => {

@@ -7,6 +7,10 @@ import /src/samples { faulty_rocket, four_stage, safe_rocket, unsafe_rocket }
 
 with scenarios
 
+fn card_numbers(desk: Reply) -> List<Int> {
+  lines_of(desk.body).filter_map(line => (try line.strip_prefix("Card ")).cut('|').0.to_int())
+}
+
 test "the desk says which of the waiting rockets can't fly" {
   with_server(() => {
     _ = new_card("Ann", four_stage())
@@ -32,10 +36,6 @@ test "the desk lists every waiting card, 50 to a page" {
     second = officer.get(more_cards(first) else panic("there's a second page"))
     expect ids.filter(id => second.contains("/cards/{id}")) == ids[50..]
   })
-}
-
-fn card_numbers(desk: Reply) -> List<Int> {
-  lines_of(desk.body).filter_map(line => (try line.strip_prefix("Card ")).cut('|').0.to_int())
 }
 
 test "a later page of the desk that has run out of cards shows the oldest ones" {

@@ -12,6 +12,25 @@ import /src/samples { four_stage }
 
 with scenarios
 
+const typed_four_stage: List<Text> = [
+  "flyer=Ann&rocket=Ladder",
+  "stage=0&name=E9-P&impulse=28500&burn=3.1&delay=P",
+  "stage=0&name=D12-3&impulse=16800&burn=1.65&delay=3",
+  "lighter=ejection_charge&stage_delay=",
+  "stage=1&name=C6-5&impulse=8800&burn=1.9&delay=5",
+  "stage=1&name=&impulse=4300&burn=0.8&delay=P",
+  "lighter=after_burnout&stage_delay=0.25",
+  "stage=2&name=&impulse=2400&burn=0.7&delay=2",
+  "lighter=timer&stage_delay=8",
+  "stage=3&name=&impulse=1200&burn=0.4&delay=P",
+]
+
+fn is_disabled(form: Str, button: Str) -> Bool {
+  (before, after) = form.cut_text(">{button}</button>")
+  expect after is not none
+  (before.cut_last('<').1 else "").contains("disabled")
+}
+
 test "a flyer builds a rocket on the form, and lands on its card" {
   with_server(() => {
     var browser = anonymous().with_cookies()
@@ -27,19 +46,6 @@ test "a flyer builds a rocket on the form, and lands on its card" {
     expect card.contains("1.9 s</td><td>Stage 2 ignites") and card.contains("plugged")
   })
 }
-
-const typed_four_stage: List<Text> = [
-  "flyer=Ann&rocket=Ladder",
-  "stage=0&name=E9-P&impulse=28500&burn=3.1&delay=P",
-  "stage=0&name=D12-3&impulse=16800&burn=1.65&delay=3",
-  "lighter=ejection_charge&stage_delay=",
-  "stage=1&name=C6-5&impulse=8800&burn=1.9&delay=5",
-  "stage=1&name=&impulse=4300&burn=0.8&delay=P",
-  "lighter=after_burnout&stage_delay=0.25",
-  "stage=2&name=&impulse=2400&burn=0.7&delay=2",
-  "lighter=timer&stage_delay=8",
-  "stage=3&name=&impulse=1200&burn=0.4&delay=P",
-]
 
 test "what's typed stays under its own heading on the form, and is the rocket that's checked" {
   with_server(() => {
@@ -78,12 +84,6 @@ test "a blank stage below another is a mistake, and isn't left out" {
     expect refusal.status() == 400 and refusal.contains("Stage 2: give it 1 to 100 motors.")
     expect desk_rows() == []
   })
-}
-
-fn is_disabled(form: Str, button: Str) -> Bool {
-  (before, after) = form.cut_text(">{button}</button>")
-  expect after is not none
-  (before.cut_last('<').1 else "").contains("disabled")
 }
 
 test "the form offers no eleventh stage, and no 101st motor" {

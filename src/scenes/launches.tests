@@ -16,6 +16,12 @@ import /src/samples { cluster_of, entry, gapped_rocket, safe_rocket, timed_rocke
 
 with scenarios
 
+const gapped_reasons: List<Text> = [
+  "Stage 2 never ignites: it needs an ejection charge, and every motor in stage 1 is plugged.",
+  over_g,
+  "Stage 3 ignites after a coast of 4 s, over this launch's limit of 2 s.",
+]
+
 test "the officer opens one launch at a time, and anyone may read it" {
   with_server(() => {
     expect anonymous().post("/api/launches", spring).status() == 401
@@ -82,12 +88,6 @@ test "when openings race with an approval, one launch opens, and has no approval
     expect launch_of(id) is none
   })
 }
-
-const gapped_reasons: List<Text> = [
-  "Stage 2 never ignites: it needs an ejection charge, and every motor in stage 1 is plugged.",
-  over_g,
-  "Stage 3 ignites after a coast of 4 s, over this launch's limit of 2 s.",
-]
 
 test "a launch's limits apply to every waiting card, and to none that was decided before" {
   with_server(() => {

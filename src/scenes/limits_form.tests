@@ -14,6 +14,14 @@ with scenarios
 
 const limits_changed = "The limits have changed"
 
+fn Field.limits(self) -> (Text, Int?) {
+  ("{@max_class}", if @max_coast.is_empty() { none } else { 2_000 })
+}
+
+fn Field.typed_into(self, form: Str) -> Text {
+  retyped(retyped(form, "max_class", "{@max_class}"), "max_coast", @max_coast)
+}
+
 test "the officer changes the limits on the desk, and it's still one launch with one log" {
   with_server(() => {
     _ = open_launch(spring)
@@ -133,14 +141,6 @@ test "on a closed launch's form, a mistake is explained first, and then the clos
     refusal = send_limits(retyped(limits_form(sent_back, 1), "max_coast", "1"))
     expect refusal.status() == 409 and refusal.contains("This launch has already closed.")
   })
-}
-
-fn Field.limits(self) -> (Text, Int?) {
-  ("{@max_class}", if @max_coast.is_empty() { none } else { 2_000 })
-}
-
-fn Field.typed_into(self, form: Str) -> Text {
-  retyped(retyped(form, "max_class", "{@max_class}"), "max_coast", @max_coast)
 }
 
 test "when two desks that show the same limits change them at once, just one goes through" {
