@@ -67,7 +67,12 @@ fn StageDraft.delay_ms(self, place: Sentence) -> Delay {
 fn StageDraft.motors(self, place: Sentence) -> Cluster {
   var motors = List<Motor>()
   for index, row in @rows {
-    if not row.is_blank() { motors.push(row.motor("{place}, motor {index + 1}")) }
+    if row.is_blank() { continue }
+    motor = row.motor() catch Mistake(mistake) {
+      fail Mistake { text: "{place}, motor {index + 1}: {mistake.text}" }
+    }
+
+    motors.push(motor)
   }
 
   Cluster.of(motors) else fail Mistake { text: "{place}: give it 1 to 100 motors." }
@@ -79,22 +84,22 @@ fn MotorRow.is_blank(self) -> Bool {
   @has_no_name() and @impulse.is_blank() and @burn.is_blank() and @delay.is_blank()
 }
 
-fn MotorRow.motor(self, place: Sentence) -> Motor {
+// A mistake's text follows the row's place, which the caller adds.
+fn MotorRow.motor(self) -> Motor {
   name: MotorName? = if @has_no_name() {
     none
   } else {
-    MotorName.of(read_line(@name, "{place}: its name"))
-      else fail Mistake { text: "{place}: give its name in up to 24 characters." }
+    MotorName.of(read_line(@name, "its name"))
+      else fail Mistake { text: "give its name in up to 24 characters." }
   }
 
-  impulse_mns = read_impulse(@impulse) else fail Mistake {
-    text: "{place}: give its impulse as a whole number of mNs, within class Z.",
-  }
+  impulse_mns = read_impulse(@impulse)
+    else fail Mistake { text: "give its impulse as a whole number of mNs, within class Z." }
 
   burn_ms = read_burn_time(@burn)
-    else fail Mistake { text: "{place}: give its burn time as 0.001 to 3600 seconds." }
+    else fail Mistake { text: "give its burn time as 0.001 to 3600 seconds." }
   ejection = read_ejection(@delay) else fail Mistake {
-    text: "{place}: give its ejection delay as 0 to 3600 seconds, or P if it's plugged.",
+    text: "give its ejection delay as 0 to 3600 seconds, or P if it's plugged.",
   }
 
   Motor { name, impulse_mns, burn_ms, ejection }
